@@ -1,0 +1,64 @@
+// A gauge's readings, and what two of them say about the rain in between.
+import time
+
+// Days are numbered from 1970, and each runs from midnight to midnight in Kenya.
+pub type Day = time.DayNumber
+
+// Rain is counted in tenths of a millimeter. The limit is 100 km, which no gauge will see.
+pub const max_rain = 1_000_000_000
+pub type Rain = Int where 0 <= it <= max_rain
+
+// A gauge picks a new number each time that its counter restarts.
+pub type Boot = Int where 0 <= it
+
+// The gauge's running total at the end of a day.
+pub data Reading { day: Day, boot: Boot, total: Rain }
+
+// Exactly this much rain fell, in all, on the days after `after` up to and including `through`.
+pub data Measure { after: Day, through: Day, rain: Rain } where after < through
+
+// Returns none if the counter was reset, since any amount may have fallen and been forgotten. A
+// total that went down is a reset too, even if the gauge didn't notice.
+pub fn measure_between(earlier: Reading, later: Reading) -> Measure? {
+  require earlier.day < later.day
+
+  // **Resets.** A reset is never counted as rain, nor as the lack of it.
+  claim (result is none) == (earlier.boot != later.boot or later.total < earlier.total)
+  claim if result is some(measure) {
+    measure.after == earlier.day
+      and measure.through == later.day
+      and earlier.total + measure.rain == later.total
+  }
+
+  if earlier.boot != later.boot or later.total < earlier.total { return none }
+  Measure { after: earlier.day, through: later.day, rain: later.total - earlier.total }
+}
+
+// Whether a reading that arrives late can go between its two neighbors.
+pub fn fits_between(earlier: Reading, late: Reading, later: Reading) -> Bool {
+  require earlier.day < late.day < later.day
+
+  // A late reading may split a known total, but can't change it or make it unknown.
+  claim if result and measure_between(earlier, later) is some(whole) {
+    measure_between(earlier, late) is some(first)
+      and measure_between(late, later) is some(second)
+      and first.rain + second.rain == whole.rain
+  }
+
+  measure_between(earlier, later) is none
+    or (late.boot == earlier.boot and earlier.total <= late.total <= later.total)
+}
+
+// Returns all that a gauge's readings say, given in order of day. Days that no measure covers are
+// unknown.
+pub fn measures(readings: [Reading]) -> List<Measure> {
+  var found = List<Measure>()
+  for at in 1..readings.size {
+    if measure_between(readings[at - 1], readings[at]) is some(measure) { found.push(measure) }
+  }
+
+  found
+}
+
+// Returns the day that it is in Kenya, which is three hours ahead of UTC all year.
+pub fn day_at(now: Moment) -> Day { time.date(now + 3h).day_number() }
