@@ -1,4 +1,4 @@
-// rains --listen HOST:PORT
+// rains --listen HOST:PORT --gauges HOST:PORT
 //
 // Collects rain gauge counts, and decides drought relief from them. STAFF_TOKENS says who may sign
 // in, and DATA names the folder for what's saved. README.md has the protocol.
@@ -10,14 +10,19 @@ import tasks
 import server/config
 import server/listener
 import server/saved_state
+import server/saved_state_disk
+import ./collector
 import ./state { database }
 import ./talk
 
 data Options is cli.Cli {
-  listen: net.Address,  // where staff connect
+  listen: net.Address,  // where staff connect, by TCP
+  gauges: net.Address,  // where gauges send their readings, by UDP
 }
 
-fn serve(address: net.Address, staff: config.Tokens) {
+fn serve(options: Options, staff: config.Tokens) {
+  socket = net.listen_udp(options.gauges.host, options.gauges.port)
+  address = options.listen
   has_listened = listener.serve(
     address.host,
     address.port,
@@ -25,6 +30,7 @@ fn serve(address: net.Address, staff: config.Tokens) {
     port => Console.line("listening on {address.line_with_port(port)}"),
     connection => talk.handle_connection(edit connection, staff),
     talk.send_goodbye,
+    background: () => collector.serve(socket),
   )
   if not has_listened { tasks.quit(1) }
 }
@@ -35,7 +41,7 @@ fn main() {
   system.private_file_modes()  // The saved data includes the gauges' keys.
   options = cli.read<Options>("rains")
   staff = config.tokens_from_env("STAFF_TOKENS")
-  with saved_state.Store = database.open() {
-    database.upkeep().run(() => serve(options.listen, staff))
+  with saved_state.Store = saved_state_disk.open(database) {
+    database.upkeep().run(() => serve(options, staff))
   }
 }

@@ -1,6 +1,11 @@
 // These tests run the real main on a simulated network, disk and clock.
+import codec
+import sha256
 import tasks
-import server/scenarios { checkpoint, power_loss, send_sigterm, start, write_bytes }
+import time
+import server/scenarios {
+  checkpoint, move_clock, power_loss, send_sigterm, start, udp_connect_to, write_bytes,
+}
 
 with scenarios
 
@@ -9,9 +14,24 @@ const token = "0123456789abcdef0123456789abcdef"
 fn with_server(scenario: fn()) {
   scenarios.run(
     main,
-    settings: ["--listen", "127.0.0.1:8090", "STAFF_TOKENS=wanjiru:{token}"],
-    scenario,
+    settings: [
+      "--listen",
+      "127.0.0.1:8090",
+      "--gauges",
+      "127.0.0.1:8091",
+      "STAFF_TOKENS=wanjiru:{token}",
+    ],
+    () => {
+      set_date("2026-05-01")
+      scenario()
+    },
   )
+}
+
+// Sets the server's clock to noon in Kenya.
+fn set_date(text: Str) {
+  date = time.Date.parse(text) else panic("that's a date")
+  move_clock(date.start_of_day() + 9h - Clock.now())
 }
 
 // Sends a request on a new connection, and returns the reply, which is empty if there wasn't one.
@@ -25,6 +45,20 @@ fn ask(request: Str, connection: Str = "staff") -> Text {
 fn key_of(gauge: Str) -> Text { gauge.pad_end(32, '#') }
 
 fn add_gauge(gauge: Str) { expect ask("GAUGE {gauge} {key_of(gauge)}") == "OK" }
+
+fn signed(body: Str, key: Str) -> Text { "{body} {codec.hex(sha256.hmac(key, body).to_send())}" }
+
+// Returns the reply, which is empty if there wasn't one.
+fn send_datagram(datagram: [u8], sender: Str = "gauge") -> Text {
+  udp_connect_to(sender, 8091)
+  reply = write_bytes(sender, datagram, 10s).bytes().utf8_lossy()
+  scenarios.close(sender)
+  reply.trim_end()
+}
+
+fn report(gauge: Str, reading: Str, sender: Str = "gauge") -> Text {
+  send_datagram(signed("{gauge} {reading}", key_of(gauge)), sender)
+}
 
 // ## Staff
 
@@ -73,5 +107,107 @@ test "a shutdown doesn't wait for an idle client" {
     since = checkpoint()
     send_sigterm()
     expect since.exit_codes() == [0] and checkpoint().at - since.at < 1000
+  })
+}
+
+// ## Gauges
+
+test "a reading can be sent again, but not changed" {
+  with_server(() => {
+    add_gauge("a")
+    for _ in 0..2 { expect report("a", "2026-03-01 1 100") == "OK 2026-03-01" }
+    power_loss()
+    start([])
+    expect report("a", each("2026-03-01 1 101", "2026-03-01 2 100")) == "ERR conflict 2026-03-01"
+  })
+}
+
+test "a late reading has to agree with its own gauge's totals" {
+  with_server(() => {
+    for gauge in ["a", "b"] { add_gauge(gauge) }
+    expect report("a", "2026-03-09 1 200") == "OK 2026-03-09"
+    expect report("a", "2026-03-01 1 100") == "OK 2026-03-01"
+    expect report("a", "2026-03-05 1 201") == "ERR conflict 2026-03-05"
+    expect report("b", "2026-03-05 1 201") == "OK 2026-03-05"
+    expect report("a", "2026-03-05 1 150") == "OK 2026-03-05"
+    expect report("a", "2026-03-04 1 151") == "ERR conflict 2026-03-04"
+  })
+}
+
+test "a day can't be reported until it has ended" {
+  with_server(() => {
+    add_gauge("a")
+    expect report("a", "2026-04-30 1 0") == "OK 2026-04-30"
+    expect report("a", "2026-05-01 1 0") == "ERR early 2026-05-01"
+    expect report("a", "9999-12-31 1 0") == "ERR early 9999-12-31"
+    move_clock(12h)
+    expect report("a", "2026-05-01 1 0") == "OK 2026-05-01"
+  })
+}
+
+test "a signed reading that's malformed is refused" {
+  with_server(() => {
+    add_gauge("a")
+    for reading in [
+      "2026-02-30 1 0",
+      "2026-03-01 1 -1",
+      "2026-03-01 1 1000000001",
+      "2026-03-01 1",
+    ] {
+      expect report("a", reading) == "ERR bad"
+    }
+  })
+}
+
+test "a datagram without its gauge's signature gets no reply, and saves nothing" {
+  with_server(() => {
+    for gauge in ["a", "b"] { add_gauge(gauge) }
+    body = "a 2026-03-01 1 100"
+    genuine = signed(body, key_of("a"))
+    for forged in [
+      body,
+      "{body} ",
+      signed(body, key_of("b")),
+      signed("c 2026-03-01 1 100", key_of("c")),
+      genuine.replace(" 100 ", " 900 "),
+      genuine.first_bytes(genuine.size - 2),
+      genuine + " ".repeat(2_000),
+    ] {
+      expect send_datagram(forged) == ""
+    }
+
+    expect send_datagram([0xff, 0]) == ""
+    expect report("a", "2026-03-01 1 5") == "OK 2026-03-01"
+  })
+}
+
+test "a replaced key no longer signs" {
+  with_server(() => {
+    add_gauge("a")
+    expect ask("REKEY a {key_of("new")}") == "OK"
+    expect report("a", "2026-03-01 1 100") == ""
+    expect send_datagram(signed("a 2026-03-01 1 5", key_of("new"))) == "OK 2026-03-01"
+  })
+}
+
+test "of two late readings that contradict each other and arrive at once, one is kept" {
+  with_server(() => {
+    add_gauge("a")
+    for reading in ["2026-03-01 1 0", "2026-03-09 1 90"] { _ = report("a", reading) }
+    replies = simulate(only: [], () => {
+      tasks.map(["2026-03-04 1 60", "2026-03-05 1 30"], late => report("a", late, sender: late))
+    })
+
+    expect replies.map(reply => reply.first_bytes(3)).sorted() == ["ERR", "OK "]
+  })
+}
+
+test "whatever fails, a reading that was acknowledged is kept" {
+  with_server(() => {
+    add_gauge("a")
+    reply = simulate(() => report("a", "2026-03-01 1 100"))
+    rival = report("a", "2026-03-01 1 5")
+    expect rival == "ERR conflict 2026-03-01"
+      or (rival == "OK 2026-03-01" and reply != "OK 2026-03-01")
   })
 }

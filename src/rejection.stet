@@ -1,6 +1,8 @@
 // Why a request was rejected. The sender gets "ERR" and the case's name.
 pub type Rejection =
-  | unknown  // There's no such command.
-  | bad      // An argument is missing, malformed or out of range.
-  | missing  // There's no such gauge.
-  | exists   // Something else is already saved under that name.
+  | unknown   // There's no such command.
+  | bad       // An argument is missing, malformed or out of range.
+  | missing   // There's no such gauge.
+  | exists    // Something else is already saved under that name.
+  | early     // The reading's day hasn't ended yet.
+  | conflict  // The reading disagrees with ones that are already saved.

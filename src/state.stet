@@ -2,6 +2,7 @@
 import server/saved_state
 import server/store
 import ./names { GaugeName }
+import ./readings { Day, Reading }
 import ./rejection { Rejection }
 
 // The secret that a gauge signs its readings with.
@@ -9,7 +10,12 @@ pub type GaugeKey = Text where 32 <= it.size <= 128 and it.bytes.all(c => c is '
 
 data Gauge { key: GaugeKey }
 
-pub type State { gauges: store.Table<GaugeName, Gauge> = store.Table() }
+data SavedReading { reading: Reading, received: Day }
+
+pub type State {
+  gauges: store.Table<GaugeName, Gauge> = store.Table(),
+  readings: store.Table<(GaugeName, Day), SavedReading, store.OnDisk> = store.Table(),
+}
 
 pub State is store.Tables
 
@@ -20,6 +26,9 @@ pub State is saved_state.Stored {
   fn rules(before: State, after: State, edit tx: saved_state.Tx) {
     gauges_stay = after.gauges.all_changes(before.gauges, (_, _, gauge) => gauge is not none)
     tx.guard_rule("a gauge is never removed", gauges_stay)
+
+    readings_are_fixed = after.readings.all_old_rows(before.readings, _ => false)
+    tx.guard_rule("a reading is never changed or removed", readings_are_fixed)
   }
 }
 
@@ -35,4 +44,25 @@ pub fn State.add_gauge(edit self, name: GaugeName, key: GaugeKey) {
 
 pub fn State.replace_key(edit self, name: GaugeName, key: GaugeKey) {
   if not @gauges.update(name, gauge => { gauge.key = key }) { fail Rejection.missing }
+}
+
+pub fn State.key_of(self, name: GaugeName) -> GaugeKey? { @gauges.get(name)?.key }
+
+// ## Readings
+
+// Adding the same reading again changes nothing, not even the day that it was received.
+pub fn State.add_reading(edit self, gauge: GaugeName, reading: Reading, today: Day) {
+  if reading.day >= today { fail Rejection.early }
+  if @readings.get((gauge, reading.day)) is some(saved) {
+    if saved.reading != reading { fail Rejection.conflict }
+    return
+  }
+
+  earlier = @readings.all().under(gauge).before((gauge, reading.day)).reversed().limit(1).values()
+  later = @readings.all().under(gauge).after((gauge, reading.day)).limit(1).values()
+  if earlier is [before] and later is [after] {
+    if not readings.fits_between(before.reading, reading, after.reading) { fail Rejection.conflict }
+  }
+
+  @readings.insert((gauge, reading.day), SavedReading { reading, received: today })
 }

@@ -1,0 +1,90 @@
+// Receives the gauges' datagrams. Each may be lost, repeated, late or forged, so a reading is
+// signed, and its gauge sends it until it gets an answer.
+import codec
+import error
+import net
+import sha256
+import tasks
+import time
+import server/rules
+import ./names { GaugeName }
+import ./readings { Boot, Rain, Reading }
+import ./rejection { Rejection }
+import ./state { database, State }
+
+const max_datagram_size = 512
+
+data Datagram { sender: net.Peer, bytes: List<u8> }
+
+// Gives each datagram a task of its own, so that one sync of the disk can save many readings.
+pub fn serve(socket: net.Socket) {
+  tasks.workers<Datagram>(
+    limits: tasks.request_limits,
+    () => next_datagram(socket),
+    datagram => answer(socket, datagram),
+  )
+  if not tasks.is_canceled() { panic("the gauges' socket failed") }
+}
+
+fn next_datagram(socket: net.Socket) -> tasks.Next<Datagram> {
+  var bytes = List<u8>()
+  match Udp.receive(socket, edit bytes, max_datagram_size) {
+    :ok(_, sender) => :ok(Datagram { sender, bytes })
+    :refused | :timed_out => :not_yet
+    :closed | :canceled | :malformed => :done
+  }
+}
+
+// A stranger gets no reply, and a reply is shorter than its request, so nobody can use this server
+// to flood someone else.
+fn answer(socket: net.Socket, datagram: Datagram) {
+  signed = check_signature(database.state(), datagram.bytes) else return
+  reading = parse_reading(signed.message)
+  reply = if reading is some(valid) { save(signed.gauge, valid) } else { "ERR bad" }
+
+  // If the reply is lost, the gauge sends the reading again.
+  _ = Udp.reply(socket, datagram.sender, "{reply}\n")
+}
+
+// A message that can only have come from this gauge.
+data Signed { gauge: GaugeName, message: Text }
+
+// A datagram is "GAUGE MESSAGE SIGNATURE", and the signature covers all that's before its space.
+fn check_signature(state: State, datagram: [u8]) -> Signed? {
+  (body, signature) = (try datagram.utf8()).trim_end().cut_last(' ')
+  (name, message) = body.cut(' ')
+  gauge = try GaugeName.of(name)
+  mac = sha256.hmac(try state.key_of(gauge), body)
+  if not mac.matches(try codec.from_hex(try signature)) { return none }
+  Signed { gauge, message: try message }
+}
+
+fn parse_reading(message: Str) -> Reading? {
+  [date, boot, total] = message.split(' ').list()[..] else return none
+  Reading {
+    day: (try time.Date.parse(date)).day_number(),
+    boot: try Boot.of(try boot.parse_digits(10)),
+    total: try Rain.of(try total.parse_digits(10)),
+  }
+}
+
+// Returns the reply, which names the date so that a gauge can send several readings at once.
+fn save(gauge: GaugeName, reading: Reading) -> Text {
+  date = time.Date.from_day_number(reading.day)
+  database.change(rules.no_caller(), (state, tx) => {
+    state.add_reading(gauge, reading, readings.day_at(tx.now))
+  }) catch e {
+    match e {
+      Rejection(reason) => {
+        Log.line("refused the reading of {gauge} for {date}: {reason.name}")
+        return "ERR {reason.name} {date}"
+      }
+      error.Error(failure) => {
+        Log.line("can't save a reading: {failure}")
+        return "ERR down {date}"
+      }
+    }
+  }
+
+  "OK {date}"
+}
