@@ -2,6 +2,7 @@
 import server/rules
 import ./protocol { Request }
 import ./state { database }
+import ./terms_text
 
 // Returns the reply. `user` is who signed in, for the log.
 pub fn run(request: Request, user: Str) -> Text {
@@ -16,5 +17,11 @@ pub fn run(request: Request, user: Str) -> Text {
       Log.line("{user} replaced the key of the gauge {gauge}")
       "OK"
     }
+    :agree(id, agreed) => {
+      database.change(rules.no_caller(), (state, _) => state.agree(id, agreed))
+      Log.line("{user} agreed terms for {id.1} in {id.0}")
+      "OK"
+    }
+    :terms(id) => "OK {terms_text.write(database.state().terms_of(id))}"
   }
 }

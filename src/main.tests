@@ -211,3 +211,32 @@ test "whatever fails, a reading that was acknowledged is kept" {
       or (rival == "OK 2026-03-01" and reply != "OK 2026-03-01")
   })
 }
+
+// ## Terms
+
+// The season starts on March 1, 2 or 3, and the last day that can matter is March 11.
+fn beans(gauges: Str) -> Text {
+  "gauges={gauges} sowing=2026-03-01..2026-03-03 start=20.0/2 no-start=100 wet=1.0 "
+    + "stages=sprouting:4:3:30,flowering:4:3:50 cutoff=2026-05-31"
+}
+
+fn agree(village: Str, gauges: Str) {
+  for gauge in gauges.split(',') { add_gauge(gauge) }
+  expect ask("AGREE long {village} {beans(gauges)}") == "OK"
+}
+
+test "terms need known gauges, and can't be changed once they're agreed" {
+  with_server(() => {
+    add_gauge("a")
+    expect ask("AGREE long kitui {beans("a,b")}") == "ERR missing"
+    expect ask("TERMS long kitui") == "ERR missing"
+    expect ask("AGREE long") == "ERR bad"
+
+    for _ in 0..2 { agree("kitui", "a,b") }
+    power_loss()
+    start([])
+    expect ask("AGREE long kitui {beans("b,a")}") == "ERR exists"
+    expect ask("AGREE short kitui {beans("b,a")}") == "OK"
+    expect ask("TERMS long kitui") == "OK {beans("a,b")}"
+  })
+}

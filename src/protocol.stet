@@ -1,11 +1,15 @@
 // Parses a line from staff into a request. README.md lists the commands.
-import ./names { GaugeName }
+import ./names { GaugeName, PolicyId, SeasonName, VillageName }
 import ./rejection { Rejection }
 import ./state { GaugeKey }
+import ./terms { Terms }
+import ./terms_text
 
 pub type Request =
   | add_gauge(gauge: GaugeName, key: GaugeKey)
   | replace_key(gauge: GaugeName, key: GaugeKey)
+  | agree(id: PolicyId, agreed: Terms)
+  | terms(id: PolicyId)
 
 pub fn parse(line: [u8]) -> Request {
   text = line.utf8() else fail Rejection.unknown
@@ -25,6 +29,16 @@ fn parse_arguments(command: Str, arguments: [Str]) -> Request? {
       [gauge, key] = arguments else return none
       :replace_key(try GaugeName.of(gauge), try GaugeKey.of(key))
     }
+    "AGREE" => {
+      id = try parse_id(arguments.first_items(2))
+      :agree(id, try terms_text.parse(arguments[2..]))
+    }
+    "TERMS" => :terms(try parse_id(arguments))
     else => fail Rejection.unknown
   }
+}
+
+fn parse_id(words: [Str]) -> PolicyId? {
+  [season, village] = words else return none
+  (try SeasonName.of(season), try VillageName.of(village))
 }

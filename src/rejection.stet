@@ -2,7 +2,7 @@
 pub type Rejection =
   | unknown   // There's no such command.
   | bad       // An argument is missing, malformed or out of range.
-  | missing   // There's no such gauge.
+  | missing   // There's no such gauge, or the village has no terms for that season.
   | exists    // Something else is already saved under that name.
   | early     // The reading's day hasn't ended yet.
   | conflict  // The reading disagrees with ones that are already saved.

@@ -1,9 +1,10 @@
 // The stored data, and the rules that every change to it has to follow.
 import server/saved_state
 import server/store
-import ./names { GaugeName }
+import ./names { GaugeName, PolicyId }
 import ./readings { Day, Reading }
 import ./rejection { Rejection }
+import ./terms { Terms }
 
 // The secret that a gauge signs its readings with.
 pub type GaugeKey = Text where 32 <= it.size <= 128 and it.bytes.all(c => c is '!'..='~')
@@ -15,6 +16,7 @@ data SavedReading { reading: Reading, received: Day }
 pub type State {
   gauges: store.Table<GaugeName, Gauge> = store.Table(),
   readings: store.Table<(GaugeName, Day), SavedReading, store.OnDisk> = store.Table(),
+  policies: store.Table<PolicyId, Terms> = store.Table(),
 }
 
 pub State is store.Tables
@@ -29,6 +31,9 @@ pub State is saved_state.Stored {
 
     readings_are_fixed = after.readings.all_old_rows(before.readings, _ => false)
     tx.guard_rule("a reading is never changed or removed", readings_are_fixed)
+
+    terms_are_fixed = after.policies.all_old_rows(before.policies, _ => false)
+    tx.guard_rule("terms are never changed or removed", terms_are_fixed)
   }
 }
 
@@ -66,3 +71,16 @@ pub fn State.add_reading(edit self, gauge: GaugeName, reading: Reading, today: D
 
   @readings.insert((gauge, reading.day), SavedReading { reading, received: today })
 }
+
+// ## Terms
+
+// Agreeing the same terms again changes nothing, so a retry is safe.
+pub fn State.agree(edit self, id: PolicyId, agreed: Terms) {
+  if not agreed.gauges().all(gauge => @gauges.has(gauge)) { fail Rejection.missing }
+  match @policies.get(id) {
+    some(saved) => if saved != agreed { fail Rejection.exists }
+    none => @policies.insert(id, agreed)
+  }
+}
+
+pub fn State.terms_of(self, id: PolicyId) -> Terms { @policies.get(id) else fail Rejection.missing }
