@@ -1,6 +1,8 @@
 // Carries out staff's requests. A write returns only once it's on disk.
 import server/rules
+import server/store
 import ./protocol { Request }
+import ./report
 import ./state { database }
 import ./terms_text
 
@@ -23,5 +25,13 @@ pub fn run(request: Request, user: Str) -> Text {
       "OK"
     }
     :terms(id) => "OK {terms_text.write(database.state().terms_of(id))}"
+    :rain(id) => {
+      agreed = database.state().terms_of(id)
+      measures = store.read_state(
+        database.state(),
+        state => state.measures_of(agreed.gauge, agreed.first_day, agreed.last_day()),
+      )
+      report.listing(report.rain_lines(agreed, agreed.gauge, measures))
+    }
   }
 }

@@ -240,3 +240,44 @@ test "terms need known gauges, and can't be changed once they're agreed" {
     expect ask("TERMS long kitui") == "OK {beans("a,b")}"
   })
 }
+
+// ## Rain
+
+// Each reading is "MONTH-DAY BOOT TOTAL".
+fn report_all(gauge: Str, readings: [Str]) {
+  for reading in readings { expect report(gauge, "2026-{reading}").starts_with("OK") }
+}
+
+// Returns the lines of a listing.
+fn list(request: Str) -> List<Text> {
+  reply = ask(request)
+  lines = reply.lines()
+  expect lines[0] == "OK {lines.size - 1}"
+  lines[1..].map(line => "{line}")
+}
+
+test "the rain is listed as it's known, with silence and resets unknown" {
+  with_server(() => {
+    agree("kitui", "a")
+    expect list("RAIN long kitui") == ["2026-03-01..2026-03-11 unknown"]
+
+    report_all("a", ["03-07 2 900", "02-28 1 100", "03-01 1 225", "03-05 1 525", "03-08 2 900"])
+    expect list("RAIN long kitui") == [
+      "2026-03-01 12.5 a",
+      "2026-03-02..2026-03-05 30.0 a",
+      "2026-03-06..2026-03-07 unknown",
+      "2026-03-08 0.0 a",
+      "2026-03-09..2026-03-11 unknown",
+    ]
+    expect ask("RAIN long mutomo") == "ERR missing"
+  })
+}
+
+test "a total that crosses the season's edge is listed whole" {
+  with_server(() => {
+    agree("kitui", "a")
+    report_all("a", ["01-01 1 0", "02-20 1 5", "03-02 1 55", "03-20 1 155", "03-21 1 156"])
+    expect list("RAIN long kitui")
+      == ["2026-02-21..2026-03-02 5.0 a", "2026-03-03..2026-03-20 10.0 a"]
+  })
+}

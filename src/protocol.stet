@@ -10,6 +10,7 @@ pub type Request =
   | replace_key(gauge: GaugeName, key: GaugeKey)
   | agree(id: PolicyId, agreed: Terms)
   | terms(id: PolicyId)
+  | rain(id: PolicyId)
 
 pub fn parse(line: [u8]) -> Request {
   text = line.utf8() else fail Rejection.unknown
@@ -34,6 +35,7 @@ fn parse_arguments(command: Str, arguments: [Str]) -> Request? {
       :agree(id, try terms_text.parse(arguments[2..]))
     }
     "TERMS" => :terms(try parse_id(arguments))
+    "RAIN" => :rain(try parse_id(arguments))
     else => fail Rejection.unknown
   }
 }

@@ -2,7 +2,7 @@
 import server/saved_state
 import server/store
 import ./names { GaugeName, PolicyId }
-import ./readings { Day, Reading }
+import ./readings { Day, Measure, Reading }
 import ./rejection { Rejection }
 import ./terms { Terms }
 
@@ -70,6 +70,22 @@ pub fn State.add_reading(edit self, gauge: GaugeName, reading: Reading, today: D
   }
 
   @readings.insert((gauge, reading.day), SavedReading { reading, received: today })
+}
+
+// Returns the gauge's measures that cover any of the days from `first` through `last`.
+pub fn State.measures_of(self, gauge: GaugeName, first: Day, last: Day) -> List<Measure> {
+  var found = List<Reading>()
+  for row in @readings.all().under(gauge).before((gauge, first)).reversed().limit(1) {
+    found.push(row.value().reading)
+  }
+
+  for row in @readings.all().under(gauge).from((gauge, first)) {
+    reading = row.value().reading
+    found.push(reading)
+    if reading.day >= last { break }
+  }
+
+  readings.measures(found)
 }
 
 // ## Terms

@@ -49,6 +49,8 @@ pub fn has_valid_gauges(gauge: GaugeName, backups: [GaugeName]) -> Bool {
 // The number of days whose rain can matter, which is enough for the latest start.
 pub fn Cover.days(self) -> Int { @planting.window + @stages.sum(stage => stage.days) }
 
+pub fn Terms.last_day(self) -> Day { @first_day + @cover.days() - 1 }
+
 pub fn Terms.gauges(self) -> List<GaugeName> { [@gauge] + @backups }
 
 // Returns the date of a day that's counted from the first day of the sowing window.
