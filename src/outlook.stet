@@ -1,0 +1,107 @@
+// Works out all that may still be true of a season, given its terms and what's known of its rain.
+import ./planting { Start }
+import ./rainfall { Rainfall, Range }
+import ./spells { Period }
+import ./terms { Cover, Stage, Threshold }
+
+// Each end of each range is what some possible rainfall would give.
+pub data Outlook {
+  relief: Range,
+  start_days: List<Size>,
+  may_not_start: Bool,
+  longest_spells: List<Range>,  // one for each stage, or none at all if the season can't start
+}
+
+pub fn Outlook.is_decided(self) -> Bool { @relief.least == @relief.most }
+
+pub fn Outlook.new(cover: Cover, known: Rainfall) -> Outlook {
+  require cover.days() <= known.days.size
+
+  starts = planting.find_starts(cover.planting, known)
+  Outlook {
+    relief: relief_range(cover, known, starts),
+    start_days: starts.possible.map(start => start.day),
+    may_not_start: starts.may_not_start,
+    longest_spells: longest_spells(cover, known, starts.possible),
+  }
+}
+
+// ## Relief
+
+fn relief_range(cover: Cover, known: Rainfall, starts: planting.Starts) -> Range {
+  var range: Range? = none
+  if starts.may_not_start {
+    range = Range { least: cover.no_start_relief, most: cover.no_start_relief }
+  }
+
+  for start in starts.possible {
+    after_start = Range {
+      least: least_relief(known, cover.wet_day, cover.stages, start.day + 1, start.left.most),
+      most: most_relief(known, cover.wet_day, cover.stages, start.day + 1, start.left.least),
+    }
+
+    range = if range is some(so_far) { so_far.widened(after_start) } else { after_start }
+  }
+
+  range else panic("a season either starts on some day or doesn't start")
+}
+
+// The best case for stages that begin on `first`. Rain that saves one stage may be worth more to a
+// later one, so both choices are tried.
+fn least_relief(
+  known: Rainfall,
+  wet_day: Threshold,
+  stages: [Stage],
+  first: Size,
+  spare: Int,
+) -> Int {
+  stage = stages.first() else return 0
+  period = Period { first, end: first + stage.days, wet_day }
+  unspent = spells.keep_spare(known, period, spare)
+  if_failed = stage.relief + least_relief(known, wet_day, stages[1..], period.end, unspent)
+  left = spells.avoid_spell(known, period, stage.spell, spare) else return if_failed
+  min(if_failed, least_relief(known, wet_day, stages[1..], period.end, left))
+}
+
+// The worst case for stages that begin on `first`. A spell that fails one stage may push rain into
+// a later one, and then both choices are tried.
+fn most_relief(
+  known: Rainfall,
+  wet_day: Threshold,
+  stages: [Stage],
+  first: Size,
+  owed: Int,
+) -> Int {
+  stage = stages.first() else return 0
+  period = Period { first, end: first + stage.days, wet_day }
+  if_spared = most_relief(known, wet_day, stages[1..], period.end, 0)
+  left = spells.make_spell(known, period, stage.spell, owed) else return if_spared
+  if left == 0 { return stage.relief + if_spared }
+  max(if_spared, stage.relief + most_relief(known, wet_day, stages[1..], period.end, left))
+}
+
+// ## Dry spells
+
+fn longest_spells(cover: Cover, known: Rainfall, starts: [Start]) -> List<Range> {
+  if starts.is_empty() { return [] }
+
+  // Each range begins inside out, and every start widens it as far as it can.
+  var ranges = cover.stages.map(stage => Range { least: stage.days, most: 0 })
+  for start in starts {
+    var first = start.day + 1, owed = start.left.least, spare = start.left.most
+    for at, stage in cover.stages {
+      period = Period { first, end: first + stage.days, wet_day: cover.wet_day }
+      edit range = ranges[at]
+      while spells.make_spell(known, period, range.most + 1, owed) is not none { range.most += 1 }
+      while range.least > 0 and spells.avoid_spell(known, period, range.least, spare) is not none {
+        range.least -= 1
+      }
+
+      first = period.end
+      owed = 0
+      spare = spells.keep_spare(known, period, spare)
+    }
+  }
+
+  ranges
+}

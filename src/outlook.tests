@@ -1,0 +1,159 @@
+import random
+import ./readings
+import ./sketch { rainfall_of }
+import ./terms { Planting }
+
+// The season starts with 20 on day 0, and a stage fails if all three of its days are under 10.
+fn relief_for(sketch: Str) -> (Int, Int) {
+  cover = Cover {
+    planting: Planting { window: 1, rain: 20, days: 1 },
+    no_start_relief: 100,
+    wet_day: 10,
+    stages: [
+      Stage { name: "sprouting", days: 3, spell: 3, relief: 30 },
+      Stage { name: "flowering", days: 3, spell: 3, relief: 50 },
+    ],
+  }
+
+  relief = Outlook(cover, rainfall_of(sketch)).relief
+  (relief.least, relief.most)
+}
+
+test "the relief of the stages that failed is added up" {
+  expect relief_for("20 0 10 0 0 10 0") == (0, 0)
+  expect relief_for("20 0 0 0 10 0 0") == (30, 30)
+  expect relief_for("20 0 0 0 0 0 0") == (80, 80)
+  expect relief_for("19 ? ? ? ? ? ?") == (100, 100)
+}
+
+test "a spell that straddles two stages fails neither" {
+  expect relief_for("20 10 0 0 0 0 10") == (0, 0)
+}
+
+test "rain that could save either stage can't save both" {
+  expect relief_for("20 15/6") == (30, 80)
+  expect relief_for("25/7") == (80, 100)
+}
+
+test "rain that has to fall in one stage or the other can't miss both" {
+  expect relief_for("20 55/6") == (0, 50)
+}
+
+// ## A model
+// It's written from README.md's words. It tries every way that the rain could have fallen, so the
+// worlds are small.
+
+data Outcome { relief: Int, start: Int?, longest_spells: List<Int> }
+
+fn outcome_of(cover: Cover, rain: [Int]) -> Outcome {
+  for day in 0..cover.planting.window {
+    if rain[..day + 1].last_items(cover.planting.days).sum() < cover.planting.rain { continue }
+    var outcome = Outcome { relief: 0, start: day, longest_spells: [] }, rest = rain[day + 1..]
+    for stage in cover.stages {
+      var run = 0, longest = 0
+      for amount in rest[..stage.days] {
+        run = if amount < cover.wet_day { run + 1 } else { 0 }
+        longest = max(longest, run)
+      }
+
+      if longest >= stage.spell { outcome.relief += stage.relief }
+      outcome.longest_spells.push(longest)
+      rest = rest[stage.days..]
+    }
+
+    return outcome
+  }
+
+  Outcome { relief: cover.no_start_relief, start: none, longest_spells: [] }
+}
+
+// Every way to share a total among some days.
+fn sharings(total: Int, days: Int) -> List<List<Int>> {
+  if days == 1 { return [[total]] }
+  var ways = List<List<Int>>()
+  for last in 0..=total {
+    for way in sharings(total - last, days - 1) { ways.push(way + [last]) }
+  }
+
+  ways
+}
+
+// No threshold in a small world is higher, so any more rain on one day changes nothing.
+const downpour = 4
+
+data World { cover: Cover, measures: List<readings.Measure>, rainfalls: List<List<Int>> }
+
+fn small_cover(edit rng: random.Rng) -> Cover {
+  var stages = List<Stage>()
+  for at in 0..1 + rng.below(3) {
+    days = 1 + rng.below(4)
+    stages.push(Stage { name: "s{at}", days, spell: 1 + rng.below(days), relief: rng.below(34) })
+  }
+
+  Cover {
+    planting: Planting {
+      window: 1 + rng.below(5),
+      rain: 1 + rng.below(downpour),
+      days: 1 + rng.below(3),
+    },
+    no_start_relief: rng.below(101),
+    wet_day: 1 + rng.below(3),
+    stages,
+  }
+}
+
+// The measures may begin before the season, and end after it.
+fn small_world(edit rng: random.Rng) -> World {
+  cover = small_cover(edit rng)
+  lead = rng.below(2)
+  var measures = List<readings.Measure>(), rainfalls: List<List<Int>> = [[]], after = -1 - lead
+  while after + 1 < cover.days() {
+    has_room = rainfalls.size < 100
+    var days = 1, ways = List.filled_by(downpour + 1, amount => sharings(amount, 1)[0])
+    if not has_room or rng.below(6) > 0 {
+      days = if has_room { 1 + rng.below(6) } else { 1 }
+      rain = rng.below(2 + days)
+      ways = sharings(rain, days)
+      measures.push(readings.Measure { after, through: after + days, rain })
+    }
+
+    rainfalls = rainfalls.flat_map(so_far => ways.map(way => so_far + way))
+    after += days
+  }
+
+  World { cover, measures, rainfalls: rainfalls.map(rain => copy rain[lead..]) }
+}
+
+fn range_of(values: [Int]) -> Range {
+  sorted = values.sorted()
+  Range { least: sorted[0], most: sorted[sorted.size - 1] }
+}
+
+fn outlook_by_trying_all(world: World) -> Outlook {
+  outcomes = world.rainfalls.map(rain => outcome_of(world.cover, rain))
+  started = outcomes.filter(outcome => outcome.start is not none)
+  stages = if started.is_empty() { 0 } else { world.cover.stages.size }
+  Outlook {
+    relief: range_of(outcomes.map(outcome => outcome.relief)),
+    start_days: Set.of(started.filter_map(outcome => Size.of(try outcome.start))).keys().sorted(),
+    may_not_start: started.size < outcomes.size,
+    longest_spells: List.filled_by(
+      stages,
+      at => range_of(started.map(outcome => outcome.longest_spells[at])),
+    ),
+  }
+}
+
+test "an outlook is exactly what trying every possible rainfall gives" {
+  set_time_limit(120s)
+  var rng = random.new(1), undecided = 0
+  for _ in 0..10_000 {
+    world = small_world(edit rng)
+    outlook = Outlook(world.cover, Rainfall(world.measures, 0, world.cover.days()))
+    expect (world.cover, world.measures, outlook)
+      == (world.cover, world.measures, outlook_by_trying_all(world))
+    if not outlook.is_decided() { undecided += 1 }
+  }
+
+  expect 2_000 < undecided < 8_000  // The worlds are a fair mix.
+}
