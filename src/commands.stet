@@ -1,8 +1,12 @@
 // Carries out staff's requests. A write returns only once it's on disk.
+import cores
 import server/rules
 import server/store
+import ./names { PolicyId }
 import ./protocol { Request }
+import ./rejection { Rejection }
 import ./report
+import ./results { Assessment, Evidence }
 import ./state { database }
 import ./terms_text
 
@@ -26,12 +30,21 @@ pub fn run(request: Request, user: Str) -> Text {
     }
     :terms(id) => "OK {terms_text.write(database.state().terms_of(id))}"
     :rain(id) => {
-      agreed = database.state().terms_of(id)
-      measures = store.read_state(
-        database.state(),
-        state => state.measures_of(agreed.gauge, agreed.first_day, agreed.last_day()),
-      )
-      report.listing(report.rain_lines(agreed, agreed.gauge, measures))
+      Evidence { agreed, own } = evidence_for(id)
+      report.listing(report.rain_lines(agreed, agreed.gauge, own))
+    }
+    :result(id) => {
+      evidence = evidence_for(id)
+      report.listing(report.result_lines(evidence.agreed, assess(evidence)))
     }
   }
+}
+
+fn evidence_for(id: PolicyId) -> Evidence {
+  store.read_state(database.state(), state => state.evidence(id))
+}
+
+// A season that's mostly gaps takes a while, so this leaves the core free for the gauges.
+fn assess(evidence: Evidence) -> Assessment {
+  cores.compute(() => results.assess(evidence)) else fail Rejection.busy
 }

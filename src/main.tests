@@ -281,3 +281,60 @@ test "a total that crosses the season's edge is listed whole" {
       == ["2026-02-21..2026-03-02 5.0 a", "2026-03-03..2026-03-20 10.0 a"]
   })
 }
+
+// ## Results
+
+test "a result narrows as readings arrive, and is final while gaps remain" {
+  with_server(() => {
+    agree("kitui", "a")
+    expect list("RESULT long kitui") == [
+      "open best 0% worst 100%",
+      "start 2026-03-01..2026-03-03 or none",
+      "spell sprouting 0..4",
+      "spell flowering 0..4",
+    ]
+
+    // After the planting rain, there's enough for one wet day in the next eight.
+    report_all("a", ["02-28 1 0", "03-01 1 250", "03-09 1 269"])
+    expect list("RESULT long kitui") == [
+      "open best 30% worst 80%",
+      "start 2026-03-01",
+      "spell sprouting 2..4",
+      "spell flowering 2..4",
+    ]
+
+    // Now 1.9 mm fell on March 7 and 8, so one of them was wet, and it doesn't matter which.
+    report_all("a", ["03-06 1 250", "03-08 1 269"])
+    expect list("RESULT long kitui")
+      == ["final relief 30%", "start 2026-03-01", "spell sprouting 4", "spell flowering 2"]
+  })
+}
+
+test "silence isn't a failed start, but a total that's too small is" {
+  with_server(() => {
+    agree("kitui", "a")
+    report_all("a", ["02-28 1 0", "03-01 1 0", "03-02 1 0"])
+    expect list("RESULT long kitui")[..2] == ["open best 0% worst 100%", "start 2026-03-03 or none"]
+
+    report_all("a", ["04-01 1 199"])
+    expect list("RESULT long kitui") == ["final relief 100%", "start none"]
+  })
+}
+
+test "a reset doesn't start the season" {
+  with_server(() => {
+    agree("kitui", "a")
+    report_all("a", ["02-28 1 0", "03-01 2 5000", "03-02 2 5000", "03-03 2 5000"])
+    expect list("RESULT long kitui")[..2] == ["open best 0% worst 100%", "start 2026-03-01 or none"]
+  })
+}
+
+test "villages that share a gauge are each judged by their own terms" {
+  with_server(() => {
+    agree("kitui", "a")
+    expect ask("AGREE long mutomo {beans("a").replace("20.0/2", "20.1/2")}") == "OK"
+    report_all("a", ["02-28 1 0", "03-01 1 200", "03-11 1 200"])
+    expect list("RESULT long kitui")[0] == "final relief 80%"
+    expect list("RESULT long mutomo")[0] == "final relief 100%"
+  })
+}

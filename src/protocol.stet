@@ -11,6 +11,7 @@ pub type Request =
   | agree(id: PolicyId, agreed: Terms)
   | terms(id: PolicyId)
   | rain(id: PolicyId)
+  | result(id: PolicyId)
 
 pub fn parse(line: [u8]) -> Request {
   text = line.utf8() else fail Rejection.unknown
@@ -36,6 +37,7 @@ fn parse_arguments(command: Str, arguments: [Str]) -> Request? {
     }
     "TERMS" => :terms(try parse_id(arguments))
     "RAIN" => :rain(try parse_id(arguments))
+    "RESULT" => :result(try parse_id(arguments))
     else => fail Rejection.unknown
   }
 }

@@ -6,3 +6,4 @@ pub type Rejection =
   | exists    // Something else is already saved under that name.
   | early     // The reading's day hasn't ended yet.
   | conflict  // The reading disagrees with ones that are already saved.
+  | busy      // The server is stopping, or has too much to do.

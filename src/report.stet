@@ -1,7 +1,9 @@
 // Writes what staff read about a village's season.
 import time
 import ./names { GaugeName }
+import ./rainfall { Range }
 import ./readings { Measure }
+import ./results { Assessment }
 import ./terms { Terms }
 import ./terms_text { rain_text }
 
@@ -9,6 +11,27 @@ pub fn listing(lines: [Text]) -> Text {
   var reply = "OK {lines.size}"
   for line in lines { reply.add("\n{line}") }
   reply
+}
+
+pub fn result_lines(agreed: Terms, assessment: Assessment) -> List<Text> {
+  outlook = assessment.outlook
+  var starts = date_runs(outlook.start_days.map(day => agreed.first_day + day))
+  if outlook.may_not_start { starts.push("none") }
+
+  var lines: List<Text> = [summary(assessment), "start {starts.join(" or ")}"]
+  for at, spell in outlook.longest_spells {
+    lines.push("spell {agreed.cover.stages[at].name} {range_text(spell)}")
+  }
+
+  lines
+}
+
+pub fn summary(assessment: Assessment) -> Text {
+  Range { least, most } = assessment.outlook.relief
+  match assessment.status {
+    :final => "final relief {least}%"
+    :open => "{assessment.status.name} best {least}% worst {most}%"
+  }
 }
 
 // Every day of the season is on exactly one line. A total is never cut at the season's edge, so the
@@ -28,4 +51,20 @@ pub fn rain_lines(agreed: Terms, gauge: GaugeName, measures: [Measure]) -> List<
 fn dates(first: Int, last: Int) -> Text {
   first_date = time.Date.from_day_number(first)
   if first == last { "{first_date}" } else { "{first_date}..{time.Date.from_day_number(last)}" }
+}
+
+// Writes rising days as dates, with a range for each run of them.
+fn date_runs(days: [Int]) -> List<Text> {
+  var runs = List<Text>(), first = 0
+  for at, day in days {
+    if days.get(at + 1) == day + 1 { continue }
+    runs.push(dates(days[first], day))
+    first = at + 1
+  }
+
+  runs
+}
+
+fn range_text(range: Range) -> Text {
+  if range.least == range.most { "{range.least}" } else { "{range.least}..{range.most}" }
 }

@@ -4,6 +4,7 @@ import server/store
 import ./names { GaugeName, PolicyId }
 import ./readings { Day, Measure, Reading }
 import ./rejection { Rejection }
+import ./results { Evidence }
 import ./terms { Terms }
 
 // The secret that a gauge signs its readings with.
@@ -73,7 +74,7 @@ pub fn State.add_reading(edit self, gauge: GaugeName, reading: Reading, today: D
 }
 
 // Returns the gauge's measures that cover any of the days from `first` through `last`.
-pub fn State.measures_of(self, gauge: GaugeName, first: Day, last: Day) -> List<Measure> {
+fn State.measures_of(self, gauge: GaugeName, first: Day, last: Day) -> List<Measure> {
   var found = List<Reading>()
   for row in @readings.all().under(gauge).before((gauge, first)).reversed().limit(1) {
     found.push(row.value().reading)
@@ -100,3 +101,10 @@ pub fn State.agree(edit self, id: PolicyId, agreed: Terms) {
 }
 
 pub fn State.terms_of(self, id: PolicyId) -> Terms { @policies.get(id) else fail Rejection.missing }
+
+// ## Results
+
+pub fn State.evidence(self, id: PolicyId) -> Evidence {
+  agreed = @terms_of(id)
+  Evidence { agreed, own: @measures_of(agreed.gauge, agreed.first_day, agreed.last_day()) }
+}
