@@ -4,6 +4,7 @@ import server/rules
 import server/store
 import ./names { PolicyId }
 import ./protocol { Request }
+import ./record
 import ./rejection { Rejection }
 import ./report
 import ./results { Assessment, Evidence }
@@ -31,7 +32,8 @@ pub fn run(request: Request, user: Str) -> Text {
     :terms(id) => "OK {terms_text.write(database.state().terms_of(id))}"
     :rain(id) => {
       Evidence { agreed, own } = evidence_for(id)
-      report.listing(report.rain_lines(agreed, agreed.gauge, own))
+      entries = record.lay_out(agreed.first_day - 1, agreed.last_day(), agreed.gauge, own)
+      report.listing(entries.map(report.rain_line))
     }
     :result(id) => {
       evidence = evidence_for(id)

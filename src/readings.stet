@@ -7,6 +7,9 @@ pub type Day = time.DayNumber
 // Rain is counted in tenths of a millimeter. The limit is 100 km, which no gauge will see.
 pub const max_rain = 1_000_000_000
 pub type Rain = Int where 0 <= it <= max_rain
+pub type Millimeters = Decimal(1)
+
+pub fn rain_text(rain: Rain) -> Text { Millimeters.units(rain).text() }
 
 // A gauge picks a new number each time that its counter restarts.
 pub type Boot = Int where 0 <= it

@@ -1,11 +1,10 @@
 // Writes what staff read about a village's season.
 import time
-import ./names { GaugeName }
 import ./rainfall { Range }
-import ./readings { Measure }
+import ./readings { rain_text }
+import ./record { Entry }
 import ./results { Assessment }
 import ./terms { Terms }
-import ./terms_text { rain_text }
 
 pub fn listing(lines: [Text]) -> Text {
   var reply = "OK {lines.size}"
@@ -34,18 +33,15 @@ pub fn summary(assessment: Assessment) -> Text {
   }
 }
 
-// Every day of the season is on exactly one line. A total is never cut at the season's edge, so the
-// first line may begin before it, and the last may end after it.
-pub fn rain_lines(agreed: Terms, gauge: GaugeName, measures: [Measure]) -> List<Text> {
-  var lines = List<Text>(), next_day: Int = agreed.first_day
-  for measure in measures {
-    if next_day <= measure.after { lines.push("{dates(next_day, measure.after)} unknown") }
-    lines.push("{dates(measure.after + 1, measure.through)} {rain_text(measure.rain)} {gauge}")
-    next_day = measure.through + 1
+pub fn rain_line(entry: Entry) -> Text {
+  amount = match entry {
+    :unknown(_, _) => "unknown"
+    :measured(measure, gauge, none) => "{rain_text(measure.rain)} {gauge}"
+    :measured(measure, gauge, some(backup)) =>
+      "{rain_text(measure.rain)} {gauge} shared-by {backup}"
   }
 
-  if next_day <= agreed.last_day() { lines.push("{dates(next_day, agreed.last_day())} unknown") }
-  lines
+  "{dates(entry.after() + 1, entry.through())} {amount}"
 }
 
 fn dates(first: Int, last: Int) -> Text {

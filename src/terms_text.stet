@@ -1,12 +1,8 @@
 // Reads and writes terms as staff give them. README.md explains each field.
 import time
 import ./names { GaugeName, StageName }
-import ./readings { Day, Rain }
+import ./readings { Day, Millimeters, rain_text }
 import ./terms { Cover, Days, Percent, Planting, Stage, Terms, Threshold }
-
-type Millimeters = Decimal(1)
-
-pub fn rain_text(rain: Rain) -> Text { Millimeters.units(rain).text() }
 
 pub fn write(agreed: Terms) -> Text {
   Cover { planting, no_start_relief, wet_day, stages } = agreed.cover
