@@ -4,7 +4,7 @@ import server/rules
 import server/store
 import ./names { PolicyId }
 import ./protocol { Request }
-import ./record
+import ./readings
 import ./rejection { Rejection }
 import ./report
 import ./results { Assessment, Evidence }
@@ -30,11 +30,7 @@ pub fn run(request: Request, user: Str) -> Text {
       "OK"
     }
     :terms(id) => "OK {terms_text.write(database.state().terms_of(id))}"
-    :rain(id) => {
-      Evidence { agreed, own } = evidence_for(id)
-      entries = record.lay_out(agreed.first_day - 1, agreed.last_day(), agreed.gauge, own)
-      report.listing(entries.map(report.rain_line))
-    }
+    :rain(id) => report.listing(assess(evidence_for(id)).entries.map(report.rain_line))
     :result(id) => {
       evidence = evidence_for(id)
       report.listing(report.result_lines(evidence.agreed, assess(evidence)))
@@ -43,7 +39,17 @@ pub fn run(request: Request, user: Str) -> Text {
 }
 
 fn evidence_for(id: PolicyId) -> Evidence {
+  close_if_due(id)
   store.read_state(database.state(), state => state.evidence(id))
+}
+
+fn close_if_due(id: PolicyId) {
+  today = readings.day_at(Clock.now())
+  if not database.state().is_due_to_close(id, today) { return }
+  database.change(rules.no_caller(), (state, tx) => {
+    tx.allow_when_full()
+    state.close_if_due(id, today)
+  })
 }
 
 // A season that's mostly gaps takes a while, so this leaves the core free for the gauges.

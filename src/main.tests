@@ -244,7 +244,7 @@ test "terms need known gauges, and can't be changed once they're agreed" {
 // ## Rain
 
 // Each reading is "MONTH-DAY BOOT TOTAL".
-fn report_all(gauge: Str, readings: [Str]) {
+fn report_all(gauge: Str, readings: [Text]) {
   for reading in readings { expect report(gauge, "2026-{reading}").starts_with("OK") }
 }
 
@@ -336,5 +336,99 @@ test "villages that share a gauge are each judged by their own terms" {
     report_all("a", ["02-28 1 0", "03-01 1 200", "03-11 1 200"])
     expect list("RESULT long kitui")[0] == "final relief 80%"
     expect list("RESULT long mutomo")[0] == "final relief 100%"
+  })
+}
+
+// ## Backups
+
+// The season starts on March 1, and then a reset hides the whole first stage.
+const outage: List<Text> = [
+  "02-28 1 0", "03-01 1 250", "03-05 2 0", "03-07 2 0", "03-08 2 900", "03-09 2 900",
+]
+
+// Gauges that saw that stage dry, and wet.
+const dry_days: List<Text> = ["03-01 1 0", "03-05 1 0"]
+const wet_days: List<Text> = ["03-01 1 0", "03-02 1 0", "03-03 1 50", "03-05 1 50", "03-10 1 50"]
+
+fn summary_of(village: Str) -> Text { list("RESULT long {village}")[0] }
+
+test "backups are turned to after the cutoff, in order, and only until the result is final" {
+  with_server(() => {
+    agree("kitui", "a,silent,b,c")
+    report_all("a", outage)
+    report_all("b", dry_days)
+    report_all("c", wet_days)
+
+    set_date("2026-05-31")
+    expect summary_of("kitui") == "open best 0% worst 30%"
+    set_date("2026-06-01")
+    expect summary_of("kitui") == "final relief 30%"
+    expect list("RAIN long kitui") == [
+      "2026-03-01 25.0 a",
+      "2026-03-02..2026-03-05 0.0 b",
+      "2026-03-06..2026-03-07 0.0 a",
+      "2026-03-08 90.0 a",
+      "2026-03-09 0.0 a",
+      "2026-03-10..2026-03-11 unknown",
+    ]
+  })
+}
+
+test "a backup shares out a total, even one that crosses the season's edge" {
+  with_server(() => {
+    agree("kitui", "a,b")
+    report_all("a", ["02-26 1 0", "03-03 1 400"])
+    report_all("b", ["02-26 1 0", "02-27 1 30", "02-28 1 30", "03-03 1 40"])
+    set_date("2026-06-01")
+    expect list("RAIN long kitui") == [
+      "2026-02-27 30.0 a shared-by b",
+      "2026-02-28 0.0 a shared-by b",
+      "2026-03-01..2026-03-03 10.0 a shared-by b",
+      "2026-03-04..2026-03-11 unknown",
+    ]
+    expect summary_of("kitui") == "final relief 100%"
+  })
+}
+
+test "a reading counts on the day of the cutoff, and not after it" {
+  with_server(() => {
+    agree("kitui", "a")
+    report_all("a", ["02-28 1 0"])
+    (date, expected) =
+      each(("2026-05-31", "final relief 100%"), ("2026-06-01", "undecided best 0% worst 100%"))
+    set_date(date)
+    report_all("a", ["03-03 1 0"])
+    set_date("2026-06-02")
+    expect summary_of("kitui") == expected
+  })
+}
+
+test "a result that rests on a backup survives late readings, a restart and a clock set back" {
+  with_server(() => {
+    agree("kitui", "a,b")
+    report_all("a", outage)
+    report_all("b", dry_days)
+    set_date("2026-06-01")
+    expect summary_of("kitui") == "final relief 30%"
+
+    power_loss()
+    start([])
+    set_date(each("2026-05-01", "2026-06-02"))
+    report_all("a", ["03-02 1 250", "03-03 1 300"])
+    expect summary_of("kitui") == "final relief 30%"
+  })
+}
+
+test "whatever fails as a season closes, a result that was read as final stays so" {
+  with_server(() => {
+    agree("kitui", "a,b")
+    report_all("a", ["02-28 1 0"])
+    report_all("b", ["02-28 1 0", "03-03 1 0"])
+    set_date("2026-06-01")
+    first = simulate(() => ask("RESULT long kitui"))
+
+    set_date("2026-05-01")
+    report_all("a", ["03-01 1 900"])
+    if first.contains("final") { expect ask("RESULT long kitui") == first }
   })
 }

@@ -29,7 +29,7 @@ pub fn summary(assessment: Assessment) -> Text {
   Range { least, most } = assessment.outlook.relief
   match assessment.status {
     :final => "final relief {least}%"
-    :open => "{assessment.status.name} best {least}% worst {most}%"
+    :open | :undecided => "{assessment.status.name} best {least}% worst {most}%"
   }
 }
 

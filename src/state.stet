@@ -4,7 +4,7 @@ import server/store
 import ./names { GaugeName, PolicyId }
 import ./readings { Day, Measure, Reading }
 import ./rejection { Rejection }
-import ./results { Evidence }
+import ./results { Backup, Evidence }
 import ./terms { Terms }
 
 // The secret that a gauge signs its readings with.
@@ -12,12 +12,19 @@ pub type GaugeKey = Text where 32 <= it.size <= 128 and it.bytes.all(c => c is '
 
 data Gauge { key: GaugeKey }
 
-data SavedReading { reading: Reading, received: Day }
+// Readings are numbered from 1 as they arrive, across all gauges.
+data SavedReading { reading: Reading, received: Day, number: Int }
+
+// Saved when a season is first read after its cutoff. Going by the date alone, a clock that was set
+// back could reopen the season, and change a result that was final.
+data Closing { last_reading: Int }
 
 pub type State {
   gauges: store.Table<GaugeName, Gauge> = store.Table(),
   readings: store.Table<(GaugeName, Day), SavedReading, store.OnDisk> = store.Table(),
+  last_reading: Int = 0,
   policies: store.Table<PolicyId, Terms> = store.Table(),
+  closings: store.Table<PolicyId, Closing> = store.Table(),
 }
 
 pub State is store.Tables
@@ -35,6 +42,9 @@ pub State is saved_state.Stored {
 
     terms_are_fixed = after.policies.all_old_rows(before.policies, _ => false)
     tx.guard_rule("terms are never changed or removed", terms_are_fixed)
+
+    closings_are_fixed = after.closings.all_old_rows(before.closings, _ => false)
+    tx.guard_rule("a closed season is never reopened", closings_are_fixed)
   }
 }
 
@@ -70,23 +80,12 @@ pub fn State.add_reading(edit self, gauge: GaugeName, reading: Reading, today: D
     if not readings.fits_between(before.reading, reading, after.reading) { fail Rejection.conflict }
   }
 
-  @readings.insert((gauge, reading.day), SavedReading { reading, received: today })
-}
-
-// Returns the gauge's measures that cover any of the days from `first` through `last`.
-fn State.measures_of(self, gauge: GaugeName, first: Day, last: Day) -> List<Measure> {
-  var found = List<Reading>()
-  for row in @readings.all().under(gauge).before((gauge, first)).reversed().limit(1) {
-    found.push(row.value().reading)
-  }
-
-  for row in @readings.all().under(gauge).from((gauge, first)) {
-    reading = row.value().reading
-    found.push(reading)
-    if reading.day >= last { break }
-  }
-
-  readings.measures(found)
+  @last_reading += 1
+  @readings.insert((gauge, reading.day), SavedReading {
+    reading,
+    received: today,
+    number: @last_reading,
+  })
 }
 
 // ## Terms
@@ -104,7 +103,65 @@ pub fn State.terms_of(self, id: PolicyId) -> Terms { @policies.get(id) else fail
 
 // ## Results
 
+pub fn State.is_due_to_close(self, id: PolicyId, today: Day) -> Bool {
+  today > @terms_of(id).cutoff and not @closings.has(id)
+}
+
+pub fn State.close_if_due(edit self, id: PolicyId, today: Day) {
+  if @is_due_to_close(id, today) {
+    @closings.insert(id, Closing { last_reading: @last_reading })
+  }
+}
+
 pub fn State.evidence(self, id: PolicyId) -> Evidence {
   agreed = @terms_of(id)
-  Evidence { agreed, own: @measures_of(agreed.gauge, agreed.first_day, agreed.last_day()) }
+  closing = @closings.get(id)
+  deadline = Deadline { day: agreed.cutoff, last_reading: closing?.last_reading else @last_reading }
+  own = @measures_of(agreed.gauge, agreed.first_day, agreed.last_day(), deadline)
+
+  // To share a total that crosses the season's edge, a backup has to cover all of that total's
+  // days.
+  var first = agreed.first_day, last = agreed.last_day()
+  for measure in own {
+    first = min(first, measure.after + 1)
+    last = max(last, measure.through)
+  }
+
+  backups = agreed.backups.map(gauge => {
+    Backup { gauge, measures: @measures_of(gauge, first, last, deadline) }
+  })
+
+  Evidence { agreed, own, backups, is_closed: closing is not none }
+}
+
+// Which readings count for a season.
+data Deadline { day: Day, last_reading: Int }
+
+fn Deadline.admits(self, saved: SavedReading) -> Bool {
+  saved.received <= @day and saved.number <= @last_reading
+}
+
+// Returns the gauge's measures that cover any of the days from `first` through `last`.
+fn State.measures_of(
+  self,
+  gauge: GaugeName,
+  first: Day,
+  last: Day,
+  deadline: Deadline,
+) -> List<Measure> {
+  var found = List<Reading>()
+  for row in @readings.all().under(gauge).before((gauge, first)).reversed() {
+    if not deadline.admits(row.value()) { continue }
+    found.push(row.value().reading)
+    break
+  }
+
+  for row in @readings.all().from((gauge, first)).before((gauge, deadline.day)) {
+    saved = row.value()
+    if not deadline.admits(saved) { continue }
+    found.push(saved.reading)
+    if saved.reading.day >= last { break }
+  }
+
+  readings.measures(found)
 }
