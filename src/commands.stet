@@ -7,9 +7,11 @@ import ./protocol { Request }
 import ./readings
 import ./rejection { Rejection }
 import ./report
-import ./results { Assessment, Evidence }
+import ./results { Assessment }
 import ./state { database }
 import ./terms_text
+
+const villages_per_page = 100
 
 // Returns the reply. `user` is who signed in, for the log.
 pub fn run(request: Request, user: Str) -> Text {
@@ -30,29 +32,34 @@ pub fn run(request: Request, user: Str) -> Text {
       "OK"
     }
     :terms(id) => "OK {terms_text.write(database.state().terms_of(id))}"
-    :rain(id) => report.listing(assess(evidence_for(id)).entries.map(report.rain_line))
+    :rain(id) => {
+      close_if_due([id])
+      report.listing(assess(id).entries.map(report.rain_line))
+    }
     :result(id) => {
-      evidence = evidence_for(id)
-      report.listing(report.result_lines(evidence.agreed, assess(evidence)))
+      close_if_due([id])
+      report.listing(report.result_lines(database.state().terms_of(id), assess(id)))
+    }
+    :results(season, after) => {
+      ids = database.state().policies_in(season, after else "", villages_per_page)
+      close_if_due(ids)
+      report.listing(ids.map(id => "{id.1} {report.summary(assess(id))}"))
     }
   }
 }
 
-fn evidence_for(id: PolicyId) -> Evidence {
-  close_if_due(id)
-  store.read_state(database.state(), state => state.evidence(id))
-}
-
-fn close_if_due(id: PolicyId) {
+fn close_if_due(ids: [PolicyId]) {
   today = readings.day_at(Clock.now())
-  if not database.state().is_due_to_close(id, today) { return }
+  if not ids.any(id => database.state().is_due_to_close(id, today)) { return }
   database.change(rules.no_caller(), (state, tx) => {
     tx.allow_when_full()
-    state.close_if_due(id, today)
+    for id in ids { state.close_if_due(id, today) }
   })
 }
 
-// A season that's mostly gaps takes a while, so this leaves the core free for the gauges.
-fn assess(evidence: Evidence) -> Assessment {
+fn assess(id: PolicyId) -> Assessment {
+  evidence = store.read_state(database.state(), state => state.evidence(id))
+
+  // A season that's mostly gaps takes a while, so this leaves the core free for the gauges.
   cores.compute(() => results.assess(evidence)) else fail Rejection.busy
 }

@@ -432,3 +432,21 @@ test "whatever fails as a season closes, a result that was read as final stays s
     if first.contains("final") { expect ask("RESULT long kitui") == first }
   })
 }
+
+// ## Listing a season
+
+test "a season's villages are listed by name, each with its result" {
+  with_server(() => {
+    expect list("RESULTS long").is_empty()
+    agree("mutomo", "a,b")
+    agree("kitui", "a")
+    expect ask("AGREE long-2 ikutha {beans("a")}") == "OK"
+    report_all("a", outage)
+    report_all("b", wet_days)
+
+    set_date("2026-06-01")
+    expect list("RESULTS long") == ["kitui undecided best 0% worst 30%", "mutomo final relief 0%"]
+    expect list("RESULTS long kitui") == ["mutomo final relief 0%"]
+    expect list("RESULTS long mutomo").is_empty()
+  })
+}

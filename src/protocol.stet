@@ -12,6 +12,7 @@ pub type Request =
   | terms(id: PolicyId)
   | rain(id: PolicyId)
   | result(id: PolicyId)
+  | results(season: SeasonName, after: VillageName?)
 
 pub fn parse(line: [u8]) -> Request {
   text = line.utf8() else fail Rejection.unknown
@@ -38,6 +39,11 @@ fn parse_arguments(command: Str, arguments: [Str]) -> Request? {
     "TERMS" => :terms(try parse_id(arguments))
     "RAIN" => :rain(try parse_id(arguments))
     "RESULT" => :result(try parse_id(arguments))
+    "RESULTS" => match arguments {
+      [season] => :results(try SeasonName.of(season), none)
+      [season, after] => :results(try SeasonName.of(season), try VillageName.of(after))
+      else => none
+    }
     else => fail Rejection.unknown
   }
 }

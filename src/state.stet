@@ -1,7 +1,7 @@
 // The stored data, and the rules that every change to it has to follow.
 import server/saved_state
 import server/store
-import ./names { GaugeName, PolicyId }
+import ./names { GaugeName, PolicyId, SeasonName }
 import ./readings { Day, Measure, Reading }
 import ./rejection { Rejection }
 import ./results { Backup, Evidence }
@@ -100,6 +100,11 @@ pub fn State.agree(edit self, id: PolicyId, agreed: Terms) {
 }
 
 pub fn State.terms_of(self, id: PolicyId) -> Terms { @policies.get(id) else fail Rejection.missing }
+
+// Returns the first `limit` villages whose names sort after `after`.
+pub fn State.policies_in(self, season: SeasonName, after: Str, limit: Size) -> List<PolicyId> {
+  @policies.all().under(season).after((season, after)).limit(limit).keys()
+}
 
 // ## Results
 
