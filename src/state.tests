@@ -1,0 +1,99 @@
+import random
+import ./outlook { Outlook }
+import ./results
+import ./terms_text
+
+const id: PolicyId = ("long", "kitui")
+const key: GaugeKey = "0123456789abcdef0123456789abcdef"
+
+// The season is days 4 to 17, and the cutoff is day 30.
+const fields = "gauges=own,near,far sowing=1970-01-05..1970-01-08 start=2/2 no-start=100 wet=1 "
+  + "stages=sprouting:5:3:30,flowering:5:2:50 cutoff=1970-01-31"
+
+fn state_with_terms() -> State {
+  agreed = terms_text.parse(fields.words().list()) else panic("they're valid")
+  var state = State {}
+  for gauge in agreed.gauges() { state.add_gauge(gauge, key) }
+  state.agree(id, agreed)
+  state
+}
+
+// What a gauge counts over 22 days, with a reset to any total now and then.
+fn readings_of_a_gauge(edit rng: random.Rng) -> List<Reading> {
+  var found = List<Reading>(), boot = 0, total = 0
+  for day in 0..22 {
+    total += rng.below(2) * rng.below(30)
+    if rng.below(15) == 0 {
+      boot += 1
+      total = rng.below(200)
+    }
+
+    found.push(Reading { day, boot, total })
+  }
+
+  found
+}
+
+fn is_within(inner: Outlook, outer: Outlook) -> Bool {
+  outer.relief.widened(inner.relief) == outer.relief
+    and inner.start_days.all(day => outer.start_days.has(day))
+    and (outer.may_not_start or not inner.may_not_start)
+}
+
+test "whichever readings arrive, in any order, what's possible only narrows" {
+  set_time_limit(120s)
+  var rng = random.new(1), decided_by_backups = 0
+  for _ in 0..300 {
+    var sent = List<(GaugeName, Reading)>()
+    for gauge in state_with_terms().terms_of(id).gauges() {
+      for reading in readings_of_a_gauge(edit rng) { sent.push((gauge, reading)) }
+    }
+
+    rng.shuffle(edit sent)
+    closes_at = rng.below(sent.size)
+    var state = state_with_terms(), previous = results.assess(state.evidence(id))
+    for at, (gauge, reading) in sent {
+      if at == closes_at { state.close_if_due(id, 31) }
+      state.add_reading(gauge, reading, 30)  // An honest reading is never refused.
+      current = results.assess(state.evidence(id))
+      expect is_within(current.outlook, previous.outlook)
+      if at > closes_at { expect current == previous }
+      if at == closes_at and current.status is :final and previous.status is :open {
+        decided_by_backups += 1
+      }
+
+      previous = current
+    }
+  }
+
+  expect decided_by_backups > 20
+}
+
+// ## The rules on every change
+
+// Returns whether the rules allow this edit to a closed season that has one reading.
+fn is_allowed(make_edit: fn(edit State) fails Rejection) -> Bool {
+  var before = state_with_terms()
+  before.add_reading("own", Reading { day: 5, boot: 0, total: 0 }, 6)
+  before.close_if_due(id, 31)
+
+  var after = copy before, tx = saved_state.fake_tx("", Moment.epoch())
+  make_edit(edit after)
+  saved_state.run_rules(before, after, edit tx)
+  tx.broken_rule is none
+}
+
+test "what a result rests on can be added to, but not changed or removed" {
+  expect is_allowed(state => state.add_reading("own", Reading { day: 6, boot: 0, total: 0 }, 7))
+  expect not is_allowed(state => state.gauges.remove("own"))
+  expect not is_allowed(state => state.readings.remove(("own", 5)))
+  expect not is_allowed(state => {
+    _ = state.readings.update(("own", 5), row => { row.received = 9 })
+  })
+
+  expect not is_allowed(state => {
+    _ = state.policies.update(id, row => { row.cutoff = 99 })
+  })
+
+  expect not is_allowed(state => state.closings.remove(id))
+}
