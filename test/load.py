@@ -1,0 +1,146 @@
+#!/usr/bin/env python3
+"""Runs the built server on real sockets, with a season for many villages and the largest terms."""
+import hmac
+import os
+import socket
+import subprocess
+import time
+from datetime import date, timedelta
+
+HOST, PORT = "127.0.0.1", int(os.environ["PORT"])
+TOKEN = "0123456789abcdef0123456789abcdef"
+VILLAGES = 250
+FIRST_DAY = date(2020, 3, 1)
+
+
+def start_server():
+    address = f"{HOST}:{PORT}"
+    server = subprocess.Popen(
+        [os.environ["PROGRAM"], "--listen", address, "--gauges", address],
+        env={**os.environ, "STAFF_TOKENS": f"test:{TOKEN}", "DATA": "data"},
+        stdout=subprocess.PIPE,
+    )
+    assert server.stdout.readline().startswith(b"listening")
+    return server
+
+
+class Staff:
+    def __init__(self):
+        self.stream = socket.create_connection((HOST, PORT), timeout=120).makefile("rw")
+        assert self.ask(f"AUTH {TOKEN}") == "OK"
+
+    def ask(self, request):
+        print(request, file=self.stream, flush=True)
+        return self.stream.readline().strip()
+
+    def list(self, request):
+        count = int(self.ask(request).removeprefix("OK "))
+        return [self.stream.readline().strip() for _ in range(count)]
+
+    def add_gauge(self, gauge):
+        assert self.ask(f"GAUGE {gauge} {key_of(gauge)}") == "OK"
+
+
+def key_of(gauge):
+    return gauge.ljust(32, "#")
+
+
+def day(number):
+    return FIRST_DAY + timedelta(number)
+
+
+def report(gauge, totals):
+    """Sends the total for each numbered day, in bursts, until each is acknowledged."""
+    waiting = {str(day(number)): total for number, total in totals.items()}
+    deadline = time.monotonic() + 120
+    with socket.socket(type=socket.SOCK_DGRAM) as link:
+        link.connect((HOST, PORT))
+        link.settimeout(1)
+        while waiting:
+            assert time.monotonic() < deadline
+            burst = list(waiting.items())[:100]
+            for when, total in burst:
+                body = f"{gauge} {when} 1 {total}"
+                signature = hmac.new(key_of(gauge).encode(), body.encode(), "sha256").hexdigest()
+                link.send(f"{body} {signature}".encode())
+            try:
+                for _ in burst:
+                    word, when = link.recv(512).decode().split()
+                    assert word == "OK"
+                    waiting.pop(when, None)
+            except TimeoutError:
+                pass
+
+
+def load_villages(staff):
+    """It rains 25 mm every fifth day, but odd villages get none after day 50."""
+    for number in range(VILLAGES):
+        name = f"v{number:03}"
+        staff.add_gauge(name)
+        terms = (
+            f"gauges={name} sowing={day(0)}..{day(45)} start=20/3 no-start=100 wet=2.5 "
+            "stages=sprouting:20:10:30,growing:30:30:0,flowering:25:8:70 cutoff=9999-12-31"
+        )
+        assert staff.ask(f"AGREE long {name} {terms}") == "OK"
+        last_rain = 50 if number % 2 else 120
+        report(name, {n: 250 * (min(n, last_rain) // 5 + 1) for n in range(-1, 121)})
+
+
+def check_villages(staff):
+    lines, after = [], ""
+    while page := staff.list(f"RESULTS long {after}"):
+        assert len(page) <= 100
+        lines += page
+        after = page[-1].split()[0]
+    assert lines == [f"v{n:03} final relief {70 * (n % 2)}%" for n in range(VILLAGES)]
+
+
+def check_largest_terms(staff):
+    """Every limit is at its highest, and each gauge's gaps leave every start day possible."""
+    stages = ",".join(f"s{n}:180:90:12" for n in range(8))
+    backups = [f"backup{n}" for n in range(8)]
+    for backup in backups:
+        staff.add_gauge(backup)
+    gauges = {
+        "silent": {},
+        "one-total": {-1: 0, 1619: 1_000_000_000},
+        "long-gaps": {n: 30 * (n + 1) for n in range(-1, 1620, 85)},
+        "short-gaps": {n: 15 * (n + 1) for n in range(-1, 1620, 2)},
+    }
+    for gauge, totals in gauges.items():
+        staff.add_gauge(gauge)
+        report(gauge, totals)
+        terms = (
+            f"gauges={gauge},{','.join(backups)} sowing={day(0)}..{day(179)} start=5/3 "
+            f"no-start=100 wet=2.5 stages={stages} cutoff=9999-12-31"
+        )
+        assert staff.ask(f"AGREE largest {gauge} {terms}") == "OK"
+        assert len(timed(gauge, staff.list, f"RESULT largest {gauge}")) == 10
+        assert staff.list(f"RAIN largest {gauge}")
+
+    # This season is past its cutoff, so every backup is tried.
+    terms = terms.replace("9999-12-31", str(day(1620)))
+    assert staff.ask(f"AGREE largest closed {terms}") == "OK"
+    result = timed("closed", staff.list, "RESULT largest closed")
+    assert result[0] == "undecided best 0% worst 100%"
+
+
+def timed(label, step, *arguments):
+    began = time.monotonic()
+    result = step(*arguments)
+    print(f"{label}: {time.monotonic() - began:.2f} s")
+    return result
+
+
+server = start_server()
+try:
+    timed("loading", load_villages, Staff())
+    server.kill()
+    server.wait()
+    server = start_server()
+    timed("listing", check_villages, Staff())
+    check_largest_terms(Staff())
+    server.terminate()
+    assert server.wait(30) == 0
+finally:
+    server.kill()
