@@ -55,6 +55,8 @@ fn least_relief(
   first: Size,
   spare: Int,
 ) -> Int {
+  claim terminates
+
   stage = stages.first() else return 0
   period = Period { first, end: first + stage.days, wet_day }
   unspent = spells.keep_spare(known, period, spare)
@@ -72,6 +74,8 @@ fn most_relief(
   first: Size,
   owed: Int,
 ) -> Int {
+  claim terminates
+
   stage = stages.first() else return 0
   period = Period { first, end: first + stage.days, wet_day }
   if_spared = most_relief(known, wet_day, stages[1..], period.end, 0)

@@ -1,7 +1,4 @@
 // What's known of a season's rain. Days are counted from the first day of the sowing window.
-//
-// Claims describe what really fell as `totals`: the running total at the start of each day, and
-// then at the end of the last, as a gauge that never failed would have counted it.
 import ./readings { Day, Measure }
 
 // This stands for "any amount". It's far more than the most that readings can add up to.
@@ -48,4 +45,13 @@ fn stretch_at(measures: [Measure], first_day: Day, days: Size, day: Size) -> Str
   end = measure.through + 1 - first_day
   least = if first < 0 or end > days { 0 } else { measure.rain }
   Stretch { first: max(first, 0), end: min(end, days), rain: Range { least, most: measure.rain } }
+}
+
+pub proof fn stretch_covers_its_days(known: Rainfall, day: Int, earlier: Int) {
+  require 0 <= day < known.days.size
+  decreases day
+
+  claim if known.days[day].first <= earlier <= day { known.days[earlier] == known.days[day] }
+
+  if known.days[day].first <= earlier < day { stretch_covers_its_days(known, day - 1, earlier) }
 }

@@ -5,6 +5,7 @@
 // as it ends.
 import ./rainfall { Rainfall }
 import ./terms { Threshold }
+import ./truth { has_spell, is_dry, is_possible, yet_to_fall }
 
 // The days in `first..end`. One that has less rain than `wet_day` is dry.
 pub data Period { first: Size, end: Size, wet_day: Threshold } where first < end
@@ -14,8 +15,22 @@ pub data Period { first: Size, end: Size, wet_day: Threshold } where first < end
 pub fn make_spell(known: Rainfall, period: Period, spell: Size, owed: Int) -> Int? {
   require spell >= 1 and period.end <= known.days.size
 
+  claim every totals: List<Int> {
+    if is_possible(totals, known)
+        and owed <= yet_to_fall(totals, known, period.first)
+        and has_spell(totals, period.wet_day, period.first, period.end, spell) {
+      result is some(left) and left <= yet_to_fall(totals, known, period.end)
+    }
+  }
+
   // Any day outside the spell can take all that its stretch owes, so the earliest spell is best.
   for first in period.first..period.end - spell + 1 {
+    invariant every totals: List<Int> {
+      if is_possible(totals, known) and owed <= yet_to_fall(totals, known, period.first) {
+        every from in period.first..first { not is_dry(totals, period.wet_day, from, from + spell) }
+      }
+    }
+
     run = Period { ..period, first, end: first + spell }
     left = keep_dry(known, run, if first == period.first { owed } else { 0 }) else continue
     return if run.end == period.end { left } else { 0 }
@@ -29,8 +44,24 @@ pub fn make_spell(known: Rainfall, period: Period, spell: Size, owed: Int) -> In
 fn keep_dry(known: Rainfall, run: Period, owed: Int) -> Int? {
   require run.end <= known.days.size
 
+  claim every totals: List<Int> {
+    if is_possible(totals, known)
+        and owed <= yet_to_fall(totals, known, run.first)
+        and is_dry(totals, run.wet_day, run.first, run.end) {
+      result is some(left) and left <= yet_to_fall(totals, known, run.end)
+    }
+  }
+
   var left = owed
   for day in run.first..run.end {
+    invariant every totals: List<Int> {
+      if is_possible(totals, known)
+          and owed <= yet_to_fall(totals, known, run.first)
+          and is_dry(totals, run.wet_day, run.first, run.end) {
+        left <= yet_to_fall(totals, known, day)
+      }
+    }
+
     stretch = known.days[day]
     if stretch.first == day { left = stretch.rain.least }
     left = max(left - (run.wet_day - 1), 0)
@@ -45,10 +76,29 @@ fn keep_dry(known: Rainfall, run: Period, owed: Int) -> Int? {
 pub fn avoid_spell(known: Rainfall, period: Period, spell: Size, spare: Int) -> Int? {
   require spell >= 1 and period.end <= known.days.size
 
+  claim every totals: List<Int> {
+    if escapes(totals, known, period, spell, spare) {
+      result is some(left) and yet_to_fall(totals, known, period.end) <= left
+    }
+  }
+
   // Rain does the most good as late as possible: on the day that would complete a spell, or on
   // the last day that its stretch allows.
   var left = spare, dry_since = period.first
   for day in period.first..period.end {
+    invariant period.first <= dry_since <= day < dry_since + spell
+
+    // Any rainfall that escapes has used as much rain as this search. If it has been wet more
+    // lately, then it has used a wet day's worth more, from a stretch that hasn't ended.
+    invariant every totals: List<Int> {
+      if escapes(totals, known, period, spell, spare) {
+        yet_to_fall(totals, known, day) <= left
+          and (is_dry(totals, period.wet_day, dry_since, day)
+            or (yet_to_fall(totals, known, day) <= left - period.wet_day
+              and known.days[day - 1].end > day))
+      }
+    }
+
     stretch = known.days[day]
     if stretch.first == day { left = stretch.rain.most }
     completes_spell = day + 1 - dry_since == spell
@@ -63,10 +113,23 @@ pub fn avoid_spell(known: Rainfall, period: Period, spell: Size, spare: Int) -> 
   left
 }
 
+spec fn escapes(totals: [Int], known: Rainfall, period: Period, spell: Int, spare: Int) -> Bool {
+  is_possible(totals, known)
+    and yet_to_fall(totals, known, period.first) <= spare
+    and not has_spell(totals, period.wet_day, period.first, period.end, spell)
+}
+
 // Returns the most that can be spare after the period, which is when it used none.
 pub fn keep_spare(known: Rainfall, period: Period, spare: Int) -> Int {
   require period.end <= known.days.size
 
+  claim every totals: List<Int> {
+    if is_possible(totals, known) and yet_to_fall(totals, known, period.first) <= spare {
+      yet_to_fall(totals, known, period.end) <= result
+    }
+  }
+
   last = known.days[period.end - 1]
+  proof rainfall.stretch_covers_its_days(known, period.end - 1, period.first - 1)
   if last.first >= period.first { last.rain.most } else { spare }
 }

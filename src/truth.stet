@@ -1,0 +1,39 @@
+// What the terms would grant if every day's rain were known. Claims compare the server's answers
+// with this, and none of it is built into the program.
+//
+// `totals` is what really fell: the running total at the start of each day, as a gauge that never
+// failed would have counted it. Days are counted from the first day of the sowing window.
+import ./rainfall { endless, Rainfall }
+
+// The rain on the days in `first..end`.
+pub spec fn fell(totals: [Int], first: Int, end: Int) -> Int {
+  (totals.get(end) else 0) - (totals.get(first) else 0)
+}
+
+pub spec fn never_falls(totals: [Int], days: Int) -> Bool {
+  every first in 0..=days {
+    every end in first..=days { 0 <= fell(totals, first, end) <= endless }
+  }
+}
+
+// Whether this rain agrees with all that's known.
+pub spec fn is_possible(totals: [Int], known: Rainfall) -> Bool {
+  never_falls(totals, known.days.size) and every stretch in known.days {
+    stretch.rain.least <= fell(totals, stretch.first, stretch.end) <= stretch.rain.most
+  }
+}
+
+// The rain that's yet to fall, as `day` begins, in the stretch that the day before was in.
+pub spec fn yet_to_fall(totals: [Int], known: Rainfall, day: Int) -> Int {
+  if 1 <= day <= known.days.size { fell(totals, day, known.days[day - 1].end) } else { 0 }
+}
+
+// ## Dry spells
+
+pub spec fn is_dry(totals: [Int], wet_day: Int, first: Int, end: Int) -> Bool {
+  every day in first..end { fell(totals, day, day + 1) < wet_day }
+}
+
+pub spec fn has_spell(totals: [Int], wet_day: Int, first: Int, end: Int, spell: Int) -> Bool {
+  any from in first..=end - spell { is_dry(totals, wet_day, from, from + spell) }
+}
