@@ -60,6 +60,8 @@ fn least_relief(
   stage = stages.first() else return 0
   period = Period { first, end: first + stage.days, wet_day }
   unspent = spells.keep_spare(known, period, spare)
+
+  // allow(deep-input): it goes one level deeper for each stage, and there are at most eight.
   if_failed = stage.relief + least_relief(known, wet_day, stages[1..], period.end, unspent)
   left = spells.avoid_spell(known, period, stage.spell, spare) else return if_failed
   min(if_failed, least_relief(known, wet_day, stages[1..], period.end, left))
@@ -78,6 +80,8 @@ fn most_relief(
 
   stage = stages.first() else return 0
   period = Period { first, end: first + stage.days, wet_day }
+
+  // allow(deep-input): it goes one level deeper for each stage, and there are at most eight.
   if_spared = most_relief(known, wet_day, stages[1..], period.end, 0)
   left = spells.make_spell(known, period, stage.spell, owed) else return if_spared
   if left == 0 { return stage.relief + if_spared }

@@ -2,6 +2,7 @@
 import ./bounds { Bounds }
 import ./rainfall { Rainfall, Range }
 import ./terms { Planting }
+import ./truth { is_possible, is_waiting, starts_on, yet_to_fall }
 
 // `left` is how much of the rain in the start day's stretch can still fall after that day. Rain
 // that was needed to start the season can't also break a dry spell.
@@ -9,12 +10,48 @@ pub data Start { day: Size, left: Range }
 
 pub data Starts { possible: List<Start>, may_not_start: Bool }
 
+pub spec fn Start.allows(self, totals: [Int], known: Rainfall) -> Bool {
+  @left.least <= yet_to_fall(totals, known, @day + 1) <= @left.most
+}
+
+// Whether the list has the day that this rain starts the season on, if that's before `end`.
+pub spec fn has_start(
+  starts: [Start],
+  totals: [Int],
+  planting: Planting,
+  known: Rainfall,
+  end: Int,
+) -> Bool {
+  every day in 0..end {
+    if starts_on(totals, planting, day) {
+      any start in starts { start.day == day and start.allows(totals, known) }
+    }
+  }
+}
+
 pub fn find_starts(planting: Planting, known: Rainfall) -> Starts {
   require planting.window <= known.days.size
 
+  claim every totals: List<Int> {
+    if is_possible(totals, known) {
+      has_start(result.possible, totals, planting, known, planting.window)
+        and (result.may_not_start or not is_waiting(totals, planting, planting.window))
+    }
+  }
+
   var bounds = bounds_in_window(known, planting.window), possible = List<Start>()
   for day in 0..planting.window {
-    // Here `bounds` assumes that the season hasn't started on an earlier day.
+    invariant bounds.points() == planting.window + 1
+    invariant every totals: List<Int> {
+      if is_possible(totals, known) and is_waiting(totals, planting, day) {
+        bounds.hold_for(totals)
+      }
+    }
+
+    invariant every totals: List<Int> {
+      if is_possible(totals, known) { has_start(possible, totals, planting, known, day) }
+    }
+
     from = max(day + 1 - planting.days, 0)
     if bounds.most(from, day + 1) >= planting.rain {
       stretch = known.days[day]
@@ -40,8 +77,20 @@ pub fn find_starts(planting: Planting, known: Rainfall) -> Starts {
 }
 
 fn bounds_in_window(known: Rainfall, window: Size) -> Bounds {
+  require window <= known.days.size
+
+  claim result.points() == window + 1
+  claim every totals: List<Int> {
+    if is_possible(totals, known) { result.hold_for(totals) }
+  }
+
   var bounds = Bounds(window + 1)
   for day in 0..window {
+    invariant bounds.points() == window + 1
+    invariant every totals: List<Int> {
+      if is_possible(totals, known) { bounds.hold_for(totals) }
+    }
+
     stretch = known.days[day]
     if stretch.first != day { continue }
     bounds.add_most(day, min(stretch.end, window), stretch.rain.most)

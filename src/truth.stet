@@ -4,6 +4,7 @@
 // `totals` is what really fell: the running total at the start of each day, as a gauge that never
 // failed would have counted it. Days are counted from the first day of the sowing window.
 import ./rainfall { endless, Rainfall }
+import ./terms { Planting }
 
 // The rain on the days in `first..end`.
 pub spec fn fell(totals: [Int], first: Int, end: Int) -> Int {
@@ -36,4 +37,20 @@ pub spec fn is_dry(totals: [Int], wet_day: Int, first: Int, end: Int) -> Bool {
 
 pub spec fn has_spell(totals: [Int], wet_day: Int, first: Int, end: Int, spell: Int) -> Bool {
   any from in first..=end - spell { is_dry(totals, wet_day, from, from + spell) }
+}
+
+// ## The start of the season
+
+pub spec fn has_planting_rain(totals: [Int], planting: Planting, day: Int) -> Bool {
+  fell(totals, max(day + 1 - planting.days, 0), day + 1) >= planting.rain
+}
+
+pub spec fn is_waiting(totals: [Int], planting: Planting, day: Int) -> Bool {
+  every earlier in 0..day { not has_planting_rain(totals, planting, earlier) }
+}
+
+pub spec fn starts_on(totals: [Int], planting: Planting, day: Int) -> Bool {
+  0 <= day < planting.window
+    and is_waiting(totals, planting, day)
+    and has_planting_rain(totals, planting, day)
 }
