@@ -3,6 +3,7 @@ import ./planting { Start }
 import ./rainfall { Rainfall, Range }
 import ./spells { Period }
 import ./terms { Cover, Stage, Threshold }
+import ./truth { earns, is_possible, is_waiting, stages_relief, yet_to_fall }
 
 // Each end of each range is what some possible rainfall would give.
 pub data Outlook {
@@ -17,6 +18,11 @@ pub fn Outlook.is_decided(self) -> Bool { @relief.least == @relief.most }
 pub fn Outlook.new(cover: Cover, known: Rainfall) -> Outlook {
   require cover.days() <= known.days.size
 
+  // **Best and worst.** However the gaps are filled, the relief is within the range.
+  claim every totals: List<Int> {
+    if is_possible(totals, known) { earns(totals, cover, result.relief) }
+  }
+
   starts = planting.find_starts(cover.planting, known)
   Outlook {
     relief: relief_range(cover, known, starts),
@@ -29,12 +35,23 @@ pub fn Outlook.new(cover: Cover, known: Rainfall) -> Outlook {
 // ## Relief
 
 fn relief_range(cover: Cover, known: Rainfall, starts: planting.Starts) -> Range {
+  claim if starts.may_not_start { result.least <= cover.no_start_relief <= result.most }
+  claim every start in starts.possible { covers(result, cover, known, start) }
+
   var range: Range? = none
   if starts.may_not_start {
     range = Range { least: cover.no_start_relief, most: cover.no_start_relief }
   }
 
-  for start in starts.possible {
+  for at, start in starts.possible {
+    invariant if starts.may_not_start {
+      range is some(so_far) and so_far.least <= cover.no_start_relief <= so_far.most
+    }
+
+    invariant every earlier in starts.possible[..at] {
+      range is some(so_far) and covers(so_far, cover, known, earlier)
+    }
+
     after_start = Range {
       least: least_relief(known, cover.wet_day, cover.stages, start.day + 1, start.left.most),
       most: most_relief(known, cover.wet_day, cover.stages, start.day + 1, start.left.least),
@@ -44,6 +61,16 @@ fn relief_range(cover: Cover, known: Rainfall, starts: planting.Starts) -> Range
   }
 
   range else panic("a season either starts on some day or doesn't start")
+}
+
+spec fn covers(relief: Range, cover: Cover, known: Rainfall, start: Start) -> Bool {
+  every totals: List<Int> {
+    if is_possible(totals, known) and start.allows(totals, known) {
+      relief.least
+        <= stages_relief(totals, cover.wet_day, cover.stages, start.day + 1)
+        <= relief.most
+    }
+  }
 }
 
 // The best case for stages that begin on `first`. Rain that saves one stage may be worth more to a
@@ -56,6 +83,11 @@ fn least_relief(
   spare: Int,
 ) -> Int {
   claim terminates
+  claim every totals: List<Int> {
+    if is_possible(totals, known) and yet_to_fall(totals, known, first) <= spare {
+      result <= stages_relief(totals, wet_day, stages, first)
+    }
+  }
 
   stage = stages.first() else return 0
   period = Period { first, end: first + stage.days, wet_day }
@@ -77,6 +109,11 @@ fn most_relief(
   owed: Int,
 ) -> Int {
   claim terminates
+  claim every totals: List<Int> {
+    if is_possible(totals, known) and owed <= yet_to_fall(totals, known, first) {
+      stages_relief(totals, wet_day, stages, first) <= result
+    }
+  }
 
   stage = stages.first() else return 0
   period = Period { first, end: first + stage.days, wet_day }

@@ -3,8 +3,8 @@
 //
 // `totals` is what really fell: the running total at the start of each day, as a gauge that never
 // failed would have counted it. Days are counted from the first day of the sowing window.
-import ./rainfall { endless, Rainfall }
-import ./terms { Planting }
+import ./rainfall { endless, Rainfall, Range }
+import ./terms { Cover, Planting, Stage }
 
 // The rain on the days in `first..end`.
 pub spec fn fell(totals: [Int], first: Int, end: Int) -> Int {
@@ -53,4 +53,25 @@ pub spec fn starts_on(totals: [Int], planting: Planting, day: Int) -> Bool {
   0 <= day < planting.window
     and is_waiting(totals, planting, day)
     and has_planting_rain(totals, planting, day)
+}
+
+// ## Relief
+
+pub spec fn stages_relief(totals: [Int], wet_day: Int, stages: [Stage], first: Int) -> Int {
+  stage = stages.first() else return 0
+  end = first + stage.days
+  own = if has_spell(totals, wet_day, first, end, stage.spell) { stage.relief } else { 0 }
+  own + stages_relief(totals, wet_day, stages[1..], end)
+}
+
+// Whether the relief that this rain earns is in the range.
+pub spec fn earns(totals: [Int], cover: Cover, relief: Range) -> Bool {
+  (if is_waiting(totals, cover.planting, cover.planting.window) {
+    relief.least <= cover.no_start_relief <= relief.most
+  })
+    and every day in 0..cover.planting.window {
+      if starts_on(totals, cover.planting, day) {
+        relief.least <= stages_relief(totals, cover.wet_day, cover.stages, day + 1) <= relief.most
+      }
+    }
 }
