@@ -1,5 +1,6 @@
 // What's known of a season's rain. Days are counted from the first day of the sowing window.
 import ./readings { Day, Measure }
+import ./truth { agrees, is_possible }
 
 // This stands for "any amount". It's far more than the most that readings can add up to.
 pub const endless = 1_000_000_000_000_000
@@ -31,6 +32,16 @@ fn is_in_place(days: [Stretch], day: Size) -> Bool {
 
 // `measures` mustn't overlap.
 pub fn Rainfall.new(measures: [Measure], first_day: Day, days: Size) -> Rainfall {
+  claim result.days.size == days
+
+  // **Silence.** Nothing is assumed but the measures, so any rain that agrees with them is
+  // possible.
+  claim every history: List<Int> {
+    every lead in 0..history.size - days {
+      if agrees(history, first_day - lead, measures) { is_possible(history[lead..], result) }
+    }
+  }
+
   Rainfall { days: List.filled_by(days, day => stretch_at(measures, first_day, days, day)) }
 }
 

@@ -4,6 +4,7 @@
 // `totals` is what really fell: the running total at the start of each day, as a gauge that never
 // failed would have counted it. Days are counted from the first day of the sowing window.
 import ./rainfall { endless, Rainfall, Range }
+import ./readings { Measure }
 import ./terms { Cover, Planting, Stage }
 
 // The rain on the days in `first..end`.
@@ -14,6 +15,15 @@ pub spec fn fell(totals: [Int], first: Int, end: Int) -> Int {
 pub spec fn never_falls(totals: [Int], days: Int) -> Bool {
   every first in 0..=days {
     every end in first..=days { 0 <= fell(totals, first, end) <= endless }
+  }
+}
+
+// Whether a longer history of totals, which begins on the day `origin`, agrees with each measure.
+pub spec fn agrees(history: [Int], origin: Int, measures: [Measure]) -> Bool {
+  never_falls(history, history.size - 1) and every measure in measures {
+    origin <= measure.after + 1
+      and measure.through + 1 < origin + history.size
+      and fell(history, measure.after + 1 - origin, measure.through + 1 - origin) == measure.rain
   }
 }
 
