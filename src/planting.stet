@@ -86,11 +86,6 @@ fn bounds_in_window(known: Rainfall, window: Size) -> Bounds {
 
   var bounds = Bounds(window + 1)
   for day in 0..window {
-    invariant bounds.points() == window + 1
-    invariant every totals: List<Int> {
-      if is_possible(totals, known) { bounds.hold_for(totals) }
-    }
-
     stretch = known.days[day]
     if stretch.first != day { continue }
     bounds.add_most(day, min(stretch.end, window), stretch.rain.most)

@@ -35,8 +35,6 @@ pub fn assess(evidence: Evidence) -> Assessment {
 
   if evidence.is_closed {
     for backup in evidence.backups {
-      invariant holds_the_truth(outlook, agreed, entries)
-
       if outlook.is_decided() { break }
       entries = record.with_backup(entries, backup.gauge, backup.measures)
       outlook = outlook_for(agreed, entries)

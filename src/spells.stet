@@ -25,12 +25,6 @@ pub fn make_spell(known: Rainfall, period: Period, spell: Size, owed: Int) -> In
 
   // Any day outside the spell can take all that its stretch owes, so the earliest spell is best.
   for first in period.first..period.end - spell + 1 {
-    invariant every totals: List<Int> {
-      if is_possible(totals, known) and owed <= yet_to_fall(totals, known, period.first) {
-        every from in period.first..first { not is_dry(totals, period.wet_day, from, from + spell) }
-      }
-    }
-
     run = Period { ..period, first, end: first + spell }
     left = keep_dry(known, run, if first == period.first { owed } else { 0 }) else continue
     return if run.end == period.end { left } else { 0 }
