@@ -7,6 +7,7 @@ The spec is a brief, so these are our answers until the lender gives its own.
 - **What does a backup say about an outage whose total is known?** The village's own total stands, and the backup only says how to share it among the days. A backup that saw very little rain can therefore put a large total on one day.
 - **What if gaps still matter after the cutoff and every backup?** The season stays `undecided`, with its best and worst cases. The server never guesses, so the lender has to settle it.
 - **What is "rain failing"?** Either the planting rains never come, or a stage of the crop has a dry spell as long as the terms name. A stage's total rain isn't judged.
+- **What if a gauge reports, but wrongly?** A signed reading is believed, so a blocked funnel looks like a drought. Staff can stop a gauge by replacing its key, but can't withdraw what it has sent, since that could change a final result.
 
 ## Rules that must always hold
 1. A silent gauge never counts as a dry day.
@@ -16,3 +17,13 @@ The spec is a brief, so these are our answers until the lender gives its own.
 5. The best and the worst case are both still possible, and the true result is between them.
 6. A reading or terms that were acknowledged are never lost or altered.
 7. Only a gauge can report its rain, and only staff can agree terms or read results.
+
+## Other rules
+- Every member of staff may use every command. The log says who added a gauge, replaced a key or agreed terms.
+- The connection is closed after a wrong token, an unknown command, a line of over 4,096 bytes, or five idle minutes.
+- Terms can only name gauges that have been added. They may be agreed at any time, even after their cutoff, and are then judged on the readings that had arrived by it.
+- A season is closed for good when it's first read after its cutoff, by the server's clock. Setting the clock back doesn't reopen it.
+- A reading that arrives after a season's cutoff is still saved, and counts for other terms whose cutoff is later.
+- A total that crosses the season's edge only limits the rain inside, since any of it may have fallen outside. `RAIN` lists it whole.
+- A backup's total is used only if all of its days are in the gap, or if it's zero.
+- A backup shares out a total only if it measured all of that total's days, and saw some rain. A tenth of a millimeter that's left over goes to the day with the largest remainder, and in a tie to the earlier one.

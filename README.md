@@ -1,2 +1,102 @@
 # Did the Rains Fail
-A server that collects rain gauge counts, and decides drought relief from them. SPEC.md says what it's for.
+A server that collects running totals from rain gauges over UDP, finds each village's planting rains and dry spells, and decides drought relief only when the missing readings can't change it. Until then, staff see the best and the worst case that are still possible.
+
+## Running it
+Build it with `stet build`, and then:
+
+    STAFF_TOKENS=wanjiru:0123456789abcdef0123456789abcdef DATA=data \
+      tmp/main --listen 127.0.0.1:7000 --gauges 127.0.0.1:7001
+
+`STAFF_TOKENS` is a list of `name:token` pairs with commas between them. Make real tokens and gauge keys with `openssl rand -hex 16`. Staff's connections aren't encrypted and `DATA` holds the gauges' keys, so keep both private. Only `--gauges` needs to face the internet.
+
+Then try this in bash. The gauge sees the planting rain on March 1, and only 1.5 mm in an outage of eight days. That could have saved either stage of the crop, but not both.
+
+```bash
+key=ffeeddccbbaa99887766554433221100
+exec 3<>/dev/tcp/127.0.0.1/7000 4<>/dev/udp/127.0.0.1/7001
+ask() { echo "$*" >&3; timeout 0.5 cat <&3; }
+report() {
+  echo "$* $(printf %s "$*" | openssl dgst -sha256 -hmac $key -r | cut -c1-64)" >&4
+  head -n1 <&4
+}
+
+ask AUTH 0123456789abcdef0123456789abcdef
+ask GAUGE school $key
+ask AGREE long-2026 kitui gauges=school sowing=2026-03-01..2026-03-03 start=20/2 no-start=100 \
+  wet=1 stages=sprouting:4:3:30,flowering:4:3:50 cutoff=2099-12-31
+report school 2026-02-28 1 0
+report school 2026-03-01 1 250
+report school 2026-03-09 1 265
+ask RESULT long-2026 kitui   # open best 30% worst 80%
+report school 2026-03-05 1 265
+ask RESULT long-2026 kitui   # open best 50% worst 80%
+report school 2026-03-02 1 265
+ask RESULT long-2026 kitui   # final relief 80%
+```
+
+## Gauges
+At each midnight in Kenya, a gauge notes its running total. It sends that as one datagram, and sends it again until it gets an answer. Readings may arrive in any order.
+
+    GAUGE DATE BOOT TOTAL SIGNATURE
+
+- `DATE` is the day that ended, and `TOTAL` is in tenths of a millimeter, up to 1,000,000,000.
+- `BOOT` is a number that the gauge hasn't used before, chosen each time that its counter restarts. The rain between two readings is unknown if their boot numbers differ or the total fell.
+- `SIGNATURE` is the HMAC-SHA-256, in hex, of all that's before its space, under the gauge's key. Without it, there's no reply.
+
+| Reply | Meaning |
+|-|-|
+| `OK DATE` | The reading is on disk. |
+| `ERR down DATE` | It may not have been saved, so send it again. |
+| `ERR early DATE` | That day hasn't ended, so check the gauge's clock. |
+| `ERR conflict DATE` | It contradicts readings that are already saved, which stand. |
+| `ERR bad` | It's malformed. |
+
+## Staff
+A request is one line over TCP, and the first must be `AUTH token`. The reply is `OK`, or `ERR` and a word, and a listing is `OK n` followed by n lines. The words are `denied` (a wrong token), `down` (a disk failure) and those in src/rejection.stet. Any request is safe to send again. Names have up to 64 of `a-z`, `0-9` and `-`.
+
+| Request | What it does |
+|-|-|
+| `GAUGE name key` | Adds a gauge. Its key has 32 to 128 printable ASCII characters. |
+| `REKEY name key` | Replaces a gauge's key. |
+| `AGREE season village terms` | Saves a village's terms, which can't be changed afterward. |
+| `TERMS season village` | Gives them back, after the `OK`. |
+| `RESULT season village` | Lists the relief, the possible start dates, and each stage's longest dry spell in days. |
+| `RAIN season village` | Lists the rain behind that result, in millimeters, with the gauge that measured it. A line with a range of dates is their total, or is `unknown`. |
+| `RESULTS season [after]` | Lists the relief of up to 100 villages by name. For more, pass the last name. |
+
+### Terms
+All of these are needed, in this order.
+
+| Field | Meaning |
+|-|-|
+| `gauges=school,clinic` | The village's own gauge, and then up to 8 backups. |
+| `sowing=2026-03-01..2026-04-15` | The window, of up to 180 days, in which the season can start. |
+| `start=20/3` | It starts on the first day on which the last 3 days add up to 20 mm or more. Days before the window don't count. |
+| `no-start=100` | The relief, as a percentage of the loan, if it never starts. |
+| `wet=2.5` | A day with less than 2.5 mm is dry. |
+| `stages=sprouting:20:10:30,…` | Up to 8 stages, which follow one another from the day after the start. This one lasts 20 days (180 at most), and earns 30% if 10 of its own days in a row are dry. The stages' shares add up, and may total 100% at most. |
+| `cutoff=2026-07-31` | The last day on which a reading can arrive and count. It must be after the end of the latest possible season. |
+
+### Results
+| First line | Meaning |
+|-|-|
+| `final relief 30%` | However the gaps were filled, this would be the relief. The start and the spells may still be ranges. |
+| `open best 0% worst 30%` | The gaps matter, and readings may still come. The best case is the crop's, so it has the least relief. |
+| `undecided best 0% worst 30%` | They still matter after the cutoff and every backup. |
+
+If the village's own gauge hasn't settled it by the cutoff, the backups are used in order until one does. A backup supplies the rain of unknown days. Where only a total is known, the total stands, and is shared among its days in proportion to the backup's rain. `RAIN` marks those lines `shared-by`.
+
+## What's proved
+- **However the gaps are filled, the relief is between the best and the worst case,** and a result is final exactly when those are equal. That's for any rain that agrees with the totals in the village's record, so a day that no total covers is never assumed dry. src/truth.stet says what a rainfall earns.
+- Two readings give an amount exactly when there was no reset between them, and it's their difference.
+- The check on a late reading only passes if the reading splits a known total without changing it.
+- The shares of a total that a backup splits add up to it exactly.
+- No backup is used until the season has been closed.
+
+It's checked on every write that saved readings and terms are never changed or removed, and that a closed season isn't reopened.
+
+The rest is only tested:
+- The best and worst cases can really happen, and the start dates and spells are exactly those possible. They're compared with trying every rainfall in 10,000 small seasons.
+- The record has the right totals from the right gauges, and none for an unknown day. The season closes at its cutoff, and more readings only narrow a result.
+- Signatures, sign-in, parsing and the text of replies.
+- What was acknowledged survives a crash or a power failure.
