@@ -23,7 +23,7 @@ The spec is a brief, so these are our answers until the lender gives its own.
 - The connection is closed after a wrong token, an unknown command, a line of over 4,096 bytes, or five idle minutes.
 - Terms can only name gauges that have been added. They may be agreed at any time, even after their cutoff, and are then judged on the readings that had arrived by it.
 - A season is closed for good when it's first read after its cutoff, by the server's clock. Setting the clock back doesn't reopen it.
-- A reading that arrives after a season's cutoff is still saved, and counts for other terms whose cutoff is later.
+- A reading that arrives after a season's cutoff is still saved, and counts for other terms whose cutoff is later. It adds no amount to that season, but no total is counted across a reset that it shows.
 - A total that crosses the season's edge only limits the rain inside, since any of it may have fallen outside. `RAIN` lists it whole.
 - A backup's total is used only if all of its days are in the gap, or if it's zero.
 - A backup shares out a total only if it measured all of that total's days, and saw some rain. A tenth of a millimeter that's left over goes to the day with the largest remainder, and in a tie to the earlier one.

@@ -419,6 +419,23 @@ test "a result that rests on a backup survives late readings, a restart and a cl
   })
 }
 
+test "a reset that only a reading after the cutoff shows isn't counted as a dry spell" {
+  with_server(() => {
+    agree("kitui", "a")
+    report_all("a", ["02-28 1 100"])
+
+    // The clock passes the cutoff and is set back, and nobody reads the season in between.
+    set_date("2026-06-01")
+    report_all("a", ["03-02 1 0"])
+    set_date("2026-05-01")
+    report_all("a", ["03-03 1 100"])
+    expect summary_of("kitui") == "open best 0% worst 100%"
+
+    report_all("a", ["03-01 1 400"])
+    expect summary_of("kitui") == "open best 0% worst 80%"
+  })
+}
+
 test "whatever fails as a season closes, a result that was read as final stays so" {
   with_server(() => {
     agree("kitui", "a,b")

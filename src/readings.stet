@@ -52,16 +52,5 @@ pub fn fits_between(earlier: Reading, late: Reading, later: Reading) -> Bool {
     or (late.boot == earlier.boot and earlier.total <= late.total <= later.total)
 }
 
-// Returns all that a gauge's readings say, given in order of day. Days that no measure covers are
-// unknown.
-pub fn measures(readings: [Reading]) -> List<Measure> {
-  var found = List<Measure>()
-  for at in 1..readings.size {
-    if measure_between(readings[at - 1], readings[at]) is some(measure) { found.push(measure) }
-  }
-
-  found
-}
-
 // Returns the day that it is in Kenya, which is three hours ahead of UTC all year.
 pub fn day_at(now: Moment) -> Day { time.date(now + 3h).day_number() }

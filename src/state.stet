@@ -2,7 +2,7 @@
 import server/saved_state
 import server/store
 import ./names { GaugeName, PolicyId, SeasonName }
-import ./readings { Day, Measure, Reading }
+import ./readings { Day, Measure, measure_between, Reading }
 import ./rejection { Rejection }
 import ./results { Backup, Evidence }
 import ./terms { Terms }
@@ -154,19 +154,35 @@ fn State.measures_of(
   last: Day,
   deadline: Deadline,
 ) -> List<Measure> {
-  var found = List<Reading>()
-  for row in @readings.all().under(gauge).before((gauge, first)).reversed() {
-    if not deadline.admits(row.value()) { continue }
-    found.push(row.value().reading)
-    break
-  }
+  start = @last_admitted_before(gauge, first, deadline) else first
 
-  for row in @readings.all().from((gauge, first)).before((gauge, deadline.day)) {
+  // `opening` is the latest reading that counts, unless there has been a reset since.
+  var found = List<Measure>(), previous: Reading? = none, opening: Reading? = none
+  for row in @readings.all().from((gauge, start)).before((gauge, deadline.day)) {
     saved = row.value()
+    reading = saved.reading
+
+    // A reading that came too late can still show a reset. That only happens if the clock was set
+    // back, so that its neighbor arrived after it and yet in time.
+    if previous is some(neighbor) and measure_between(neighbor, reading) is none { opening = none }
+    previous = reading
     if not deadline.admits(saved) { continue }
-    found.push(saved.reading)
-    if saved.reading.day >= last { break }
+
+    if opening is some(earlier) and measure_between(earlier, reading) is some(measure) {
+      found.push(measure)
+    }
+
+    opening = reading
+    if reading.day >= last { break }
   }
 
-  readings.measures(found)
+  found
+}
+
+fn State.last_admitted_before(self, gauge: GaugeName, day: Day, deadline: Deadline) -> Day? {
+  for row in @readings.all().under(gauge).before((gauge, day)).reversed() {
+    if deadline.admits(row.value()) { return row.key().1 }
+  }
+
+  none
 }

@@ -1,5 +1,6 @@
 import random
 import ./outlook { Outlook }
+import ./readings { Boot, Rain }
 import ./results
 import ./terms_text
 
@@ -17,6 +18,38 @@ fn state_with_terms() -> State {
   state.agree(id, agreed)
   state
 }
+
+// ## From readings to measures
+
+fn reading(day: Day, total: Rain, boot: Boot = 1) -> Reading { Reading { day, boot, total } }
+
+fn measures(sent: [Reading]) -> List<Measure> {
+  var state = State {}
+  for each in sent { state.add_reading("own", each, 30) }
+  state.measures_of("own", 0, 29, Deadline { day: 30, last_reading: sent.size })
+}
+
+test "an outage hides the days, but not the amount" {
+  expect measures([reading(1, 100), reading(2, 130), reading(9, 330)])
+    == [Measure { after: 1, through: 2, rain: 30 }, Measure { after: 2, through: 9, rain: 200 }]
+}
+
+test "a single reading says nothing" {
+  expect measures([]).is_empty() and measures([reading(1, 500)]).is_empty()
+}
+
+test "nothing is known across a reset, whether the total fell, stayed or rose" {
+  total = each(0, 100, 900)
+  expect measures([reading(1, 100), reading(2, total, boot: 2), reading(3, total + 5, boot: 2)])
+    == [Measure { after: 2, through: 3, rain: 5 }]
+}
+
+test "a total that falls is a reset, even under the same boot number" {
+  expect measures([reading(1, 100), reading(2, 99), reading(3, 104)])
+    == [Measure { after: 2, through: 3, rain: 5 }]
+}
+
+// ## Results as readings arrive
 
 // What a gauge counts over 22 days, with a reset to any total now and then.
 fn readings_of_a_gauge(edit rng: random.Rng) -> List<Reading> {
