@@ -53,7 +53,7 @@ fn close_if_due(ids: [PolicyId]) {
   if not ids.any(id => database.state().is_due_to_close(id, today)) { return }
   database.change(rules.no_caller(), (state, tx) => {
     tx.allow_when_full()
-    for id in ids { state.close_if_due(id, today) }
+    state.close_if_due(ids, today)
   })
 }
 

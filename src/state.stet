@@ -1,4 +1,6 @@
 // The stored data, and the rules that every change to it has to follow.
+part saved_facts
+
 import server/saved_state
 import server/store
 import ./names { GaugeName, PolicyId, SeasonName }
@@ -35,16 +37,25 @@ pub State is saved_state.Stored {
   // This runs after every change, and nothing is saved if a rule is broken.
   fn rules(before: State, after: State, edit tx: saved_state.Tx) {
     gauges_stay = after.gauges.all_changes(before.gauges, (_, _, gauge) => gauge is not none)
-    tx.guard_rule("a gauge is never removed", gauges_stay)
+    kept_gauges = tx.keeps_rule("a gauge is never removed", gauges_stay)
+    proved require kept_gauges
 
     readings_are_fixed = after.readings.all_old_rows(before.readings, _ => false)
-    tx.guard_rule("a reading is never changed or removed", readings_are_fixed)
+    kept_readings = tx.keeps_rule("a reading is never changed or removed", readings_are_fixed)
+    proved require kept_readings
 
     terms_are_fixed = after.policies.all_old_rows(before.policies, _ => false)
-    tx.guard_rule("terms are never changed or removed", terms_are_fixed)
+    kept_terms = tx.keeps_rule("terms are never changed or removed", terms_are_fixed)
+    proved require kept_terms
 
     closings_are_fixed = after.closings.all_old_rows(before.closings, _ => false)
-    tx.guard_rule("a closed season is never reopened", closings_are_fixed)
+    kept_closings = tx.keeps_rule("a closed season is never reopened", closings_are_fixed)
+    proved require kept_closings
+
+    // Only tests skip the proof, to break a rule on purpose.
+    if not tx.skips_proof {
+      proved require if before.is_valid() { after.is_valid() and after.builds_on(before) }
+    }
   }
 }
 
@@ -68,16 +79,21 @@ pub fn State.key_of(self, name: GaugeName) -> GaugeKey? { @gauges.get(name)?.key
 
 // Adding the same reading again changes nothing, not even the day that it was received.
 pub fn State.add_reading(edit self, gauge: GaugeName, reading: Reading, today: Day) {
+  claim if succeeds { @readings.row((gauge, reading.day))?.reading == reading }
+  claim if (old self).is_valid() { @is_valid() and @builds_on(old self) }
+  claim if (old self).is_valid() {
+    fails == (reading.day >= today or (old self).contradicts(gauge, reading))
+  }
+
   if reading.day >= today { fail Rejection.early }
   if @readings.get((gauge, reading.day)) is some(saved) {
     if saved.reading != reading { fail Rejection.conflict }
     return
   }
 
-  earlier = @readings.all().under(gauge).before((gauge, reading.day)).reversed().limit(1).values()
-  later = @readings.all().under(gauge).after((gauge, reading.day)).limit(1).values()
-  if earlier is [before] and later is [after] {
-    if not readings.fits_between(before.reading, reading, after.reading) { fail Rejection.conflict }
+  if @reading_before(gauge, reading.day) is some(earlier)
+      and @reading_after(gauge, reading.day) is some(later) {
+    if not readings.fits_between(earlier, reading, later) { fail Rejection.conflict }
   }
 
   @last_reading += 1
@@ -86,6 +102,48 @@ pub fn State.add_reading(edit self, gauge: GaugeName, reading: Reading, today: D
     received: today,
     number: @last_reading,
   })
+}
+
+fn State.reading_before(self, gauge: GaugeName, day: Day) -> Reading? {
+  claim if @is_valid() and result is some(found) {
+    found.day < day and @readings.row((gauge, found.day))?.reading == found
+  }
+
+  claim every other: Day {
+    if @is_valid() and other < day and @readings.row((gauge, other)) is not none {
+      result is some(found) and other <= found.day
+    }
+  }
+
+  rows = @readings.all().under(gauge).before((gauge, day)).reversed().limit(1).to_list()
+  (key, saved) = try rows.first()
+  prove key.0 == gauge and key.1 < day and @readings.row((gauge, key.1)) == saved
+  prove every other: Day {
+    if other < day and @readings.row((gauge, other)) is not none { other <= key.1 }
+  }
+
+  saved.reading
+}
+
+fn State.reading_after(self, gauge: GaugeName, day: Day) -> Reading? {
+  claim if @is_valid() and result is some(found) {
+    found.day > day and @readings.row((gauge, found.day))?.reading == found
+  }
+
+  claim every other: Day {
+    if @is_valid() and other > day and @readings.row((gauge, other)) is not none {
+      result is some(found) and other >= found.day
+    }
+  }
+
+  rows = @readings.all().under(gauge).after((gauge, day)).limit(1).to_list()
+  (key, saved) = try rows.first()
+  prove key.0 == gauge and key.1 > day and @readings.row((gauge, key.1)) == saved
+  prove every other: Day {
+    if other > day and @readings.row((gauge, other)) is not none { other >= key.1 }
+  }
+
+  saved.reading
 }
 
 // ## Terms
@@ -112,9 +170,32 @@ pub fn State.is_due_to_close(self, id: PolicyId, today: Day) -> Bool {
   today > @terms_of(id).cutoff and not @closings.has(id)
 }
 
-pub fn State.close_if_due(edit self, id: PolicyId, today: Day) {
-  if @is_due_to_close(id, today) {
-    @closings.insert(id, Closing { last_reading: @last_reading })
+pub fn State.close_if_due(edit self, ids: [PolicyId], today: Day) {
+  // A season closes exactly when it's read after its cutoff.
+  claim every id: PolicyId {
+    if succeeds and old @closings.row(id) is none {
+      (@closings.row(id) is not none)
+        == (ids.has(id) and @policies.row(id) is some(agreed) and today > agreed.cutoff)
+    }
+  }
+
+  for at, id in ids {
+    invariant every other: PolicyId {
+      match (old @closings).row(other) {
+        some(closing) => @closings.row(other) == closing
+        none => if ids[..at].has(other)
+            and @policies.row(other) is some(agreed)
+            and today > agreed.cutoff {
+          @closings.row(other)?.last_reading == @last_reading
+        } else {
+          @closings.row(other) is none
+        }
+      }
+    }
+
+    if @is_due_to_close(id, today) {
+      @closings.insert(id, Closing { last_reading: @last_reading })
+    }
   }
 }
 

@@ -86,7 +86,7 @@ test "whichever readings arrive, in any order, what's possible only narrows" {
     closes_at = rng.below(sent.size)
     var state = state_with_terms(), previous = results.assess(state.evidence(id))
     for at, (gauge, reading) in sent {
-      if at == closes_at { state.close_if_due(id, 31) }
+      if at == closes_at { state.close_if_due([id], 31) }
       state.add_reading(gauge, reading, 30)  // An honest reading is never refused.
       current = results.assess(state.evidence(id))
       expect is_within(current.outlook, previous.outlook)
@@ -108,7 +108,7 @@ test "whichever readings arrive, in any order, what's possible only narrows" {
 fn is_allowed(make_edit: fn(edit State) fails Rejection) -> Bool {
   var before = state_with_terms()
   before.add_reading("own", Reading { day: 5, boot: 0, total: 0 }, 6)
-  before.close_if_due(id, 31)
+  before.close_if_due([id], 31)
 
   var after = copy before, tx = saved_state.fake_tx("", Moment.epoch())
   make_edit(edit after)

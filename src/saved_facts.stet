@@ -1,0 +1,92 @@
+// What's true of the saved data, and of every change to it. These are for claims, and none of them
+// is built into the program.
+part of state
+
+pub spec fn State.is_valid(self) -> Bool {
+  (every gauge: GaugeName {
+    every day: Day {
+      if @readings.row((gauge, day)) is some(saved) {
+        saved.reading.day == day and day < saved.received and saved.number <= @last_reading
+      }
+    }
+  })
+    and every id: PolicyId {
+      if @closings.row(id) is some(closing) { closing.last_reading <= @last_reading }
+    }
+}
+
+pub proof fn new_state_is_valid() { claim State {}.is_valid() }
+
+// Whether all that the gauge sent for these days, in time or not, is from one run of its counter.
+spec fn State.has_no_reset(self, gauge: GaugeName, first: Day, last: Day) -> Bool {
+  every day: Day {
+    every later_day: Day {
+      if first <= day < later_day <= last
+          and @readings.row((gauge, day)) is some(earlier)
+          and @readings.row((gauge, later_day)) is some(later) {
+        earlier.reading.boot == later.reading.boot and earlier.reading.total <= later.reading.total
+      }
+    }
+  }
+}
+
+// Whether the day has another reading, or is inside a known total that this one doesn't fit.
+spec fn State.contradicts(self, gauge: GaugeName, reading: Reading) -> Bool {
+  if @readings.row((gauge, reading.day)) is some(saved) { return saved.reading != reading }
+  any first: Day {
+    any last: Day {
+      first < reading.day < last
+        and @readings.row((gauge, first)) is some(earlier)
+        and @readings.row((gauge, last)) is some(later)
+        and @has_no_reset(gauge, first, last)
+        and not (reading.boot == earlier.reading.boot
+          and earlier.reading.total <= reading.total <= later.reading.total)
+    }
+  }
+}
+
+// Whether this could follow `before`, by any number of changes.
+pub spec fn State.builds_on(self, before: State) -> Bool {
+  @last_reading >= before.last_reading
+    and @keeps_readings(before)
+    and @keeps_totals(before)
+    and @keeps_seasons(before)
+}
+
+// A saved reading stays as it is, and a new one has a later number than any that's saved.
+spec fn State.keeps_readings(self, before: State) -> Bool {
+  every gauge: GaugeName {
+    every day: Day {
+      match before.readings.row((gauge, day)) {
+        some(saved) => @readings.row((gauge, day)) == saved
+        none => if @readings.row((gauge, day)) is some(added) { added.number > before.last_reading }
+      }
+    }
+  }
+}
+
+// No new reading puts a reset between two saved ones that had none between them.
+spec fn State.keeps_totals(self, before: State) -> Bool {
+  every gauge: GaugeName {
+    every first: Day {
+      every last: Day {
+        if before.readings.row((gauge, first)) is not none
+            and before.readings.row((gauge, last)) is not none
+            and before.has_no_reset(gauge, first, last) {
+          @has_no_reset(gauge, first, last)
+        }
+      }
+    }
+  }
+}
+
+// Terms and closings stay as they are, and a season that closes keeps every reading so far.
+spec fn State.keeps_seasons(self, before: State) -> Bool {
+  every id: PolicyId {
+    (if before.policies.row(id) is some(agreed) { identical(@policies.row(id), some(agreed)) })
+      and match before.closings.row(id) {
+        some(closing) => @closings.row(id) == closing
+        none => if @closings.row(id) is some(added) { added.last_reading >= before.last_reading }
+      }
+  }
+}
