@@ -20,6 +20,12 @@ pub data Reading { day: Day, boot: Boot, total: Rain }
 // Exactly this much rain fell, in all, on the days after `after` up to and including `through`.
 pub data Measure { after: Day, through: Day, rain: Rain } where after < through
 
+pub spec fn are_in_order(measures: [Measure]) -> Bool {
+  every later in 0..measures.size {
+    every earlier in 0..later { measures[earlier].through <= measures[later].after }
+  }
+}
+
 // Returns none if the counter was reset, since any amount may have fallen and been forgotten. A
 // total that went down is a reset too, even if the gauge didn't notice.
 pub fn measure_between(earlier: Reading, later: Reading) -> Measure? {

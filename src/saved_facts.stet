@@ -45,6 +45,76 @@ spec fn State.contradicts(self, gauge: GaugeName, reading: Reading) -> Bool {
   }
 }
 
+// ## What the readings show
+
+// Whether there's a reading for this day that arrived in time.
+spec fn State.counts(self, gauge: GaugeName, day: Day, deadline: Deadline) -> Bool {
+  @readings.row((gauge, day)) is some(saved)
+    and saved.received <= deadline.day
+    and saved.number <= deadline.last_reading
+}
+
+// **Silence and resets.** A total is known only if the gauge reported in time at both ends, and
+// wasn't reset in between. It's the difference between those readings.
+spec fn State.has_total(self, gauge: GaugeName, total: Measure, deadline: Deadline) -> Bool {
+  @counts(gauge, total.after, deadline)
+    and @counts(gauge, total.through, deadline)
+    and @has_no_reset(gauge, total.after, total.through)
+    and @readings.row((gauge, total.after)) is some(earlier)
+    and @readings.row((gauge, total.through)) is some(later)
+    and total.rain == later.reading.total - earlier.reading.total
+}
+
+// A measure is a known total that no reading splits.
+spec fn State.is_measure(self, gauge: GaugeName, measure: Measure, deadline: Deadline) -> Bool {
+  @has_total(gauge, measure, deadline) and every day: Day {
+    if measure.after < day < measure.through { not @counts(gauge, day, deadline) }
+  }
+}
+
+// Whether these are all of the gauge's measures that touch the days `first..=last`, and no others.
+spec fn State.are_measures(
+  self,
+  found: [Measure],
+  gauge: GaugeName,
+  first: Day,
+  last: Day,
+  deadline: Deadline,
+) -> Bool {
+  readings.are_in_order(found)
+    and (every measure in found {
+      measure.after < last and first <= measure.through and @is_measure(gauge, measure, deadline)
+    })
+    and every measure: Measure {
+      if measure.after < last
+          and first <= measure.through
+          and @is_measure(gauge, measure, deadline) {
+        found.has(measure)
+      }
+    }
+}
+
+spec fn State.deadline(self, id: PolicyId, agreed: Terms) -> Deadline {
+  Deadline { day: agreed.cutoff, last_reading: @closings.row(id)?.last_reading else @last_reading }
+}
+
+// Whether this is the season's evidence: its terms, and what each gauge that they name measured.
+pub spec fn State.shows(self, id: PolicyId, evidence: Evidence) -> Bool {
+  agreed = evidence.agreed
+  deadline = @deadline(id, agreed)
+  (first, last) = days_to_cover(agreed, evidence.own)
+  identical(@policies.row(id), some(agreed))
+    and evidence.is_closed == (@closings.row(id) is not none)
+    and @are_measures(evidence.own, agreed.gauge, agreed.first_day, agreed.last_day(), deadline)
+    and evidence.backups.size == agreed.backups.size
+    and every at, backup in evidence.backups {
+      backup.gauge == agreed.backups[at]
+        and @are_measures(backup.measures, backup.gauge, first, last, deadline)
+    }
+}
+
+// ## Changes
+
 // Whether this could follow `before`, by any number of changes.
 pub spec fn State.builds_on(self, before: State) -> Bool {
   @last_reading >= before.last_reading

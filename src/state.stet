@@ -1,5 +1,5 @@
 // The stored data, and the rules that every change to it has to follow.
-part saved_facts
+part evidence, saved_facts
 
 import server/saved_state
 import server/store
@@ -164,7 +164,7 @@ pub fn State.policies_in(self, season: SeasonName, after: Str, limit: Size) -> L
   @policies.all().under(season).after((season, after)).limit(limit).keys()
 }
 
-// ## Results
+// ## Closing a season
 
 pub fn State.is_due_to_close(self, id: PolicyId, today: Day) -> Bool {
   today > @terms_of(id).cutoff and not @closings.has(id)
@@ -197,73 +197,4 @@ pub fn State.close_if_due(edit self, ids: [PolicyId], today: Day) {
       @closings.insert(id, Closing { last_reading: @last_reading })
     }
   }
-}
-
-pub fn State.evidence(self, id: PolicyId) -> Evidence {
-  agreed = @terms_of(id)
-  closing = @closings.get(id)
-  deadline = Deadline { day: agreed.cutoff, last_reading: closing?.last_reading else @last_reading }
-  own = @measures_of(agreed.gauge, agreed.first_day, agreed.last_day(), deadline)
-
-  // To share a total that crosses the season's edge, a backup has to cover all of that total's
-  // days.
-  var first = agreed.first_day, last = agreed.last_day()
-  for measure in own {
-    first = min(first, measure.after + 1)
-    last = max(last, measure.through)
-  }
-
-  backups = agreed.backups.map(gauge => {
-    Backup { gauge, measures: @measures_of(gauge, first, last, deadline) }
-  })
-
-  Evidence { agreed, own, backups, is_closed: closing is not none }
-}
-
-// Which readings count for a season.
-data Deadline { day: Day, last_reading: Int }
-
-fn Deadline.admits(self, saved: SavedReading) -> Bool {
-  saved.received <= @day and saved.number <= @last_reading
-}
-
-// Returns the gauge's measures that cover any of the days from `first` through `last`.
-fn State.measures_of(
-  self,
-  gauge: GaugeName,
-  first: Day,
-  last: Day,
-  deadline: Deadline,
-) -> List<Measure> {
-  start = @last_admitted_before(gauge, first, deadline) else first
-
-  // `opening` is the latest reading that counts, unless there has been a reset since.
-  var found = List<Measure>(), previous: Reading? = none, opening: Reading? = none
-  for row in @readings.all().from((gauge, start)).before((gauge, deadline.day)) {
-    saved = row.value()
-    reading = saved.reading
-
-    // A reading that came too late can still show a reset. That only happens if the clock was set
-    // back, so that its neighbor arrived after it and yet in time.
-    if previous is some(neighbor) and measure_between(neighbor, reading) is none { opening = none }
-    previous = reading
-    if not deadline.admits(saved) { continue }
-
-    if opening is some(earlier) and measure_between(earlier, reading) is some(measure) {
-      found.push(measure)
-    }
-
-    opening = reading
-    if reading.day >= last { break }
-  }
-
-  found
-}
-
-fn State.last_admitted_before(self, gauge: GaugeName, day: Day, deadline: Deadline) -> Day? {
-  for row in @readings.all().under(gauge).before((gauge, day)).reversed() {
-    if deadline.admits(row.value()) { return row.key().1 }
-  }
-
-  none
 }

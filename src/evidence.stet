@@ -1,0 +1,167 @@
+// Gathers what a season's result depends on from the saved readings.
+part of state
+
+pub fn State.evidence(self, id: PolicyId) -> Evidence {
+  claim fails == (@policies.row(id) is none)
+  claim if succeeds and @is_valid() { @shows(id, result) }
+
+  agreed = @terms_of(id)
+  closing = @closings.get(id)
+  deadline = Deadline { day: agreed.cutoff, last_reading: closing?.last_reading else @last_reading }
+  own = @measures_of(agreed.gauge, agreed.first_day, agreed.last_day(), deadline)
+  (first, last) = days_to_cover(agreed, own)
+  backups = agreed.backups.map(gauge => {
+    Backup { gauge, measures: @measures_of(gauge, first, last, deadline) }
+  })
+
+  Evidence { agreed, own, backups, is_closed: closing is not none }
+}
+
+// To share a total that crosses the season's edge, a backup has to cover all of that total's days.
+fn days_to_cover(agreed: Terms, own: [Measure]) -> (Day, Day) {
+  claim result.0 <= agreed.first_day and agreed.last_day() <= result.1
+  claim every measure in own {
+    result.0 <= measure.after + 1 and measure.through <= result.1
+  }
+
+  var first = agreed.first_day, last = agreed.last_day()
+  for measure in own {
+    first = min(first, measure.after + 1)
+    last = max(last, measure.through)
+  }
+
+  (first, last)
+}
+
+// Which readings count for a season.
+data Deadline { day: Day, last_reading: Int }
+
+fn Deadline.admits(self, saved: SavedReading) -> Bool {
+  saved.received <= @day and saved.number <= @last_reading
+}
+
+// Returns the gauge's measures that cover any of the days from `first` through `last`.
+fn State.measures_of(
+  self,
+  gauge: GaugeName,
+  first: Day,
+  last: Day,
+  deadline: Deadline,
+) -> List<Measure> {
+  require first <= last
+
+  claim if @is_valid() { @are_measures(result, gauge, first, last, deadline) }
+
+  start = @last_admitted_before(gauge, first, deadline) else first
+
+  // `opening` is the latest reading that counts, unless there has been a reset since.
+  var found = List<Measure>(), previous: Reading? = none, opening: Reading? = none
+  for row in @readings.all().from((gauge, start)).before((gauge, deadline.day)) {
+    invariant if @is_valid() {
+      if previous is some(seen) {
+        start <= seen.day < deadline.day and @readings.row((gauge, seen.day))?.reading == seen
+      } else {
+        found.is_empty() and opening is none
+      }
+    }
+
+    invariant every day: Day {
+      if @is_valid() and start <= day < deadline.day and @readings.row((gauge, day)) is not none {
+        _rest.rows_left().has((gauge, day))
+          == (previous is none or previous is some(seen) and seen.day < day)
+      }
+    }
+
+    invariant if @is_valid() and previous is some(seen) {
+      @has_walked(gauge, start, seen.day, last, deadline, opening, found)
+    }
+
+    saved = row.value()
+    reading = saved.reading
+    prove if @is_valid() {
+      row.key() == (gauge, reading.day) and @readings.row((gauge, reading.day)) == saved
+    }
+
+    prove every day: Day {
+      if @is_valid() and start <= day < reading.day and @readings.row((gauge, day)) is not none {
+        previous is some(seen) and day <= seen.day
+      }
+    }
+
+    // A reading that came too late can still show a reset. That only happens if the clock was set
+    // back, so that its neighbor arrived after it and yet in time.
+    if previous is some(neighbor) and measure_between(neighbor, reading) is none { opening = none }
+    previous = reading
+    if not deadline.admits(saved) { continue }
+
+    if opening is some(earlier) and measure_between(earlier, reading) is some(measure) {
+      found.push(measure)
+    }
+
+    opening = reading
+    if reading.day >= last { break }
+  }
+
+  found
+}
+
+fn State.last_admitted_before(self, gauge: GaugeName, day: Day, deadline: Deadline) -> Day? {
+  claim if result is some(found) { found < day and @counts(gauge, found, deadline) }
+  claim every other: Day {
+    if other < day and @counts(gauge, other, deadline) { result is some(found) and other <= found }
+  }
+
+  for row in @readings.all().under(gauge).before((gauge, day)).reversed() {
+    invariant every other: Day {
+      if other < day and @counts(gauge, other, deadline) { _rest.rows_left().has((gauge, other)) }
+    }
+
+    if deadline.admits(row.value()) { return row.key().1 }
+  }
+
+  none
+}
+
+// What `measures_of` has found once it has seen the readings from `start` through `seen`.
+spec fn State.has_walked(
+  self,
+  gauge: GaugeName,
+  start: Day,
+  seen: Day,
+  last: Day,
+  deadline: Deadline,
+  opening: Reading?,
+  found: [Measure],
+) -> Bool {
+  readings.are_in_order(found)
+    and (every measure in found {
+      start <= measure.after
+        and measure.through <= seen
+        and measure.through < last
+        and @is_measure(gauge, measure, deadline)
+    })
+    and (every measure: Measure {
+      if start <= measure.after
+          and measure.through <= seen
+          and @is_measure(gauge, measure, deadline) {
+        found.has(measure)
+      }
+    })
+    and (every day: Day {
+      if start <= day <= seen and @counts(gauge, day, deadline) { day < last }
+    })
+    and match opening {
+      some(earlier) => start <= earlier.day <= seen
+        and @readings.row((gauge, earlier.day))?.reading == earlier
+        and @counts(gauge, earlier.day, deadline)
+        and @has_no_reset(gauge, earlier.day, seen)
+        and every day: Day {
+          if earlier.day < day <= seen { not @counts(gauge, day, deadline) }
+        }
+      none => every day: Day {
+        if start <= day <= seen and @counts(gauge, day, deadline) {
+          not @has_no_reset(gauge, day, seen)
+        }
+      }
+    }
+}
