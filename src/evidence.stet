@@ -3,7 +3,7 @@ part of state
 
 pub fn State.evidence(self, id: PolicyId) -> Evidence {
   claim fails == (@policies.row(id) is none)
-  claim if succeeds and @is_valid() { @shows(id, result) }
+  claim if succeeds and @is_valid() { @shows(id, result) and result.is_in_order() }
 
   agreed = @terms_of(id)
   closing = @closings.get(id)

@@ -139,3 +139,15 @@ proof fn parts_keep_total(parts: [Entry], entry: Entry, total: Measure) {
   require splits(parts, entry), lines_up([entry], total)
   claim lines_up(parts, total) and rain_in(parts, total) == rain_in([entry], total)
 }
+
+// A measure that's in a record is a total that the record adds up to.
+pub proof fn own_totals_add_up(entries: [Entry], total: Measure) {
+  require is_record(entries), measures_in(entries).has(total)
+  claim adds_up_to(entries, total)
+
+  if entries.find_where(entry => entry is :measured(measure, _, _) and measure == total)
+      is some(at) {
+    prove rain_in(entries[..at], total) == 0 and rain_in(entries[at + 1..], total) == 0
+    prove entries == entries[..at] + [entries[at]] + entries[at + 1..]
+  }
+}

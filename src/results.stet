@@ -2,8 +2,8 @@
 import ./names { GaugeName }
 import ./outlook { Outlook }
 import ./rainfall { Rainfall }
-import ./readings { Measure }
-import ./record { Entry }
+import ./readings { are_in_order, Measure }
+import ./record { adds_up_to, Entry, is_given_by, is_watched_by, spans }
 import ./terms { Terms }
 import ./truth { agrees, earns }
 
@@ -29,12 +29,21 @@ pub fn assess(evidence: Evidence) -> Assessment {
   // A backup isn't used while the village's own gauge could still contradict it.
   claim if not evidence.is_closed { result.entries == own_record(evidence) }
 
+  // **Silence.** The record has no amount that a gauge didn't measure.
+  claim every entry in result.entries { evidence.supports(entry) }
+
+  // **Totals.** Each day has one entry, and they add up to each of the village's own totals.
+  claim if evidence.is_in_order() { evidence.is_kept_by(result.entries) }
+
   agreed = evidence.agreed
   var entries = own_record(evidence)
   var outlook = outlook_for(agreed, entries)
 
   if evidence.is_closed {
     for backup in evidence.backups {
+      invariant every entry in entries { evidence.supports(entry) }
+      invariant if evidence.is_in_order() { evidence.is_kept_by(entries) }
+
       if outlook.is_decided() { break }
       entries = record.with_backup(entries, backup.gauge, backup.measures)
       outlook = outlook_for(agreed, entries)
@@ -53,8 +62,19 @@ pub fn assess(evidence: Evidence) -> Assessment {
 }
 
 fn own_record(evidence: Evidence) -> List<Entry> {
+  claim record.measures_in(result) == evidence.own
+  claim every entry in result { evidence.supports(entry) }
+  claim if evidence.is_in_order() { evidence.is_kept_by(result) }
+
   agreed = evidence.agreed
-  record.lay_out(agreed.first_day - 1, agreed.last_day(), agreed.gauge, evidence.own)
+  entries = record.lay_out(agreed.first_day - 1, agreed.last_day(), agreed.gauge, evidence.own)
+  prove every total in evidence.own {
+    if evidence.is_in_order() { adds_up_to(entries, total) }
+  } by {
+    record.own_totals_add_up(entries, total)
+  }
+
+  entries
 }
 
 fn outlook_for(agreed: Terms, entries: [Entry]) -> Outlook {
@@ -73,4 +93,34 @@ pub spec fn holds_the_truth(outlook: Outlook, agreed: Terms, entries: [Entry]) -
       }
     }
   }
+}
+
+// Whether each gauge's measures are in order, and the village's own all touch the season.
+pub spec fn Evidence.is_in_order(self) -> Bool {
+  are_in_order(@own)
+    and @own.all(each => each.after < @agreed.last_day() and @agreed.first_day <= each.through)
+    and @backups.all(backup => are_in_order(backup.measures))
+}
+
+spec fn Evidence.is_kept_by(self, entries: [Entry]) -> Bool {
+  spans(entries, @agreed.first_day - 1, @agreed.last_day())
+    and every total in @own { adds_up_to(entries, total) }
+}
+
+// Whether the gauges that an entry names measured its amount. For a share, one of them has a total
+// that includes its days, and the other reported throughout them.
+spec fn Evidence.supports(self, entry: Entry) -> Bool {
+  match entry {
+    :unknown(_, _) => true
+    :measured(measure, gauge, none) => (gauge == @agreed.gauge and @own.has(measure))
+      or @backups.any(backup => backup.gauge == gauge and is_given_by(measure, backup.measures))
+    :measured(share, gauge, some(sharer)) => ((gauge == @agreed.gauge
+          and is_watched_by(share, @own))
+        or @backup_watched(gauge, share))
+      and @backup_watched(sharer, share)
+  }
+}
+
+spec fn Evidence.backup_watched(self, gauge: GaugeName, share: Measure) -> Bool {
+  @backups.any(backup => backup.gauge == gauge and is_watched_by(share, backup.measures))
 }
