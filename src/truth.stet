@@ -14,7 +14,7 @@ pub spec fn fell(totals: [Int], first: Int, end: Int) -> Int {
 
 pub spec fn never_falls(totals: [Int], days: Int) -> Bool {
   every first in 0..=days {
-    every end in first..=days { 0 <= fell(totals, first, end) <= endless }
+    every end in first..=days { 0 <= fell(totals, first, end) <= (end - first) * endless }
   }
 }
 
