@@ -30,9 +30,60 @@ pub spec fn Course.reaches(self, known: Rainfall, day: Int) -> Bool {
 // than that. Nothing carries over to a stretch that's just beginning.
 pub spec fn Course.leaves(self, side: Side, known: Rainfall, left: Int) -> Bool {
   stretch = known.days.get(@day()) else return true
-  fallen = fell(@totals, stretch.first, @day())
   stretch.first == @day() or match side {
-    :best => left <= stretch.rain.most - fallen
-    :worst => left >= max(stretch.rain.least - fallen, 0)
+    :best => left <= @spare(known)
+    :worst => left >= @owed(known)
   }
+}
+
+pub spec fn Course.follows(self, earlier: Course) -> Bool { earlier.totals.is_prefix_of(@totals) }
+
+// The rain that the present stretch still has to have.
+pub spec fn Course.owed(self, known: Rainfall) -> Int {
+  stretch = known.days.get(@day()) else return 0
+  max(stretch.rain.least - fell(@totals, stretch.first, @day()), 0)
+}
+
+// The most that it may still have.
+pub spec fn Course.spare(self, known: Rainfall) -> Int {
+  stretch = known.days.get(@day()) else return 0
+  stretch.rain.most - fell(@totals, stretch.first, @day())
+}
+
+// Adds a day with this much rain, or with all that's owed if that's more and its stretch is ending.
+pub spec fn Course.with_day(self, known: Rainfall, rain: Int) -> Course {
+  opaque
+
+  claim if @reaches(known, @day()) and @day() < known.days.size and 0 <= rain <= @spare(known) {
+    is_last = known.days[@day()].end == @day() + 1
+    result.follows(self)
+      and result.reaches(known, @day() + 1)
+      and fell(result.totals, @day(), @day() + 1)
+        == (if is_last { max(rain, @owed(known)) } else { rain })
+      and (is_last
+        or (result.owed(known) == max(@owed(known) - rain, 0)
+          and result.spare(known) == @spare(known) - rain))
+  }
+
+  amount = if known.days.get(@day())?.end == @day() + 1 { max(rain, @owed(known)) } else { rain }
+  Course { totals: @totals + [(@totals.last() else 0) + amount] }
+}
+
+pub proof fn owed_is_spare(course: Course, known: Rainfall) {
+  claim if course.reaches(known, course.day()) { course.owed(known) <= course.spare(known) }
+}
+
+// Goes on to `end`, with each day taking what's owed, up to `most`.
+pub spec fn Course.carried_to(self, known: Rainfall, end: Int, most: Int) -> Course {
+  opaque
+
+  decreases end - @day()
+  claim if @reaches(known, @day()) and @day() <= end <= known.days.size and most >= 0 {
+    result.follows(self) and result.reaches(known, end)
+  }
+
+  if end <= @day() { return self }
+  so_far = @carried_to(known, end - 1, most)
+  proof owed_is_spare(so_far, known)
+  so_far.with_day(known, min(so_far.owed(known), most))
 }

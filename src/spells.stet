@@ -3,12 +3,40 @@
 // A stretch can run from one stage into the next, and its rain can fall in only one of them. So
 // each search takes what's left of that stretch's rain as the stage begins, and returns what's left
 // as it ends.
-import ./rainfall { Rainfall }
+part proofs/spells
+
+import ./course { Course, Side }
+import ./rainfall { endless, Rainfall }
 import ./terms { Threshold }
-import ./truth { has_spell, is_dry, is_possible, yet_to_fall }
+import ./truth { fell, has_spell, is_dry, is_possible, yet_to_fall }
 
 // The days in `first..end`. One that has less rain than `wet_day` is dry.
 pub data Period { first: Size, end: Size, wet_day: Threshold } where first < end
+
+// Whether any course that leaves `before` as the period begins can go on to leave `after` as it
+// ends. If a spell is given, the worst case has it on the way, and the best case escapes it.
+pub spec fn can_cross(
+  side: Side,
+  known: Rainfall,
+  period: Period,
+  spell: Int?,
+  before: Int,
+  after: Int,
+) -> Bool {
+  every start: Course {
+    if start.reaches(known, period.first) and start.leaves(side, known, before) {
+      any course: Course {
+        course.follows(start)
+          and course.reaches(known, period.end)
+          and course.leaves(side, known, after)
+          and if spell is some(days) {
+            has_spell(course.totals, period.wet_day, period.first, period.end, days)
+              == (side is :worst)
+          }
+      }
+    }
+  }
+}
 
 // Returns none if the period can't have `spell` dry days in a row. `owed` is the rain that has yet
 // to fall in the current stretch, and the result is the least that can be owed after such a spell.
@@ -23,10 +51,13 @@ pub fn make_spell(known: Rainfall, period: Period, spell: Size, owed: Int) -> In
     }
   }
 
+  claim if result is some(left) { can_cross(:worst, known, period, spell, owed, left) }
+
   // Any day outside the spell can take all that its stretch owes, so the earliest spell is best.
   for first in period.first..period.end - spell + 1 {
     run = Period { ..period, first, end: first + spell }
     left = keep_dry(known, run, if first == period.first { owed } else { 0 }) else continue
+    proof spell_can_happen(known, period, run, owed, left)
     return if run.end == period.end { left } else { 0 }
   }
 
@@ -46,6 +77,8 @@ fn keep_dry(known: Rainfall, run: Period, owed: Int) -> Int? {
     }
   }
 
+  claim if result is some(left) { can_stay_dry(known, run, owed, run.end, left) }
+
   var left = owed
   for day in run.first..run.end {
     invariant every totals: List<Int> {
@@ -56,6 +89,9 @@ fn keep_dry(known: Rainfall, run: Period, owed: Int) -> Int? {
       }
     }
 
+    invariant can_stay_dry(known, run, owed, day, left)
+
+    proof stay_dry(known, run, owed, day, left)
     stretch = known.days[day]
     if stretch.first == day { left = stretch.rain.least }
     left = max(left - (run.wet_day - 1), 0)
@@ -76,6 +112,8 @@ pub fn avoid_spell(known: Rainfall, period: Period, spell: Size, spare: Int) -> 
     }
   }
 
+  claim if result is some(left) { can_cross(:best, known, period, spell, spare, left) }
+
   // Rain does the most good as late as possible: on the day that would complete a spell, or on
   // the last day that its stretch allows.
   var left = spare, dry_since = period.first
@@ -93,6 +131,9 @@ pub fn avoid_spell(known: Rainfall, period: Period, spell: Size, spare: Int) -> 
       }
     }
 
+    invariant can_escape(known, period, spell, spare, day, left, dry_since)
+
+    proof escape_a_day(known, period, spell, spare, day, left, dry_since)
     stretch = known.days[day]
     if stretch.first == day { left = stretch.rain.most }
     completes_spell = day + 1 - dry_since == spell
@@ -123,6 +164,9 @@ pub fn keep_spare(known: Rainfall, period: Period, spare: Int) -> Int {
     }
   }
 
+  claim can_cross(:best, known, period, none, spare, result)
+
+  proof can_hold_back(known, period, spare)
   last = known.days[period.end - 1]
   proof rainfall.stretch_covers_its_days(known, period.end - 1, period.first - 1)
   if last.first >= period.first { last.rain.most } else { spare }
