@@ -1,7 +1,7 @@
 // A way that the rain could have gone so far. Proofs build one a day at a time, to show that a best
 // or worst case can really happen. None of this is built into the program.
-import ./rainfall { Rainfall }
-import ./truth { fell }
+import ./rainfall { endless, Rainfall }
+import ./truth { fell, is_possible, never_falls }
 
 // The running total as each day begins, up to the present one.
 pub spec data Course { totals: List<Int> }
@@ -86,4 +86,37 @@ pub spec fn Course.carried_to(self, known: Rainfall, end: Int, most: Int) -> Cou
   so_far = @carried_to(known, end - 1, most)
   proof owed_is_spare(so_far, known)
   so_far.with_day(known, min(so_far.owed(known), most))
+}
+
+// Whether the relief is at least as far to this side as `bound`.
+pub spec fn Side.meets(self, relief: Int, bound: Int) -> Bool {
+  match self {
+    :best => relief <= bound
+    :worst => relief >= bound
+  }
+}
+
+pub proof fn whole_course_is_possible(whole: Course, known: Rainfall) {
+  require whole.reaches(known, known.days.size)
+
+  claim is_possible(whole.totals, known)
+
+  days = known.days.size
+  prove every day in 0..days { fell(whole.totals, day, day + 1) <= endless }
+  prove every first in 0..=days {
+    every end in first..=days { fell(whole.totals, first, end) <= (end - first) * endless }
+  }
+
+  prove every day in 0..days { known.days[known.days[day].end - 1] == known.days[day] } by {
+    stretch_lasts(known, day, known.days[day].end - 1)
+  }
+}
+
+proof fn stretch_lasts(known: Rainfall, day: Int, later: Int) {
+  require 0 <= day < known.days.size, day <= later < known.days[day].end
+  decreases later - day
+
+  claim known.days[later] == known.days[day]
+
+  if later > day { stretch_lasts(known, day, later - 1) }
 }

@@ -1,9 +1,15 @@
 // Works out all that may still be true of a season, given its terms and what's known of its rain.
+part proofs/outlook
+
+import ./course { Course, Side }
 import ./planting { Start }
-import ./rainfall { Rainfall, Range }
+import ./rainfall { endless, Rainfall, Range }
 import ./spells { Period }
-import ./terms { Cover, Stage, Threshold }
-import ./truth { earns, is_possible, is_waiting, stages_relief, yet_to_fall }
+import ./terms { Cover, Planting, Stage, Threshold }
+import ./truth {
+  earns, earns_exactly, fell, has_spell, is_possible, is_waiting, never_falls, stages_relief,
+  starts_on, yet_to_fall,
+}
 
 // Each end of each range is what some possible rainfall would give.
 pub data Outlook {
@@ -23,9 +29,21 @@ pub fn Outlook.new(cover: Cover, known: Rainfall) -> Outlook {
     if is_possible(totals, known) { earns(totals, cover, result.relief) }
   }
 
+  // Each end of the range is what some possible rain earns.
+  claim every end in [result.relief.least, result.relief.most] {
+    if known.days.size == cover.days() {
+      any totals: List<Int> {
+        is_possible(totals, known) and earns_exactly(totals, cover, end)
+      }
+    }
+  }
+
   starts = planting.find_starts(cover.planting, known)
+  relief = relief_range(cover, known, starts)
+  proof end_can_happen(:best, cover, known, relief)
+  proof end_can_happen(:worst, cover, known, relief)
   Outlook {
-    relief: relief_range(cover, known, starts),
+    relief,
     start_days: starts.possible.map(start => start.day),
     may_not_start: starts.may_not_start,
     longest_spells: longest_spells(cover, known, starts.possible),
@@ -35,11 +53,19 @@ pub fn Outlook.new(cover: Cover, known: Rainfall) -> Outlook {
 // ## Relief
 
 fn relief_range(cover: Cover, known: Rainfall, starts: planting.Starts) -> Range {
+  proved require if starts.may_not_start { planting.may_wait_forever(cover.planting, known) }
+  proved require every start in starts.possible {
+    start.can_happen(:best, cover.planting, known)
+      and start.can_happen(:worst, cover.planting, known)
+  }
+
+  claim can_get(:best, cover, known, result.least) and can_get(:worst, cover, known, result.most)
   claim if starts.may_not_start { result.least <= cover.no_start_relief <= result.most }
   claim every start in starts.possible { covers(result, cover, known, start) }
 
   var range: Range? = none
   if starts.may_not_start {
+    proof no_start_can_happen(cover, known)
     range = Range { least: cover.no_start_relief, most: cover.no_start_relief }
   }
 
@@ -52,11 +78,17 @@ fn relief_range(cover: Cover, known: Rainfall, starts: planting.Starts) -> Range
       range is some(so_far) and covers(so_far, cover, known, earlier)
     }
 
+    invariant if range is some(so_far) {
+      can_get(:best, cover, known, so_far.least) and can_get(:worst, cover, known, so_far.most)
+    }
+
     after_start = Range {
       least: least_relief(known, cover.wet_day, cover.stages, start.day + 1, start.left.most),
       most: most_relief(known, cover.wet_day, cover.stages, start.day + 1, start.left.least),
     }
 
+    proof start_then_stages(:best, cover, known, start, after_start.least)
+    proof start_then_stages(:worst, cover, known, start, after_start.most)
     range = if range is some(so_far) { so_far.widened(after_start) } else { after_start }
   }
 
@@ -89,14 +121,29 @@ fn least_relief(
     }
   }
 
+  claim can_earn(:best, known, wet_day, stages, first, spare, result)
+
+  proof no_stages_earn_nothing(:best, known, wet_day, stages, first, spare)
   stage = stages.first() else return 0
   period = Period { first, end: first + stage.days, wet_day }
   unspent = spells.keep_spare(known, period, spare)
 
   // allow(deep-input): it goes one level deeper for each stage, and there are at most eight.
   if_failed = stage.relief + least_relief(known, wet_day, stages[1..], period.end, unspent)
+  proof stage_then_rest(
+    :best,
+    known,
+    stages,
+    period,
+    none,
+    spare,
+    unspent,
+    if_failed - stage.relief,
+  )
   left = spells.avoid_spell(known, period, stage.spell, spare) else return if_failed
-  min(if_failed, least_relief(known, wet_day, stages[1..], period.end, left))
+  if_saved = least_relief(known, wet_day, stages[1..], period.end, left)
+  proof stage_then_rest(:best, known, stages, period, stage.spell, spare, left, if_saved)
+  min(if_failed, if_saved)
 }
 
 // The worst case for stages that begin on `first`. A spell that fails one stage may push rain into
@@ -115,14 +162,28 @@ fn most_relief(
     }
   }
 
+  claim can_earn(:worst, known, wet_day, stages, first, owed, result)
+
+  proof no_stages_earn_nothing(:worst, known, wet_day, stages, first, owed)
   stage = stages.first() else return 0
   period = Period { first, end: first + stage.days, wet_day }
 
   // allow(deep-input): it goes one level deeper for each stage, and there are at most eight.
   if_spared = most_relief(known, wet_day, stages[1..], period.end, 0)
+  proof if period.end <= known.days.size {
+    spells.can_pay_off(known, period, owed)
+    stage_then_rest(:worst, known, stages, period, none, owed, 0, if_spared)
+  }
+
   left = spells.make_spell(known, period, stage.spell, owed) else return if_spared
-  if left == 0 { return stage.relief + if_spared }
-  max(if_spared, stage.relief + most_relief(known, wet_day, stages[1..], period.end, left))
+  later = if left == 0 {
+    if_spared
+  } else {
+    most_relief(known, wet_day, stages[1..], period.end, left)
+  }
+
+  proof stage_then_rest(:worst, known, stages, period, stage.spell, owed, left, later)
+  max(if_spared, stage.relief + later)
 }
 
 // ## Dry spells

@@ -85,3 +85,11 @@ pub spec fn earns(totals: [Int], cover: Cover, relief: Range) -> Bool {
       }
     }
 }
+
+pub spec fn earns_exactly(totals: [Int], cover: Cover, relief: Int) -> Bool {
+  (is_waiting(totals, cover.planting, cover.planting.window) and cover.no_start_relief == relief)
+    or any day in 0..cover.planting.window {
+      starts_on(totals, cover.planting, day)
+        and stages_relief(totals, cover.wet_day, cover.stages, day + 1) == relief
+    }
+}
