@@ -1,6 +1,103 @@
 // Proves that nothing which is saved later can change a final result. Nothing calls this code.
 part of state
 
+// **Finality.** Whatever is saved after a result is final, it stays final, at the same relief.
+pub proof fn final_result_never_changes(
+  before: State,
+  after: State,
+  id: PolicyId,
+  was: Evidence,
+  now: Evidence,
+) {
+  require before.is_valid(), after.builds_on(before)
+  require before.shows(id, was), after.shows(id, now)
+
+  claim if results.assess(was) returns first {
+    if results.assess(now) returns second {
+      if first.status is :final {
+        second.status is :final and second.outlook.relief == first.outlook.relief
+      }
+    }
+  }
+
+  if was.is_closed { closed_evidence_is_fixed(before, after, id, was, now) }
+  gaps_only_narrow(before, after, id, was, now)
+  prove was.is_in_order() and now.is_in_order()
+  prove every relief: Int {
+    if results.settles(was.agreed, was.own, relief) { results.settles(now.agreed, now.own, relief) }
+  }
+}
+
+// Any rain that fits the village's own measures now also fitted them before.
+pub proof fn gaps_only_narrow(
+  before: State,
+  after: State,
+  id: PolicyId,
+  was: Evidence,
+  now: Evidence,
+) {
+  require before.is_valid(), after.builds_on(before)
+  require before.shows(id, was), after.shows(id, now)
+
+  agreed = was.agreed
+  claim identical(now.agreed, agreed)
+  claim every totals: List<Int> {
+    if fits(totals, agreed.first_day, agreed.cover.days(), now.own) {
+      fits(totals, agreed.first_day, agreed.cover.days(), was.own)
+    }
+  }
+
+  known_totals_stand(before, after, id, agreed)
+  prove every totals: List<Int> {
+    every total in was.own {
+      if fits(totals, agreed.first_day, agreed.cover.days(), now.own) {
+        fits_total(totals, agreed.first_day, agreed.cover.days(), total)
+      }
+    }
+  } by {
+    measures_add_up(after, agreed, after.deadline(id, agreed), now.own, totals, total)
+  }
+}
+
+// A known total is either a measure, or is split by some reading into two shorter ones.
+proof fn measures_add_up(
+  state: State,
+  agreed: Terms,
+  deadline: Deadline,
+  own: [Measure],
+  totals: [Int],
+  total: Measure,
+) {
+  require state.are_measures(own, agreed.gauge, agreed.first_day, agreed.last_day(), deadline)
+  require state.has_total(agreed.gauge, total, deadline)
+  require fits(totals, agreed.first_day, agreed.cover.days(), own)
+  decreases total.through - total.after
+
+  claim fits_total(totals, agreed.first_day, agreed.cover.days(), total)
+
+  prove every day: Day {
+    if total.after < day < total.through and state.counts(agreed.gauge, day, deadline) {
+      fits_total(totals, agreed.first_day, agreed.cover.days(), total)
+    }
+  } by {
+    if state.readings.row((agreed.gauge, total.after)) is some(earlier)
+        and state.readings.row((agreed.gauge, day)) is some(middle) {
+      rain = middle.reading.total - earlier.reading.total
+      measures_add_up(state, agreed, deadline, own, totals, Measure {
+        after: total.after,
+        through: day,
+        rain,
+      })
+
+      measures_add_up(state, agreed, deadline, own, totals, Measure {
+        after: day,
+        through: total.through,
+        rain: total.rain - rain,
+      })
+    }
+  }
+}
+
 // The store's rules prove `builds_on` of each change, so it's true of any two states in order.
 pub proof fn changes_add_up(first: State, second: State, third: State) {
   require second.builds_on(first), third.builds_on(second)

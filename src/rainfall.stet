@@ -1,6 +1,6 @@
 // What's known of a season's rain. Days are counted from the first day of the sowing window.
-import ./readings { Day, Measure }
-import ./truth { agrees, is_possible }
+import ./readings { are_in_order, Day, Measure }
+import ./truth { agrees, fits, fits_total, is_possible, never_falls }
 
 // This stands for "any amount". It's far more than the most that readings can add up to.
 pub const endless = 1_000_000_000_000_000
@@ -42,7 +42,30 @@ pub fn Rainfall.new(measures: [Measure], first_day: Day, days: Size) -> Rainfall
     }
   }
 
-  Rainfall { days: List.filled_by(days, day => stretch_at(measures, first_day, days, day)) }
+  // Nor is any measure left out.
+  claim every totals: List<Int> {
+    if are_in_order(measures) {
+      is_possible(totals, result) == fits(totals, first_day, days, measures)
+    }
+  }
+
+  known = Rainfall { days: List.filled_by(days, day => stretch_at(measures, first_day, days, day)) }
+  prove every totals: List<Int> {
+    every measure in measures {
+      if are_in_order(measures) and is_possible(totals, known) {
+        fits_total(totals, first_day, days, measure)
+      }
+    }
+  } by {
+    day = max(measure.after + 1 - first_day, 0)
+    prove if day < days and first_day <= measure.through {
+      known.days[day].first == day
+        and known.days[day].end == min(measure.through + 1 - first_day, days)
+        and known.days[day].rain.most == measure.rain
+    }
+  }
+
+  known
 }
 
 fn stretch_at(measures: [Measure], first_day: Day, days: Size, day: Size) -> Stretch {

@@ -151,3 +151,7 @@ pub proof fn own_totals_add_up(entries: [Entry], total: Measure) {
     prove entries == entries[..at] + [entries[at]] + entries[at + 1..]
   }
 }
+
+pub proof fn measures_are_in_order(entries: [Entry]) {
+  claim if is_record(entries) { are_in_order(measures_in(entries)) }
+}

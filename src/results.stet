@@ -1,11 +1,11 @@
 // Decides what to tell staff about a village's season, and when to turn to its backup gauges.
 import ./names { GaugeName }
 import ./outlook { Outlook }
-import ./rainfall { Rainfall }
+import ./rainfall { Rainfall, Range }
 import ./readings { are_in_order, Measure }
 import ./record { adds_up_to, Entry, is_given_by, is_watched_by, spans }
 import ./terms { Terms }
-import ./truth { agrees, earns }
+import ./truth { agrees, earns, earns_exactly, fits }
 
 pub data Backup { gauge: GaugeName, measures: List<Measure> }
 
@@ -26,6 +26,27 @@ pub fn assess(evidence: Evidence) -> Assessment {
   // earns no less than the best case and no more than the worst.
   claim holds_the_truth(result.outlook, evidence.agreed, result.entries)
 
+  // **Best and worst.** Each is what some rain that fits the record would earn.
+  claim if evidence.is_in_order() {
+    is_exact(result.outlook.relief, evidence.agreed, record.measures_in(result.entries))
+  }
+
+  // If the village's own gauge settles it, that's the result, and no backup is asked.
+  claim every relief: Int {
+    if evidence.is_in_order() and settles(evidence.agreed, evidence.own, relief) {
+      result.status is :final
+        and result.outlook.relief.least == relief
+        and result.entries == own_record(evidence)
+    }
+  }
+
+  // Until the season is closed, nothing else makes it final.
+  claim if evidence.is_in_order() and not evidence.is_closed and result.status is :final {
+    settles(evidence.agreed, evidence.own, result.outlook.relief.least)
+  }
+
+  claim (result.status is :open) == (not evidence.is_closed and result.status is not :final)
+
   // A backup isn't used while the village's own gauge could still contradict it.
   claim if not evidence.is_closed { result.entries == own_record(evidence) }
 
@@ -38,11 +59,25 @@ pub fn assess(evidence: Evidence) -> Assessment {
   agreed = evidence.agreed
   var entries = own_record(evidence)
   var outlook = outlook_for(agreed, entries)
+  spec own_outlook = outlook
+  prove every relief: Int {
+    if evidence.is_in_order() and settles(agreed, evidence.own, relief) {
+      outlook.relief.least == relief and outlook.is_decided()
+    }
+  }
 
   if evidence.is_closed {
     for backup in evidence.backups {
       invariant every entry in entries { evidence.supports(entry) }
       invariant if evidence.is_in_order() { evidence.is_kept_by(entries) }
+
+      invariant if evidence.is_in_order() {
+        is_exact(outlook.relief, agreed, record.measures_in(entries))
+      }
+
+      invariant if own_outlook.is_decided() {
+        outlook == own_outlook and entries == own_record(evidence)
+      }
 
       if outlook.is_decided() { break }
       entries = record.with_backup(entries, backup.gauge, backup.measures)
@@ -79,7 +114,11 @@ fn own_record(evidence: Evidence) -> List<Entry> {
 
 fn outlook_for(agreed: Terms, entries: [Entry]) -> Outlook {
   claim holds_the_truth(result, agreed, entries)
+  claim if record.is_record(entries) {
+    is_exact(result.relief, agreed, record.measures_in(entries))
+  }
 
+  proof record.measures_are_in_order(entries)
   known = Rainfall(record.measures_in(entries), agreed.first_day, agreed.cover.days())
   Outlook(agreed.cover, known)
 }
@@ -91,6 +130,29 @@ pub spec fn holds_the_truth(outlook: Outlook, agreed: Terms, entries: [Entry]) -
       if agrees(history, agreed.first_day - lead, record.measures_in(entries)) {
         earns(history[lead..], agreed.cover, outlook.relief)
       }
+    }
+  }
+}
+
+// Whether any rain that fits the measures earns a relief in the range, and some earns each end.
+pub spec fn is_exact(relief: Range, agreed: Terms, measures: [Measure]) -> Bool {
+  Terms { first_day, cover, .. } = agreed
+  (every totals: List<Int> {
+    if fits(totals, first_day, cover.days(), measures) { earns(totals, cover, relief) }
+  })
+    and (any totals: List<Int> {
+      fits(totals, first_day, cover.days(), measures) and earns_exactly(totals, cover, relief.least)
+    })
+    and any totals: List<Int> {
+      fits(totals, first_day, cover.days(), measures) and earns_exactly(totals, cover, relief.most)
+    }
+}
+
+// Whether all the rain that fits the measures earns this same relief.
+pub spec fn settles(agreed: Terms, measures: [Measure], relief: Int) -> Bool {
+  every totals: List<Int> {
+    if fits(totals, agreed.first_day, agreed.cover.days(), measures) {
+      earns(totals, agreed.cover, Range { least: relief, most: relief })
     }
   }
 }

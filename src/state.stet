@@ -8,6 +8,7 @@ import ./readings { Day, Measure, measure_between, Reading }
 import ./rejection { Rejection }
 import ./results { Backup, Evidence }
 import ./terms { Terms }
+import ./truth { fell, fits, fits_total }
 
 // The secret that a gauge signs its readings with.
 pub type GaugeKey = Text where 32 <= it.size <= 128 and it.bytes.all(c => c is '!'..='~')

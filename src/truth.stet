@@ -27,6 +27,20 @@ pub spec fn agrees(history: [Int], origin: Int, measures: [Measure]) -> Bool {
   }
 }
 
+// Whether a season of `days` days that begins on `first_day` can have had this rain.
+pub spec fn fits(totals: [Int], first_day: Int, days: Int, measures: [Measure]) -> Bool {
+  never_falls(totals, days)
+    and every measure in measures { fits_total(totals, first_day, days, measure) }
+}
+
+// A total that crosses the season's edge only limits the rain inside.
+pub spec fn fits_total(totals: [Int], first_day: Int, days: Int, total: Measure) -> Bool {
+  first = total.after + 1 - first_day
+  end = total.through + 1 - first_day
+  inside = fell(totals, min(max(first, 0), days), min(max(end, 0), days))
+  if 0 <= first and end <= days { inside == total.rain } else { inside <= total.rain }
+}
+
 // Whether this rain agrees with all that's known.
 pub spec fn is_possible(totals: [Int], known: Rainfall) -> Bool {
   never_falls(totals, known.days.size) and every stretch in known.days {
