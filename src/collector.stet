@@ -3,7 +3,6 @@
 import codec
 import error
 import net
-import sha256
 import tasks
 import time
 import server/rules
@@ -54,8 +53,7 @@ fn check_signature(state: State, datagram: [u8]) -> Signed? {
   (body, signature) = (try datagram.utf8()).trim_end().cut_last(' ')
   (name, message) = body.cut(' ')
   gauge = try GaugeName.of(name)
-  mac = sha256.hmac(try state.key_of(gauge), body)
-  if not mac.matches(try codec.from_hex(try signature)) { return none }
+  if not state.is_signed_by(gauge, body, try codec.from_hex(try signature)) { return none }
   Signed { gauge, message: try message }
 }
 

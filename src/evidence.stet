@@ -2,7 +2,7 @@
 part of state
 
 pub fn State.evidence(self, id: PolicyId) -> Evidence {
-  claim fails == (@policies.row(id) is none)
+  claim if @policies.row(id) is none { fails :missing } else { succeeds }
   claim if succeeds and @is_valid() { @shows(id, result) and result.is_in_order() }
 
   agreed = @terms_of(id)

@@ -131,6 +131,23 @@ pub proof fn closed_evidence_is_fixed(
 
   claim identical(now, was)
 
+  evidence_is_the_same(before, after, id, was, now)
+}
+
+// It's also the same if no reading has arrived, and the season hasn't just closed.
+proof fn evidence_is_the_same(
+  before: State,
+  after: State,
+  id: PolicyId,
+  was: Evidence,
+  now: Evidence,
+) {
+  require before.is_valid(), after.builds_on(before)
+  require before.shows(id, was), after.shows(id, now)
+  require was.is_closed or (not now.is_closed and after.last_reading == before.last_reading)
+
+  claim identical(now, was)
+
   agreed = was.agreed
   deadline = before.deadline(id, agreed)
   prove identical(now.agreed, agreed) and after.deadline(id, agreed) == deadline

@@ -12,8 +12,13 @@ import server/listener
 import server/saved_state
 import server/saved_state_disk
 import ./collector
-import ./state { database }
+import ./gauge_keys { Gauge }
+import ./state { database, State }
 import ./talk
+
+// **Keys.** A key is only looked at to check a signature, or a gauge that's added again.
+claim never uses Gauge.has_key except [State.add_gauge]
+claim never uses Gauge.has_signed except [collector.check_signature]
 
 data Options is cli.Cli {
   listen: net.Address,  // where staff connect, by TCP

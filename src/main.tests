@@ -212,6 +212,27 @@ test "whatever fails, a reading that was acknowledged is kept" {
   })
 }
 
+test "no reply or log line has a key, even when it's refused" {
+  with_server(() => {
+    since = checkpoint()
+    agree("kitui", "hidden")
+    replies = [
+      ask("GAUGE hidden {key_of("guess")}"),
+      ask("REKEY nobody {key_of("hidden")}"),
+      ask("GAUGE hidden {key_of("hidden")} extra"),
+      report("hidden", "2026-03-01 1 100"),
+      report("hidden", "2026-03-01 1 101"),
+      report("hidden", "soon"),
+      send_datagram(signed("hidden 2026-03-02 1 100", key_of("guess"))),
+      ask("REKEY hidden {key_of("new")}"),
+    ]
+
+    // Each of the tests' keys is padded with this.
+    for text in replies + since.log_lines() + [since.output()] { expect not text.contains("##") }
+    expect since.was_logged("replaced the key")
+  })
+}
+
 // ## Terms
 
 // The season starts on March 1, 2 or 3, and the last day that can matter is March 11.

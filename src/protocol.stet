@@ -1,7 +1,7 @@
 // Parses a line from staff into a request. README.md lists the commands.
+import ./gauge_keys { GaugeKey }
 import ./names { GaugeName, PolicyId, SeasonName, VillageName }
 import ./rejection { Rejection }
-import ./state { GaugeKey }
 import ./terms { Terms }
 import ./terms_text
 

@@ -1,19 +1,15 @@
 // The stored data, and the rules that every change to it has to follow.
-part evidence, finality, saved_facts
+part evidence, finality, key_secrecy, saved_facts
 
 import server/saved_state
 import server/store
+import ./gauge_keys { Gauge, GaugeKey }
 import ./names { GaugeName, PolicyId, SeasonName }
 import ./readings { Day, Measure, measure_between, Reading }
 import ./rejection { Rejection }
 import ./results { Backup, Evidence }
 import ./terms { Terms }
 import ./truth { fell, fits, fits_total }
-
-// The secret that a gauge signs its readings with.
-pub type GaugeKey = Text where 32 <= it.size <= 128 and it.bytes.all(c => c is '!'..='~')
-
-data Gauge { key: GaugeKey }
 
 // Readings are numbered from 1 as they arrive, across all gauges.
 data SavedReading { reading: Reading, received: Day, number: Int }
@@ -65,16 +61,21 @@ pub State is saved_state.Stored {
 // Adding a gauge again with the same key changes nothing, so a retry is safe.
 pub fn State.add_gauge(edit self, name: GaugeName, key: GaugeKey) {
   match @gauges.get(name) {
-    some(gauge) => if gauge.key != key { fail Rejection.exists }
-    none => @gauges.insert(name, Gauge { key })
+    some(gauge) => if not gauge.has_key(key) { fail Rejection.exists }
+    none => @gauges.insert(name, Gauge(key))
   }
 }
 
 pub fn State.replace_key(edit self, name: GaugeName, key: GaugeKey) {
-  if not @gauges.update(name, gauge => { gauge.key = key }) { fail Rejection.missing }
+  if not @gauges.has(name) { fail Rejection.missing }
+  @gauges.put(name, Gauge(key))
 }
 
-pub fn State.key_of(self, name: GaugeName) -> GaugeKey? { @gauges.get(name)?.key }
+pub fn State.is_signed_by(self, name: GaugeName, body: Str, signature: [u8]) -> Bool {
+  claim result == (@gauges.row(name) is some(gauge) and gauge.has_signed(body, signature))
+
+  @gauges.get(name) is some(gauge) and gauge.has_signed(body, signature)
+}
 
 // ## Readings
 
@@ -83,7 +84,13 @@ pub fn State.add_reading(edit self, gauge: GaugeName, reading: Reading, today: D
   claim if succeeds { @readings.row((gauge, reading.day))?.reading == reading }
   claim if (old self).is_valid() { @is_valid() and @builds_on(old self) }
   claim if (old self).is_valid() {
-    fails == (reading.day >= today or (old self).contradicts(gauge, reading))
+    if reading.day >= today {
+      fails :early
+    } else if (old self).contradicts(gauge, reading) {
+      fails :conflict
+    } else {
+      succeeds
+    }
   }
 
   if reading.day >= today { fail Rejection.early }
@@ -172,6 +179,8 @@ pub fn State.is_due_to_close(self, id: PolicyId, today: Day) -> Bool {
 }
 
 pub fn State.close_if_due(edit self, ids: [PolicyId], today: Day) {
+  claim if ids.all(id => @policies.row(id) is not none) { succeeds } else { fails :missing }
+
   // A season closes exactly when it's read after its cutoff.
   claim every id: PolicyId {
     if succeeds and old @closings.row(id) is none {
@@ -181,6 +190,7 @@ pub fn State.close_if_due(edit self, ids: [PolicyId], today: Day) {
   }
 
   for at, id in ids {
+    invariant ids[..at].all(other => @policies.row(other) is not none)
     invariant every other: PolicyId {
       match (old @closings).row(other) {
         some(closing) => @closings.row(other) == closing
