@@ -6,6 +6,7 @@ import net
 import tasks
 import time
 import server/rules
+import server/saved_state
 import ./names { GaugeName }
 import ./readings { Boot, Rain, Reading }
 import ./rejection { Rejection }
@@ -37,6 +38,14 @@ fn next_datagram(socket: net.Socket) -> tasks.Next<Datagram> {
 // A stranger gets no reply, and a reply is shorter than its request, so nobody can use this server
 // to flood someone else.
 fn answer(socket: net.Socket, datagram: Datagram) {
+  claim before save(gauge, saved) {
+    any check_signature(_, bytes) returned some(checked) {
+      bytes == datagram.bytes and checked.gauge == gauge and parse_reading(checked.message) == saved
+    }
+  }
+
+  claim before Udp.reply(_, _, _) { check_signature returned some(_) }
+
   signed = check_signature(database.state(), datagram.bytes) else return
   reading = parse_reading(signed.message)
   reply = if reading is some(valid) { save(signed.gauge, valid) } else { "ERR bad" }
@@ -50,6 +59,16 @@ data Signed { gauge: GaugeName, message: Text }
 
 // A datagram is "GAUGE MESSAGE SIGNATURE", and the signature covers all that's before its space.
 fn check_signature(state: State, datagram: [u8]) -> Signed? {
+  claim if result is some(signed) {
+    any body: Text {
+      any signature: List<u8> {
+        body.bytes == signed.gauge.bytes + [' '] + signed.message.bytes
+          and state.is_signed_by(signed.gauge, body, signature)
+          and datagram.starts_with(body)
+      }
+    }
+  }
+
   (body, signature) = (try datagram.utf8()).trim_end().cut_last(' ')
   (name, message) = body.cut(' ')
   gauge = try GaugeName.of(name)
@@ -68,6 +87,9 @@ fn parse_reading(message: Str) -> Reading? {
 
 // Returns the reply, which names the date so that a gauge can send several readings at once.
 fn save(gauge: GaugeName, reading: Reading) -> Text {
+  // A reading is only acknowledged once it's on disk.
+  claim if result.starts_with("OK") { saved_state.Database.change returned _ }
+
   date = time.Date.from_day_number(reading.day)
   database.change(rules.no_caller(), (state, tx) => {
     state.add_reading(gauge, reading, readings.day_at(tx.now))

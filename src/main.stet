@@ -12,6 +12,7 @@ import server/listener
 import server/saved_state
 import server/saved_state_disk
 import ./collector
+import ./commands
 import ./gauge_keys { Gauge }
 import ./state { database, State }
 import ./talk
@@ -19,6 +20,14 @@ import ./talk
 // **Keys.** A key is only looked at to check a signature, or a gauge that's added again.
 claim never uses Gauge.has_key except [State.add_gauge]
 claim never uses Gauge.has_signed except [collector.check_signature]
+
+// **Access.** Readings only come in by `collector.answer`, which checks their signatures, and all
+// else is behind `talk.handle_connection`, which signs staff in. Each has a claim that it does.
+claim never uses State.add_reading except [collector.save]
+claim never uses collector.save except [collector.answer]
+claim never uses commands.run except [talk.handle_connection]
+claim never uses saved_state.Database.change except [collector.save, commands.run]
+claim never uses saved_state.Database.state except [collector.answer, commands.run]
 
 data Options is cli.Cli {
   listen: net.Address,  // where staff connect, by TCP

@@ -17,6 +17,10 @@ pub const options: listener.Options = listener.Options {
 }
 
 pub fn handle_connection(edit connection: listener.Connection, staff: config.Tokens) {
+  claim before commands.run(_, _) {
+    auth_throttle.verify_token_text(tokens: staff) returned :valid(_)
+  }
+
   user = sign_in(edit connection, staff) else return
   loop {
     connection.mark_idle()  // A shutdown doesn't wait for a connection that is between requests.
