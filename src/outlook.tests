@@ -157,3 +157,85 @@ test "an outlook is exactly what trying every possible rainfall gives" {
 
   expect 2_000 < undecided < 8_000  // The worlds are a fair mix.
 }
+
+// ## Seasons of any size
+// These are too large to try every rainfall. So the test picks the rain, and hides some of it.
+
+fn any_cover(edit rng: random.Rng) -> Cover {
+  longest = [6, 30, 180][rng.below(3)]
+  stages = List.filled_by(1 + rng.below(8), at => {
+    days = 1 + rng.below(longest)
+    Stage { name: "s{at}", days, spell: 1 + rng.below(min(days, 15)), relief: rng.below(13) }
+  })
+
+  Cover {
+    planting: Planting {
+      window: 1 + rng.below(longest),
+      rain: 1 + rng.below(400),
+      days: 1 + rng.below(10),
+    },
+    no_start_relief: rng.below(101),
+    wet_day: 1 + rng.below(50),
+    stages,
+  }
+}
+
+// Most days are dry, and the others are often right at a threshold.
+fn any_rain(edit rng: random.Rng, cover: Cover) -> List<Int> {
+  amounts = [cover.wet_day - 1, cover.wet_day, cover.planting.rain - 1, rng.below(500)]
+  List.filled_by(cover.days(), _ => amounts.get(rng.below(12)) else 0)
+}
+
+// `is_reported[day]` says whether there's a reading from the start of that day.
+fn outlook_from(cover: Cover, rain: [Int], is_reported: [Bool]) -> Outlook {
+  var measures = List<readings.Measure>(), previous: Int? = none
+  for end in 0..=rain.size {
+    if not is_reported[end] { continue }
+    if previous is some(first) {
+      measures.push(readings.Measure {
+        after: first - 1,
+        through: end - 1,
+        rain: rain[first..end].sum(),
+      })
+    }
+
+    previous = end
+  }
+
+  Outlook(cover, Rainfall(measures, 0, cover.days()))
+}
+
+fn includes(wider: Outlook, narrower: Outlook) -> Bool {
+  wider.relief.widened(narrower.relief) == wider.relief
+    and narrower.start_days.all(day => wider.start_days.has(day))
+    and (wider.may_not_start or not narrower.may_not_start)
+    and every at, spell in narrower.longest_spells {
+      wider.longest_spells[at].widened(spell) == wider.longest_spells[at]
+    }
+}
+
+test "with any terms, the outlook narrows as readings arrive, down to what really happened" {
+  set_time_limit(120s)
+  var rng = random.new(1), decided_with_gaps = 0, with_eight_stages = 0
+  for _ in 0..200 {
+    cover = any_cover(edit rng)
+    rain = any_rain(edit rng, cover)
+    var is_reported = List.filled(rain.size + 1, false)
+    var outlook = outlook_from(cover, rain, is_reported)
+    for percent in [3, 20, 60, 100] {
+      if percent == 100 and outlook.is_decided() { decided_with_gaps += 1 }
+      for edit is_in in is_reported {
+        if rng.below(100) < percent { is_in = true }
+      }
+
+      narrower = outlook_from(cover, rain, is_reported)
+      expect includes(outlook, narrower)
+      outlook = narrower
+    }
+
+    expect outlook == outlook_by_trying_all(World { cover, measures: [], rainfalls: [rain] })
+    if outlook.longest_spells.size == 8 { with_eight_stages += 1 }
+  }
+
+  expect 20 < decided_with_gaps < 180 and with_eight_stages > 10  // The seasons are a fair mix.
+}
