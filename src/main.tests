@@ -1,10 +1,12 @@
 // These tests run the real main on a simulated network, disk and clock.
 import codec
 import sha256
+import sim
 import tasks
 import time
 import server/scenarios {
-  checkpoint, move_clock, power_loss, send_sigterm, start, udp_connect_to, write_bytes,
+  checkpoint, move_clock, power_loss, send_sigterm, set_disk_fault, start, wait, udp_connect_to,
+  write_bytes,
 }
 
 with scenarios
@@ -469,6 +471,109 @@ test "whatever fails as a season closes, a result that was read as final stays s
     report_all("a", ["03-01 1 900"])
     if first.contains("final") { expect ask("RESULT long kitui") == first }
   })
+}
+
+test "a season that can't be closed gives no result until it can" {
+  with_server(() => {
+    agree("kitui", "a,b")
+    report_all("a", outage)
+    report_all("b", dry_days)
+    set_date("2026-06-01")
+    set_disk_fault(:full)
+    expect ask(each("RESULT long kitui", "RAIN long kitui", "RESULTS long")) == "ERR down"
+
+    set_disk_fault(:ok)
+    wait(1m)
+    expect summary_of("kitui") == "final relief 30%"
+  })
+}
+
+test "the cutoff ends at midnight in Kenya" {
+  with_server(() => {
+    agree("kitui", "a")
+    report_all("a", ["02-28 1 0"])
+    set_date("2026-05-31")
+    move_clock(12h - 1m)
+    expect summary_of("kitui") == "open best 0% worst 100%"
+    move_clock(1m)
+    report_all("a", ["03-03 1 0"])
+    expect summary_of("kitui") == "undecided best 0% worst 100%"
+  })
+}
+
+test "when readings and reads race at the cutoff, everyone who sees it closed sees the same" {
+  with_server(() => {
+    agree("kitui", "a,b")
+    report_all("a", ["02-28 1 0"])
+    report_all("b", ["02-28 1 0", "03-03 1 0"])
+    set_date("2026-05-31")
+    move_clock(12h - 1s)
+    replies = simulate(only: [], () => tasks.map(["gauge", "x", "y"], who => {
+      _ = tasks.sleep(Duration.from_ms(700 + 100 * Sim.below(4)))
+      if who == "gauge" { report("a", "2026-03-01 1 900") } else { ask("RESULT long kitui", who) }
+    }))
+
+    wait(2s)
+    settled = ask("RESULT long kitui")
+    expect replies[0] == "OK 2026-03-01" and not settled.contains("open")
+    for reply in replies[1..] { expect reply == settled or reply.contains("open best") }
+  })
+}
+
+// ## Any order of events
+
+table Date | text: Str {
+  eve      | "02-28"
+  first    | "03-01"
+  second   | "03-02"
+  third    | "03-03"
+  later    | "03-09"
+}
+
+table Count | text: Str {
+  zero      | "1 0"
+  little    | "1 100"
+  plenty    | "1 400"
+  rebooted  | "2 100"
+}
+
+type Event = own(Date, Count) | backup(Date, Count) | set_clock(is_late: Bool) | read | power_cut
+type Events = List<Event> where it.size <= 20
+
+test "whatever happens, a final relief and a closed season's rain stay as staff read them" (
+  events: Events,
+) {
+  with_server(() => {
+    agree("kitui", "a,b")
+    var is_late = false, final: Text? = none, closed: List<Text>? = none
+    for event in events + [:read, :set_clock(true), :read] {
+      match event {
+        :own(date, count) => send_and_check("a", date, count)
+        :backup(date, count) => send_and_check("b", date, count)
+        :set_clock(late) => {
+          is_late = late
+          set_date(if late { "2026-06-01" } else { "2026-05-31" })
+        }
+        :power_cut => {
+          power_loss()
+          start([])
+        }
+        :read => {
+          (summary, rain) = (summary_of("kitui"), list("RAIN long kitui"))
+          if summary.starts_with("final") and final is none { final = summary }
+          if is_late and closed is none { closed = rain }
+          expect summary == (final else summary) and rain == (closed else rain)
+          expect summary.starts_with("open") == (final is none and closed is none)
+          expect list("RESULTS long") == ["kitui {summary}"]
+        }
+      }
+    }
+  })
+}
+
+fn send_and_check(gauge: Str, date: Date, count: Count) {
+  reply = report(gauge, "2026-{date.text} {count.text}")
+  expect reply == "OK 2026-{date.text}" or reply == "ERR conflict 2026-{date.text}"
 }
 
 // ## Listing a season

@@ -2,6 +2,7 @@ import random
 import ./outlook { Outlook }
 import ./readings { Boot, Rain }
 import ./results
+import ./terms { Cover, Planting, Stage }
 import ./terms_text
 
 const id: PolicyId = ("long", "kitui")
@@ -100,6 +101,75 @@ test "whichever readings arrive, in any order, what's possible only narrows" {
   }
 
   expect decided_by_backups > 20
+}
+
+// The season is within days 4 to 37, and the cutoff is day 50.
+fn any_terms(edit rng: random.Rng) -> Terms {
+  stages = List.filled_by(1 + rng.below(8), at => {
+    days = 1 + rng.below(3)
+    Stage { name: "s{at}", days, spell: 1 + rng.below(days), relief: rng.below(13) }
+  })
+
+  cover = Cover {
+    planting: Planting {
+      window: 1 + rng.below(10),
+      rain: 1 + rng.below(40),
+      days: 1 + rng.below(4),
+    },
+    no_start_relief: rng.below(101),
+    wet_day: 1 + rng.below(20),
+    stages,
+  }
+
+  backups: List<GaugeName> = ["near", "far"]
+  Terms { gauge: "own", backups: copy backups[..rng.below(3)], first_day: 4, cover, cutoff: 50 }
+}
+
+// Each gauge's readings in any order, with some that are garbled or hide a reset.
+fn unreliable_readings(edit rng: random.Rng, gauges: [GaugeName]) -> List<(GaugeName, Reading)> {
+  var sent = List<(GaugeName, Reading)>()
+  for gauge in gauges {
+    var total = 0
+    for day in 0..42 {
+      total = if rng.below(15) == 0 { 0 } else { total + rng.below(2) * rng.below(30) }
+      sent.push((gauge, Reading { day, boot: 0, total }))
+      if rng.below(8) == 0 {
+        sent.push((gauge, reading(day, rng.below(300), rng.below(2))))
+      }
+    }
+  }
+
+  rng.shuffle(edit sent)
+  sent
+}
+
+test "with any terms, faulty gauges and a clock that jumps, what's possible only narrows" {
+  set_time_limit(120s)
+  var rng = random.new(1), final_while_open = 0, refused = 0
+  for _ in 0..200 {
+    agreed = any_terms(edit rng)
+    var state = State {}
+    for gauge in agreed.gauges() { state.add_gauge(gauge, key) }
+    state.agree(id, agreed)
+
+    sent = unreliable_readings(edit rng, agreed.gauges())
+    closes_at = rng.below(2 * sent.size)
+    var previous = results.assess(state.evidence(id))
+    for at, (gauge, each) in sent {
+      if at == closes_at { state.close_if_due([id], 51) }
+      state.add_reading(gauge, each, 48 + rng.below(4)) catch :conflict { refused += 1 }
+      current = results.assess(state.evidence(id))
+      expect is_within(current.outlook, previous.outlook)
+      if at > closes_at { expect current == previous }
+      if at < closes_at and current.status is :final and previous.status is :open {
+        final_while_open += 1
+      }
+
+      previous = current
+    }
+  }
+
+  expect final_while_open > 30 and refused > 200
 }
 
 // ## The rules on every change
