@@ -82,6 +82,38 @@ test "a bad argument keeps the connection, and an unknown command closes it" {
   })
 }
 
+test "the connection is closed after a line that's too long, blank or not text" {
+  with_server(() => {
+    (line, expected) = each(
+      (concat(["RESULTS long".pad_end(4_097, ' ')]), "ERR bad\n"),
+      (concat([""]), "ERR unknown\n"),
+      (concat(["RESULTS ", [0xff]]), "ERR unknown\n"),
+    )
+    expect ask("RESULTS long".pad_end(4_096, ' ')) == "OK 0"
+    reply = write_bytes("client", concat(["AUTH {token}\n", line, "\nRESULTS long\n"]), 1s)
+    expect reply.bytes() == "OK\n{expected}" and reply.is_closed()
+  })
+}
+
+test "the connection is closed after five idle minutes" {
+  with_server(() => {
+    expect write_bytes("idle", "AUTH {token}\n", 1s).bytes() == "OK\n"
+    expect not write_bytes("idle", "", 290s).is_closed()
+    expect write_bytes("idle", "", 20s).is_closed()
+  })
+}
+
+test "the log says who added a gauge, replaced a key or agreed terms" {
+  with_server(() => {
+    since = checkpoint()
+    agree("kitui", "a")
+    expect ask("REKEY a {key_of("new")}") == "OK"
+    for deed in ["added the gauge", "replaced the key", "agreed terms"] {
+      expect since.log_lines().any(line => line.contains("wanjiru") and line.contains(deed))
+    }
+  })
+}
+
 test "a gauge keeps its key through a power failure, until the key is replaced" {
   with_server(() => {
     expect ask("REKEY a {key_of("new")}") == "ERR missing"
@@ -186,7 +218,13 @@ test "a datagram without its gauge's signature gets no reply, and saves nothing"
 test "a replaced key no longer signs" {
   with_server(() => {
     add_gauge("a")
+    expect ask("REKEY a") == "ERR bad"
     expect ask("REKEY a {key_of("new")}") == "OK"
+    if each(false, true) {
+      power_loss()
+      start([])
+    }
+
     expect report("a", "2026-03-01 1 100") == ""
     expect send_datagram(signed("a 2026-03-01 1 5", key_of("new"))) == "OK 2026-03-01"
   })
@@ -261,6 +299,26 @@ test "terms need known gauges, and can't be changed once they're agreed" {
     expect ask("AGREE long kitui {beans("b,a")}") == "ERR exists"
     expect ask("AGREE short kitui {beans("b,a")}") == "OK"
     expect ask("TERMS long kitui") == "OK {beans("a,b")}"
+  })
+}
+
+test "whatever fails, terms that were acknowledged are kept" {
+  with_server(() => {
+    for gauge in ["a", "b"] { add_gauge(gauge) }
+    reply = simulate(() => ask("AGREE long kitui {beans("a,b")}"))
+    saved = ask("TERMS long kitui")
+    expect saved == "OK {beans("a,b")}" or (saved == "ERR missing" and reply != "OK")
+  })
+}
+
+test "when two people agree different terms at once, the ones that were acknowledged stand" {
+  with_server(() => {
+    gauges: List<Text> = ["a", "b"]
+    for gauge in gauges { add_gauge(gauge) }
+    replies =
+      simulate(only: [], () => tasks.map(gauges, own => ask("AGREE long kitui {beans(own)}", own)))
+    expect replies.sorted() == ["ERR exists", "OK"]
+    expect ask("TERMS long kitui") == "OK {beans(if replies[0] == "OK" { "a" } else { "b" })}"
   })
 }
 
@@ -423,6 +481,24 @@ test "a reading counts on the day of the cutoff, and not after it" {
     report_all("a", ["03-03 1 0"])
     set_date("2026-06-02")
     expect summary_of("kitui") == expected
+  })
+}
+
+test "a reading that's too late for one season counts for another, even one agreed afterward" {
+  with_server(() => {
+    agree("kitui", "a")
+    report_all("a", ["02-28 1 0"])
+    set_date("2026-06-01")
+    report_all("a", ["03-03 1 0"])
+
+    set_date("2026-07-01")
+    expect ask("AGREE long ikutha {beans("a")}") == "OK"
+    expect ask("AGREE long mutomo {beans("a").replace("05-31", "06-01")}") == "OK"
+    expect list("RESULTS long") == [
+      "ikutha undecided best 0% worst 100%",
+      "kitui undecided best 0% worst 100%",
+      "mutomo final relief 100%",
+    ]
   })
 }
 
