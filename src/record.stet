@@ -72,6 +72,7 @@ pub fn with_backup(entries: [Entry], backup: GaugeName, measures: [Measure]) -> 
     any entry in entries { comes_from(part, entry, backup, measures) }
   }
 
+  claim every entry in entries { takes_all_within(result, entry, backup, measures) }
   claim if are_in_order(measures) and is_record(entries) { refines(result, entries) }
 
   var refined = List<Entry>()
@@ -80,6 +81,7 @@ pub fn with_backup(entries: [Entry], backup: GaugeName, measures: [Measure]) -> 
       any whole in entries { comes_from(part, whole, backup, measures) }
     }
 
+    invariant every whole in entries[..at] { takes_all_within(refined, whole, backup, measures) }
     invariant at > 0 or refined.is_empty()
     invariant if are_in_order(measures) and is_record(entries) and at > 0 {
       fills(refined, entries[0].after(), entries[at - 1].through())
@@ -115,6 +117,7 @@ pub fn with_backup(entries: [Entry], backup: GaugeName, measures: [Measure]) -> 
 fn refine(entry: Entry, backup: GaugeName, measures: [Measure]) -> List<Entry> {
   claim if are_in_order(measures) and entry.after() < entry.through() { splits(result, entry) }
   claim every part in result { comes_from(part, entry, backup, measures) }
+  claim takes_all_within(result, entry, backup, measures)
 
   match entry {
     :unknown(after, through) => lay_out(after, through, backup, within(measures, after, through))
@@ -130,6 +133,10 @@ fn refine(entry: Entry, backup: GaugeName, measures: [Measure]) -> List<Entry> {
 fn within(measures: [Measure], after: Int, through: Int) -> List<Measure> {
   claim every part in result {
     after <= part.after and part.through <= through and is_given_by(part, measures)
+  }
+
+  claim every measure in measures {
+    if after <= measure.after and measure.through <= through { result.has(measure) }
   }
 
   claim if are_in_order(measures) { are_in_order(result) }

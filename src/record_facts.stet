@@ -97,6 +97,21 @@ pub spec fn comes_from(part: Entry, entry: Entry, backup: GaugeName, measures: [
   }
 }
 
+// Whether the parts have each of the backup's measures that's wholly inside this entry, if it's a
+// gap.
+pub spec fn takes_all_within(
+  parts: [Entry],
+  entry: Entry,
+  backup: GaugeName,
+  measures: [Measure],
+) -> Bool {
+  every measure in measures {
+    if entry is :unknown(after, through) and after <= measure.after and measure.through <= through {
+      parts.has(:measured(measure, backup, none))
+    }
+  }
+}
+
 // ## Lemmas
 
 // Whether the parts have just the entry's days, and any amount that it has.
