@@ -1,5 +1,5 @@
 // A village's record of rain for a season: what its own gauge measured, and what backups add to it.
-part record_facts
+part proofs/record, record_facts
 
 import ./names { GaugeName }
 import ./readings { are_in_order, Measure, Millimeters }

@@ -1,5 +1,5 @@
 // The stored data, and the rules that every change to it has to follow.
-part evidence, finality, key_secrecy, saved_facts
+part evidence, finality, key_secrecy, proofs/evidence, saved_facts
 
 import server/saved_state
 import server/store
