@@ -103,20 +103,6 @@ pub proof fn whole_course_is_possible(whole: Course, known: Rainfall) {
 
   days = known.days.size
   prove every day in 0..days { fell(whole.totals, day, day + 1) <= endless }
-  prove every first in 0..=days {
-    every end in first..=days { fell(whole.totals, first, end) <= (end - first) * endless }
-  }
 
-  prove every day in 0..days { known.days[known.days[day].end - 1] == known.days[day] } by {
-    stretch_lasts(known, day, known.days[day].end - 1)
-  }
-}
-
-proof fn stretch_lasts(known: Rainfall, day: Int, later: Int) {
-  require 0 <= day < known.days.size, day <= later < known.days[day].end
-  decreases later - day
-
-  claim known.days[later] == known.days[day]
-
-  if later > day { stretch_lasts(known, day, later - 1) }
+  prove every day in 0..days { known.days[known.days[day].end - 1] == known.days[day] }
 }

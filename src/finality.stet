@@ -23,6 +23,8 @@ pub proof fn final_result_never_changes(
   if was.is_closed { closed_evidence_is_fixed(before, after, id, was, now) }
   gaps_only_narrow(before, after, id, was, now)
   prove was.is_in_order() and now.is_in_order()
+
+  // If it was open, the village's own gauge settled it, and still does.
   prove every relief: Int {
     if results.settles(was.agreed, was.own, relief) { results.settles(now.agreed, now.own, relief) }
   }
@@ -47,6 +49,7 @@ pub proof fn gaps_only_narrow(
     }
   }
 
+  // Each of the old measures is still a known total, and so the sum of some new ones.
   known_totals_stand(before, after, id, agreed)
   prove every totals: List<Int> {
     every total in was.own {
@@ -150,7 +153,6 @@ proof fn evidence_is_the_same(
 
   agreed = was.agreed
   deadline = before.deadline(id, agreed)
-  prove identical(now.agreed, agreed) and after.deadline(id, agreed) == deadline
   measures_are_fixed(
     before,
     after,
@@ -192,12 +194,6 @@ proof fn measures_are_fixed(
 
   claim identical(now, was)
 
-  prove every day: Day {
-    after.counts(gauge, day, deadline) == before.counts(gauge, day, deadline)
-  }
-
   prove every measure in was { after.is_measure(gauge, measure, deadline) }
   prove every measure in now { before.is_measure(gauge, measure, deadline) }
-
-  same_members_sorted(was, now, (a, b) => a.after < b.after)
 }

@@ -78,16 +78,15 @@ fn relief_range(cover: Cover, known: Rainfall, starts: planting.Starts) -> Range
       range is some(so_far) and covers(so_far, cover, known, earlier)
     }
 
-    invariant if range is some(so_far) {
-      can_get(:best, cover, known, so_far.least) and can_get(:worst, cover, known, so_far.most)
-    }
-
     after_start = Range {
       least: least_relief(known, cover.wet_day, cover.stages, start.day + 1, start.left.most),
       most: most_relief(known, cover.wet_day, cover.stages, start.day + 1, start.left.least),
     }
 
+    // Each end comes from joining the rain for this start to the rain for the stages.
     proof start_then_stages(:best, cover, known, start, after_start.least)
+
+    // The same for the other end.
     proof start_then_stages(:worst, cover, known, start, after_start.most)
     range = if range is some(so_far) { so_far.widened(after_start) } else { after_start }
   }

@@ -77,10 +77,8 @@ pub fn find_starts(planting: Planting, known: Rainfall) -> Starts {
       if is_possible(totals, known) { has_start(possible, totals, planting, known, day) }
     }
 
+    // The bounds leave nothing out, so any totals within them are possible, and still waiting.
     invariant keep_to(bounds, known) and wait_until(bounds, planting, day)
-    invariant every start in possible {
-      start.can_happen(:best, planting, known) and start.can_happen(:worst, planting, known)
-    }
 
     from = max(day + 1 - planting.days, 0)
     if bounds.most(from, day + 1) >= planting.rain {

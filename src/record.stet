@@ -45,7 +45,6 @@ pub fn lay_out(after: Int, through: Int, gauge: GaugeName, measures: [Measure]) 
 
   var entries = List<Entry>(), covered = after
   for at, measure in measures {
-    invariant measures_in(entries) == measures[..at]
     invariant covered == if at == 0 { after } else { measures[at - 1].through }
     invariant at > 0 or entries.is_empty()
     invariant if at > 0 and are_in_order(measures) {
@@ -77,10 +76,6 @@ pub fn with_backup(entries: [Entry], backup: GaugeName, measures: [Measure]) -> 
 
   var refined = List<Entry>()
   for at, entry in entries {
-    invariant every part in refined {
-      any whole in entries { comes_from(part, whole, backup, measures) }
-    }
-
     invariant every whole in entries[..at] { takes_all_within(refined, whole, backup, measures) }
     invariant at > 0 or refined.is_empty()
     invariant if are_in_order(measures) and is_record(entries) and at > 0 {
@@ -95,10 +90,6 @@ pub fn with_backup(entries: [Entry], backup: GaugeName, measures: [Measure]) -> 
 
     parts = refine(entry, backup, measures)
     proof if are_in_order(measures) and is_record(entries) {
-      if at > 0 {
-        fills_join(refined, parts, entries[0].after(), entry.after(), entry.through())
-      }
-
       prove every total: Measure {
         if lines_up(entries, total) {
           lines_up(parts, total) and rain_in(parts, total) == rain_in([entry], total)

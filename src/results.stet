@@ -59,25 +59,11 @@ pub fn assess(evidence: Evidence) -> Assessment {
   agreed = evidence.agreed
   var entries = own_record(evidence)
   var outlook = outlook_for(agreed, entries)
-  spec own_outlook = outlook
-  prove every relief: Int {
-    if evidence.is_in_order() and settles(agreed, evidence.own, relief) {
-      outlook.relief.least == relief and outlook.is_decided()
-    }
-  }
 
   if evidence.is_closed {
     for backup in evidence.backups {
       invariant every entry in entries { evidence.supports(entry) }
       invariant if evidence.is_in_order() { evidence.is_kept_by(entries) }
-
-      invariant if evidence.is_in_order() {
-        is_exact(outlook.relief, agreed, record.measures_in(entries))
-      }
-
-      invariant if own_outlook.is_decided() {
-        outlook == own_outlook and entries == own_record(evidence)
-      }
 
       if outlook.is_decided() { break }
       entries = record.with_backup(entries, backup.gauge, backup.measures)

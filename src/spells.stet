@@ -89,6 +89,7 @@ fn keep_dry(known: Rainfall, run: Period, owed: Int) -> Int? {
       }
     }
 
+    // Some rain does just what this search has done so far.
     invariant can_stay_dry(known, run, owed, day, left)
 
     proof stay_dry(known, run, owed, day, left)
@@ -118,6 +119,7 @@ pub fn avoid_spell(known: Rainfall, period: Period, spell: Size, spare: Int) -> 
   // the last day that its stretch allows.
   var left = spare, dry_since = period.first
   for day in period.first..period.end {
+    // The dry days so far are too few for a spell.
     invariant period.first <= dry_since <= day < dry_since + spell
 
     // Any rainfall that escapes has used as much rain as this search. If it has been wet more
@@ -131,6 +133,7 @@ pub fn avoid_spell(known: Rainfall, period: Period, spell: Size, spare: Int) -> 
       }
     }
 
+    // Some rain does just what this search has done so far.
     invariant can_escape(known, period, spell, spare, day, left, dry_since)
 
     proof escape_a_day(known, period, spell, spare, day, left, dry_since)

@@ -190,7 +190,6 @@ pub fn State.close_if_due(edit self, ids: [PolicyId], today: Day) {
   }
 
   for at, id in ids {
-    invariant ids[..at].all(other => @policies.row(other) is not none)
     invariant every other: PolicyId {
       match (old @closings).row(other) {
         some(closing) => @closings.row(other) == closing

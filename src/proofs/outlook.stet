@@ -71,15 +71,6 @@ proof fn stage_then_rest(
           == has_spell(crossed.totals, period.wet_day, period.first, period.end, stages[0].spell)
       }
     }
-  } by {
-    spells.spells_are_kept(
-      crossed,
-      whole,
-      period.wet_day,
-      period.first,
-      period.end,
-      stages[0].spell,
-    )
   }
 }
 
@@ -150,7 +141,6 @@ proof fn end_can_happen(side: Side, cover: Cover, known: Rainfall, relief: Range
     }
   }
 
-  prove cover.stages.sum(stage => stage.days) <= 180 * cover.stages.size
   prove every whole: Course {
     if known.days.size == cover.days()
         and whole.reaches(known, known.days.size)
@@ -161,8 +151,5 @@ proof fn end_can_happen(side: Side, cover: Cover, known: Rainfall, relief: Range
     }
   } by {
     course.whole_course_is_possible(whole, known)
-    prove every at in 0..whole.totals.size { 0 <= whole.totals[at] <= 1620 * endless }
-    prove earns(whole.totals, cover, relief)
-    prove earns_exactly(whole.totals, cover, end)
   }
 }

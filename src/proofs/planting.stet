@@ -43,16 +43,6 @@ proof fn follow(
 
   claim Course { totals: totals[..end + 1] }.reaches(known, end)
   claim is_waiting(totals[..end + 1], planting, day)
-
-  prove every past in 0..end {
-    stretch = known.days[past]
-    fell(totals, stretch.first, past + 1) <= stretch.rain.most
-  } by {
-    stretch = known.days[past]
-    last = min(stretch.end, bounds.points() - 1)
-    prove fell(totals, stretch.first, last) <= stretch.rain.most
-      and fell(totals, last, past + 1) <= 0
-  }
 }
 
 proof fn wait_can_happen(bounds: Bounds, planting: Planting, known: Rainfall) {
@@ -83,11 +73,7 @@ proof fn start_can_happen(bounds: Bounds, planting: Planting, known: Rainfall, s
 
   wettest = bounds.wettest_before(end)
   follow(bounds, planting, known, wettest, start.day, end)
-  prove starts_on(wettest[..end + 1], planting, start.day)
-  prove Course { totals: wettest[..end + 1] }.leaves(:worst, known, start.left.least)
 
   driest = bounds.driest_before(end, from, planting.rain)
   follow(bounds, planting, known, driest, start.day, end)
-  prove starts_on(driest[..end + 1], planting, start.day)
-  prove Course { totals: driest[..end + 1] }.leaves(:best, known, start.left.most)
 }

@@ -16,11 +16,6 @@ proof fn lengths_add_up(parts: [Measure], after: Int, through: Int) {
   }
 }
 
-proof fn fills_join(first: [Entry], second: [Entry], after: Int, middle: Int, through: Int) {
-  require fills(first, after, middle), fills(second, middle, through)
-  claim fills(first + second, after, through)
-}
-
 proof fn parts_keep_total(parts: [Entry], entry: Entry, total: Measure) {
   require splits(parts, entry), lines_up([entry], total)
   claim lines_up(parts, total) and rain_in(parts, total) == rain_in([entry], total)
@@ -30,12 +25,6 @@ proof fn parts_keep_total(parts: [Entry], entry: Entry, total: Measure) {
 pub proof fn own_totals_add_up(entries: [Entry], total: Measure) {
   require is_record(entries), measures_in(entries).has(total)
   claim adds_up_to(entries, total)
-
-  if entries.find_where(entry => entry is :measured(measure, _, _) and measure == total)
-      is some(at) {
-    prove rain_in(entries[..at], total) == 0 and rain_in(entries[at + 1..], total) == 0
-    prove entries == entries[..at] + [entries[at]] + entries[at + 1..]
-  }
 }
 
 pub proof fn measures_are_in_order(entries: [Entry]) {

@@ -8,8 +8,6 @@ proof fn pay_early(start: Course, known: Rainfall, end: Int) {
   require start.reaches(known, start.day()), start.day() < end <= known.days.size
 
   claim start.carried_to(known, end, endless).leaves(:worst, known, 0)
-
-  course.owed_is_spare(start.carried_to(known, end - 1, endless), known)
 }
 
 pub proof fn can_pay_off(known: Rainfall, period: Period, owed: Int) {
@@ -21,8 +19,6 @@ pub proof fn can_pay_off(known: Rainfall, period: Period, owed: Int) {
     if start.reaches(known, period.first) {
       start.carried_to(known, period.end, endless).leaves(:worst, known, 0)
     }
-  } by {
-    pay_early(start, known, period.end)
   }
 }
 
@@ -37,10 +33,7 @@ proof fn pay_late(start: Course, known: Rainfall, end: Int) {
       == if stretch.first >= start.day() { stretch.rain.most } else { start.spare(known) }
   }
 
-  if end > start.day() {
-    pay_late(start, known, end - 1)
-    course.owed_is_spare(start.carried_to(known, end - 1, 0), known)
-  }
+  if end > start.day() { pay_late(start, known, end - 1) }
 }
 
 proof fn can_hold_back(known: Rainfall, period: Period, spare: Int) {
@@ -78,20 +71,6 @@ proof fn stay_dry(known: Rainfall, run: Period, owed: Int, day: Int, left: Int) 
   stretch = known.days[day]
   next = max((if stretch.first == day { stretch.rain.least } else { left }) - (run.wet_day - 1), 0)
   claim if stretch.end > day + 1 or next == 0 { can_stay_dry(known, run, owed, day + 1, next) }
-
-  prove every start: Course {
-    if start.reaches(known, run.first)
-        and start.leaves(:worst, known, owed)
-        and (stretch.end > day + 1 or next == 0) {
-      longer = start.carried_to(known, day + 1, run.wet_day - 1)
-      longer.leaves(:worst, known, next) and is_dry(longer.totals, run.wet_day, run.first, day + 1)
-    }
-  } by {
-    so_far = start.carried_to(known, day, run.wet_day - 1)
-    course.owed_is_spare(so_far, known)
-    prove start.carried_to(known, day + 1, run.wet_day - 1)
-      == so_far.with_day(known, min(so_far.owed(known), run.wet_day - 1))
-  }
 }
 
 // All that's owed falls before the run, and then again after it.
@@ -118,15 +97,8 @@ proof fn spell_can_happen(known: Rainfall, period: Period, run: Period, owed: In
     paid = start.carried_to(known, run.first, endless)
     if run.first > period.first { pay_early(start, known, run.first) }
     dried = paid.carried_to(known, run.end, run.wet_day - 1)
-    prove dried.leaves(:worst, known, left)
-      and is_dry(dried.totals, run.wet_day, run.first, run.end)
     ended = dried.carried_to(known, period.end, endless)
-    if run.end < period.end { pay_early(dried, known, period.end) }
     prove is_dry(ended.totals, run.wet_day, run.first, run.end)
-    prove ended.follows(start)
-      and ended.reaches(known, period.end)
-      and ended.leaves(:worst, known, after)
-    prove has_spell(ended.totals, period.wet_day, period.first, period.end, spell)
   }
 }
 
@@ -195,15 +167,6 @@ proof fn escape_a_day(
       wet.follows(so_far)
         and has_escaped(wet, known, period, spell, day + 1, today - period.wet_day, day + 1)
     }
-  } by {
-    spells_are_kept(
-      so_far,
-      so_far.with_day(known, period.wet_day),
-      period.wet_day,
-      period.first,
-      day,
-      spell,
-    )
   }
 
   prove every so_far: Course {
@@ -212,28 +175,5 @@ proof fn escape_a_day(
       dry = so_far.with_day(known, 0)
       dry.follows(so_far) and has_escaped(dry, known, period, spell, day + 1, today, dry_since)
     }
-  } by {
-    course.owed_is_spare(so_far, known)
-    spells_are_kept(so_far, so_far.with_day(known, 0), period.wet_day, period.first, day, spell)
-  }
-}
-
-// Later days make no difference to the spells before them.
-pub proof fn spells_are_kept(
-  earlier: Course,
-  later: Course,
-  wet_day: Int,
-  first: Int,
-  end: Int,
-  spell: Int,
-) {
-  require later.follows(earlier), 0 <= first, end <= earlier.day()
-
-  claim has_spell(later.totals, wet_day, first, end, spell)
-    == has_spell(earlier.totals, wet_day, first, end, spell)
-
-  prove every from in first..=end - spell {
-    is_dry(later.totals, wet_day, from, from + spell)
-      == is_dry(earlier.totals, wet_day, from, from + spell)
   }
 }
