@@ -61,6 +61,11 @@ pub fn lay_out(after: Int, through: Int, gauge: GaugeName, measures: [Measure]) 
 }
 
 pub fn measures_in(entries: [Entry]) -> List<Measure> {
+  // The claims on a result call this too, so only this one would notice a measure that's left out.
+  claim every entry in entries {
+    if entry is :measured(measure, _, _) { result.has(measure) }
+  }
+
   entries.filter_map(entry => if entry is :measured(measure, _, _) { measure } else { none })
 }
 

@@ -82,6 +82,10 @@ pub fn State.is_signed_by(self, name: GaugeName, body: Str, signature: [u8]) -> 
 // Adding the same reading again changes nothing, not even the day that it was received.
 pub fn State.add_reading(edit self, gauge: GaugeName, reading: Reading, today: Day) {
   claim if succeeds { @readings.row((gauge, reading.day))?.reading == reading }
+  claim if succeeds and old @readings.row((gauge, reading.day)) is none {
+    @readings.row((gauge, reading.day))?.received == today
+  }
+
   claim if (old self).is_valid() { @is_valid() and @builds_on(old self) }
   claim if (old self).is_valid() {
     if reading.day >= today {
@@ -158,6 +162,8 @@ fn State.reading_after(self, gauge: GaugeName, day: Day) -> Reading? {
 
 // Agreeing the same terms again changes nothing, so a retry is safe.
 pub fn State.agree(edit self, id: PolicyId, agreed: Terms) {
+  claim if succeeds { @policies.row(id) == agreed }
+
   if not agreed.gauges().all(gauge => @gauges.has(gauge)) { fail Rejection.missing }
   match @policies.get(id) {
     some(saved) => if saved != agreed { fail Rejection.exists }
