@@ -8,6 +8,7 @@ The spec is a brief, so these are our answers until the lender gives its own.
 - **What if gaps still matter after the cutoff and every backup?** The season stays `undecided`, with its best and worst cases. The server never guesses, so the lender has to settle it.
 - **What is "rain failing"?** Either the planting rains never come, or a stage of the crop has a dry spell as long as the terms name. A stage's total rain isn't judged.
 - **What if a gauge reports, but wrongly?** A signed reading is believed, so a blocked funnel looks like a drought. Staff can stop a gauge by replacing its key, but can't withdraw what it has sent, since that could change a final result.
+- **What if a late reading shows a reset inside a known total?** That takes a gauge that restarted and kept or reused its boot number. The reading is refused as a conflict and logged, and the total stands, since a final result may rest on it.
 
 ## Rules that must always hold
 1. A silent gauge never counts as a dry day.
@@ -17,6 +18,7 @@ The spec is a brief, so these are our answers until the lender gives its own.
 5. The best and the worst case are both still possible, and the true result is between them.
 6. A reading or terms that were acknowledged are never lost or altered.
 7. Only a gauge can report its rain, and only staff can agree terms or read results.
+8. A gauge's key is never shown or logged. It only affects whether a signature, or a repeated `GAUGE`, is accepted.
 
 ## Other rules
 - Every member of staff may use every command. The log says who added a gauge, replaced a key or agreed terms.

@@ -90,7 +90,7 @@ If the village's own gauge hasn't settled it by the cutoff, the backups are used
 These hold for any terms and any readings, in any order and whatever the clock does. src/truth.stet says what a rainfall earns, and src/saved_facts.stet says what the saved readings show.
 
 **The rain** (src/evidence.stet and src/results.stet)
-- A gauge's total is used only if it reported in time at both ends, and nothing that it sent shows a reset in between. The amount is the difference between those two readings. None of the village's own totals for the season is left out.
+- A gauge's total is used only if it reported in time at both ends, and none of its saved readings shows a reset in between. The amount is the difference between those two readings. None of the village's own totals for the season is left out.
 - Each day of the season is in exactly one line of the record. It's `unknown` unless the gauges that the line names measured it, so neither silence nor a reset becomes an amount.
 - The lines add up exactly to each of the village's own totals, even after backups have shared them out. Each share is within 0.1 mm of its proportion.
 
@@ -112,11 +112,11 @@ These hold for any terms and any readings, in any order and whatever the clock d
 - They begin with a parsed request or reading and today's date, and end before the reply is written as text.
 - They cover the calls that return. A panic would end one request with no reply, and only tests look for those.
 - They take the store, sha256 and the library's token check on trust, and assume that only this program has written to `DATA`.
-- A reset can't be seen if the boot number stayed the same and no reading shows the total falling.
+- A reset can't be seen if the boot number stayed the same and no saved reading shows the total falling.
 - The proof about keys covers the calls listed in its type `Call`, and says nothing of timing or the log.
 
 ### What's only tested
-- The start dates and spells that `RESULT` lists are exactly those possible. They're compared with trying every rainfall in 10,000 small seasons, and with the real rain in 200 seasons whose terms go up to the limits.
+- The start dates and spells that `RESULT` lists are exactly those possible. They're compared with trying every rainfall in 10,000 small seasons, and with the real rain in 200 seasons of up to eight long stages.
 - Backups are tried in order until one settles it, and share out a total whenever they can.
 - Today's date in Kenya, and that reading a season after its cutoff closes it first, even while readings arrive or the disk is full.
 - Parsing, the text of replies, and that no key is logged.
