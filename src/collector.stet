@@ -61,10 +61,11 @@ data Signed { gauge: GaugeName, message: Text }
 fn check_signature(state: State, datagram: [u8]) -> Signed? {
   claim if result is some(signed) {
     any body: Text {
-      any signature: List<u8> {
+      any hex: Text {
         body.bytes == signed.gauge.bytes + [' '] + signed.message.bytes
+          and datagram.starts_with(body.bytes + [' '] + hex.bytes)
+          and codec.from_hex(hex) is some(signature)
           and state.is_signed_by(signed.gauge, body, signature)
-          and datagram.starts_with(body)
       }
     }
   }
