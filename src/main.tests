@@ -230,6 +230,18 @@ test "a replaced key no longer signs" {
   })
 }
 
+test "a reading that arrives while its key is being replaced isn't saved after that" {
+  with_server(() => {
+    add_gauge("a")
+    set_disk_fault(:slow(2s))
+    _ = write_bytes("staff", "AUTH {token}\nREKEY a {key_of("new")}\n", 500ms)
+    expect report("a", "2026-03-01 1 100") == ""
+
+    set_disk_fault(:ok)
+    expect send_datagram(signed("a 2026-03-01 1 5", key_of("new"))) == "OK 2026-03-01"
+  })
+}
+
 test "of two late readings that contradict each other and arrive at once, one is kept" {
   with_server(() => {
     add_gauge("a")
