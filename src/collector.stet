@@ -44,6 +44,13 @@ fn answer(socket: net.Socket, datagram: Datagram) {
     }
   }
 
+  // The key is the one that the gauge has at the moment when its reading is added.
+  claim before State.add_reading(state, gauge, added, _) {
+    check_signature(state, datagram.bytes) is some(checked)
+      and checked.gauge == gauge
+      and parse_reading(checked.message) == added
+  }
+
   claim before Udp.reply(_, _, _) { check_signature returned some(_) }
 
   signed = check_signature(database.state(), datagram.bytes) else return
