@@ -38,12 +38,6 @@ fn next_datagram(socket: net.Socket) -> tasks.Next<Datagram> {
 // A stranger gets no reply, and a reply is shorter than its request, so nobody can use this server
 // to flood someone else.
 fn answer(socket: net.Socket, datagram: Datagram) {
-  claim before save(gauge, saved) {
-    any check_signature(_, bytes) returned some(checked) {
-      bytes == datagram.bytes and checked.gauge == gauge and parse_reading(checked.message) == saved
-    }
-  }
-
   // The key is the one that the gauge has at the moment when its reading is added.
   claim before State.add_reading(state, gauge, added, _) {
     check_signature(state, datagram.bytes) is some(checked)
@@ -54,8 +48,10 @@ fn answer(socket: net.Socket, datagram: Datagram) {
   claim before Udp.reply(_, _, _) { check_signature returned some(_) }
 
   signed = check_signature(database.state(), datagram.bytes) else return
-  reading = parse_reading(signed.message)
-  reply = if reading is some(valid) { save(signed.gauge, valid) } else { "ERR bad" }
+  reply = match parse_reading(signed.message) {
+    some(reading) => save(signed.gauge, reading, datagram.bytes) else return
+    none => "ERR bad"
+  }
 
   // If the reply is lost, the gauge sends the reading again.
   _ = Udp.reply(socket, datagram.sender, "{reply}\n")
@@ -94,13 +90,18 @@ fn parse_reading(message: Str) -> Reading? {
 }
 
 // Returns the reply, which names the date so that a gauge can send several readings at once.
-fn save(gauge: GaugeName, reading: Reading) -> Text {
+// Returns none if the gauge's key was replaced while the reading waited for its turn.
+fn save(gauge: GaugeName, reading: Reading, datagram: [u8]) -> Text? {
   // A reading is only acknowledged once it's on disk.
-  claim if result.starts_with("OK") { saved_state.Database.change returned _ }
+  claim if result is some(reply) and reply.starts_with("OK") {
+    saved_state.Database.change returned _
+  }
 
   date = time.Date.from_day_number(reading.day)
-  database.change(rules.no_caller(), (state, tx) => {
+  was_added = database.change(rules.no_caller(), (state, tx) => {
+    if check_signature(state, datagram) is none { return false }
     state.add_reading(gauge, reading, readings.day_at(tx.now))
+    true
   }) catch e {
     match e {
       Rejection(reason) => {
@@ -114,5 +115,5 @@ fn save(gauge: GaugeName, reading: Reading) -> Text {
     }
   }
 
-  "OK {date}"
+  if was_added { "OK {date}" } else { none }
 }
