@@ -46,6 +46,11 @@ fn answer(socket: net.Socket, datagram: Datagram) {
   }
 
   claim before Udp.reply(_, _, _) { check_signature returned some(_) }
+  claim before Udp.reply(_, _, sent) {
+    if sent.starts_with("OK") {
+      any save(_, _, _) returned some(text) { text.starts_with("OK") }
+    }
+  }
 
   signed = check_signature(database.state(), datagram.bytes) else return
   reply = match parse_reading(signed.message) {
@@ -92,9 +97,9 @@ fn parse_reading(message: Str) -> Reading? {
 // Returns the reply, which names the date so that a gauge can send several readings at once.
 // Returns none if the gauge's key was replaced while the reading waited for its turn.
 fn save(gauge: GaugeName, reading: Reading, datagram: [u8]) -> Text? {
-  // A reading is only acknowledged once it's on disk.
+  // A reading is only acknowledged once it has been added, and that change is on disk.
   claim if result is some(reply) and reply.starts_with("OK") {
-    saved_state.Database.change returned _
+    State.add_reading(_, gauge, reading) returned _ and saved_state.Database.change returned _
   }
 
   date = time.Date.from_day_number(reading.day)

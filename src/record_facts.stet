@@ -83,6 +83,16 @@ pub spec fn is_watched_by(part: Measure, measures: [Measure]) -> Bool {
   }
 }
 
+// Whether the share is within a tenth of a millimeter of its days' proportion of the pattern.
+spec fn is_in_proportion(share: Measure, total: Measure, pattern: [Measure]) -> Bool {
+  whole = pattern.sum(part => part.rain)
+  any part in pattern {
+    part.after == share.after
+      and part.through == share.through
+      and -whole < share.rain * whole - total.rain * part.rain < whole
+  }
+}
+
 // Whether the backup can have turned `entry` into `part`, among others.
 pub spec fn comes_from(part: Entry, entry: Entry, backup: GaugeName, measures: [Measure]) -> Bool {
   part == entry or match (entry, part) {
@@ -93,6 +103,7 @@ pub spec fn comes_from(part: Entry, entry: Entry, backup: GaugeName, measures: [
       and sharer == backup
       and is_inside(part, total)
       and is_watched_by(share, measures)
+      and is_in_proportion(share, total, within(measures, total.after, total.through))
     else => false
   }
 }
