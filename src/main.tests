@@ -114,6 +114,21 @@ test "the log says who added a gauge, replaced a key or agreed terms" {
   })
 }
 
+test "the log says who agreed terms that were saved during a shutdown" {
+  with_server(() => {
+    add_gauge("a")
+    since = checkpoint()
+    set_disk_fault(:slow(5s))
+    _ = write_bytes("leaving", "AUTH {token}\nAGREE long kitui {beans("a")}\n", 100ms)
+    send_sigterm()
+
+    set_disk_fault(:ok)
+    start([])
+    expect ask("TERMS long kitui") == "OK {beans("a")}"
+    expect since.log_lines().any(line => line.contains("wanjiru") and line.contains("agreed terms"))
+  })
+}
+
 test "a gauge keeps its key through a power failure, until the key is replaced" {
   with_server(() => {
     expect ask("REKEY a {key_of("new")}") == "ERR missing"
