@@ -129,6 +129,23 @@ test "the log says who agreed terms that were saved during a shutdown" {
   })
 }
 
+test "whatever fails, the log says who made each change that was saved" {
+  with_server(() => {
+    for gauge in ["a", "b"] { add_gauge(gauge) }
+
+    // The rival request is refused exactly if the first was saved.
+    (request, rival, deed) = each(
+      ("GAUGE c {key_of("c")}", "GAUGE c {key_of("rival")}", "added the gauge"),
+      ("REKEY a {key_of("new")}", "GAUGE a {key_of("a")}", "replaced the key"),
+      ("AGREE long kitui {beans("a")}", "AGREE long kitui {beans("b")}", "agreed terms"),
+    )
+    since = checkpoint()
+    _ = simulate(() => ask(request))
+    was_logged = since.log_lines().any(line => line.contains("wanjiru") and line.contains(deed))
+    expect was_logged or ask(rival) == "OK"
+  })
+}
+
 test "a gauge keeps its key through a power failure, until the key is replaced" {
   with_server(() => {
     expect ask("REKEY a {key_of("new")}") == "ERR missing"
