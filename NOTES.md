@@ -21,7 +21,7 @@ The spec is a brief, so these are our answers until the lender gives its own.
 8. A gauge's key is never shown or logged. It only affects whether a signature, or a repeated `GAUGE`, is accepted.
 
 ## Other rules
-- Every member of staff may use every command. The log says who added a gauge, replaced a key or agreed terms.
+- Every member of staff may use every command. The log says who added a gauge, replaced a key or agreed terms. That line is written just before the change is saved, so if a crash or a disk failure follows it, the change may not have been made.
 - The connection is closed after a wrong token, an unknown command, a line of over 4,096 bytes, or five idle minutes.
 - Terms can only name gauges that have been added. They may be agreed at any time, even after their cutoff, and are then judged on the readings that had arrived by it.
 - A season is closed for good when it's first read after its cutoff, by the server's clock. Setting the clock back doesn't reopen it.

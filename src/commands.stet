@@ -13,22 +13,32 @@ import ./terms_text
 
 const villages_per_page = 100
 
-// Returns the reply. `user` is who signed in, for the log.
+// Returns the reply. `user` is who signed in, for the log. A write is logged from inside its
+// change, since it can be saved and yet never return, as in a crash or a shutdown.
 pub fn run(request: Request, user: Str) -> Text {
   match request {
     :add_gauge(gauge, key) => {
-      database.change(rules.no_caller(), (state, _) => state.add_gauge(gauge, key))
-      Log.line("{user} added the gauge {gauge}")
+      database.change(rules.no_caller(), (state, _) => {
+        state.add_gauge(gauge, key)
+        Log.line("{user} added the gauge {gauge}")
+      })
+
       "OK"
     }
     :replace_key(gauge, key) => {
-      database.change(rules.no_caller(), (state, _) => state.replace_key(gauge, key))
-      Log.line("{user} replaced the key of the gauge {gauge}")
+      database.change(rules.no_caller(), (state, _) => {
+        state.replace_key(gauge, key)
+        Log.line("{user} replaced the key of the gauge {gauge}")
+      })
+
       "OK"
     }
     :agree(id, agreed) => {
-      database.change(rules.no_caller(), (state, _) => state.agree(id, agreed))
-      Log.line("{user} agreed terms for {id.1} in {id.0}")
+      database.change(rules.no_caller(), (state, _) => {
+        state.agree(id, agreed)
+        Log.line("{user} agreed terms for {id.1} in {id.0}")
+      })
+
       "OK"
     }
     :terms(id) => "OK {terms_text.write(database.state().terms_of(id))}"

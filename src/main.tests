@@ -146,6 +146,21 @@ test "whatever fails, the log says who made each change that was saved" {
   })
 }
 
+test "a refused change isn't logged as made, and a disk failure is logged with its sender" {
+  with_server(() => {
+    agree("kitui", "a")
+    since = checkpoint()
+    expect ask("GAUGE a {key_of("new")}") == "ERR exists"
+    expect ask("REKEY b {key_of("new")}") == "ERR missing"
+    expect ask("AGREE long mutomo {beans("b")}") == "ERR missing"
+    expect not since.was_logged("wanjiru")
+
+    set_disk_fault(:full)
+    expect ask("AGREE long mutomo {beans("a")}") == "ERR down"
+    expect since.log_lines().any(line => line.contains("can't") and line.contains("wanjiru"))
+  })
+}
+
 test "a gauge keeps its key through a power failure, until the key is replaced" {
   with_server(() => {
     expect ask("REKEY a {key_of("new")}") == "ERR missing"

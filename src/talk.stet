@@ -31,7 +31,7 @@ pub fn handle_connection(edit connection: listener.Connection, staff: config.Tok
         Rejection(:unknown) => return connection.send("ERR unknown\n")
         Rejection(reason) => "ERR {reason.name}"
         error.Error(failure) => {
-          Log.line("can't reach the saved data: {failure}")
+          Log.line("can't reach the saved data for {user}: {failure}")
           "ERR down"
         }
       }
