@@ -2,7 +2,8 @@
 // a signature or a repeated key is right. Nothing calls this code.
 part of state
 
-// Each of the State's public methods, with its arguments. Add a case for each new one.
+// Each of the State's public methods, with its arguments. A script in test/ checks that none is
+// left out.
 pub type Call =
   | add_gauge(GaugeName, GaugeKey)
   | replace_key(GaugeName, GaugeKey)
