@@ -35,19 +35,19 @@ ask RESULT long-2026 kitui   # final relief 80%
 ```
 
 ## Gauges
-At each midnight in Kenya, a gauge notes its running total. It sends that as one datagram, and sends it again until it gets an answer. Readings may arrive in any order.
+At each midnight in Kenya, a gauge notes its running total. It sends that as one datagram, and sends it again until it gets `OK`, `ERR conflict` or `ERR bad`. Readings may arrive in any order.
 
     GAUGE DATE BOOT TOTAL SIGNATURE
 
 - `DATE` is the day that ended, and `TOTAL` is in tenths of a millimeter, up to 1,000,000,000.
-- `BOOT` is a number that the gauge hasn't used before, chosen each time that its counter restarts. The rain between two readings is unknown if their boot numbers differ or the total fell.
+- `BOOT` is a number below 2^63 that the gauge hasn't used before, chosen each time that its counter restarts. The rain between two readings is unknown if their boot numbers differ or the total fell.
 - `SIGNATURE` is the HMAC-SHA-256, in hex, of all that's before its space, under the gauge's key. Without it, there's no reply.
 
 | Reply | Meaning |
 |-|-|
 | `OK DATE` | The reading is on disk. |
 | `ERR down DATE` | It may not have been saved, so send it again. |
-| `ERR early DATE` | That day hasn't ended, so check the gauge's clock. |
+| `ERR early DATE` | That day hasn't ended by the server's clock, so send it again in a few minutes. If it's still early, check the gauge's clock. |
 | `ERR conflict DATE` | It contradicts readings that are already saved, which stand. |
 | `ERR bad` | It's malformed. |
 

@@ -1,5 +1,5 @@
 // Receives the gauges' datagrams. Each may be lost, repeated, late or forged, so a reading is
-// signed, and its gauge sends it until it gets an answer.
+// signed, and its gauge sends it until it's saved or refused for good.
 import codec
 import error
 import net

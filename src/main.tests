@@ -233,10 +233,13 @@ test "a signed reading that's malformed is refused" {
       "2026-02-30 1 0",
       "2026-03-01 1 -1",
       "2026-03-01 1 1000000001",
+      "2026-03-01 9223372036854775808 0",
       "2026-03-01 1",
     ] {
       expect report("a", reading) == "ERR bad"
     }
+
+    expect report("a", "2026-03-01 9223372036854775807 1000000000") == "OK 2026-03-01"
   })
 }
 
