@@ -92,32 +92,35 @@ These hold for any terms and any readings, in any order and whatever the clock d
 **The rain** (src/evidence.stet and src/results.stet)
 - A gauge's total is used only if it reported in time at both ends, and none of its saved readings shows a reset in between. The amount is the difference between those two readings. None of the village's own totals for the season is left out.
 - Each day of the season is in exactly one line of the record. It's `unknown` unless the gauges that the line names measured it, so neither silence nor a reset becomes an amount.
-- The lines add up exactly to each of the village's own totals, even after backups have shared them out. Each share is within 0.1 mm of its proportion.
+- The lines add up exactly to each of the village's own totals, even after backups have shared them out. Each time that a backup shares an amount out, each share is within 0.1 mm of its proportion of that backup's rain.
 
 **The result** (src/results.stet and src/finality.stet)
 - However the record's gaps are filled, the relief is between the best and the worst case, and some way of filling them gives each of the two. A result is final exactly when they're equal, so a season with every day known is always final.
 - **A final result stays final, at the same relief, whatever is saved afterward.** Once a season is closed, its rain and the rest of its result don't change either.
 - No backup is used until the season is closed, or at all if the village's own gauge settles it.
 
-**The saved data** (src/state.stet)
+**The saved data** (src/state.stet and src/collector.stet)
 - No command or reading changes or removes a saved reading or terms, removes a gauge or reopens a season. That's also checked on every write.
 - A well-formed, signed reading is only refused as `early` if its day hasn't ended, and as `conflict` if it contradicts saved ones. One that's accepted leaves every known total standing.
-- A gauge is only told `OK` after the store has reported the write as on disk.
+- A gauge is only told `OK` after its reading has been added, and the store has reported the write as on disk.
 
-**Access and keys** (src/main.stet and src/key_secrecy.stet)
-- A datagram is only saved or answered if it has the signature of the gauge that it names. A command only runs after a staff token has been accepted on its connection.
+**Access and keys** (src/main.stet, src/collector.stet and src/key_secrecy.stet)
+- A datagram is only saved or answered if it has the signature of the gauge that it names. To be saved, it has to be signed with the key that the gauge has at that moment.
+- A command only runs after a staff token has been accepted on its connection.
 - To someone who doesn't have a gauge's key, the saved data gives the same answers and refusals whatever that key is. Only checking a signature and a repeated `GAUGE` use it.
 
 ### Where the proofs stop
 - They begin with a parsed request or reading and today's date, and end before the reply is written as text.
 - They cover the calls that return. A panic would end one request with no reply, and only tests look for those.
 - They take the store, sha256 and the library's token check on trust, and assume that only this program has written to `DATA`.
+- Results aren't saved, but are worked out each time. So a final result could change under a version of this program that judges differently.
 - A reset can't be seen if the boot number stayed the same and no saved reading shows the total falling.
-- The proof about keys covers the calls listed in its type `Call`, and says nothing of timing or the log.
+- The proof about keys says nothing of timing or the log. It covers a list of calls, and only a script checks that the list is complete.
 
 ### What's only tested
 - The start dates and spells that `RESULT` lists are exactly those possible. They're compared with trying every rainfall in 10,000 small seasons, and with the real rain in 200 seasons of up to eight long stages.
 - Backups are tried in order until one settles it, and share out a total whenever they can.
 - Today's date in Kenya, and that reading a season after its cutoff closes it first, even while readings arrive or the disk is full.
-- Parsing, the text of replies, and that no key is logged.
+- That a correct signature or token is accepted, and that `GAUGE` and `REKEY` save the key that was given.
+- Parsing, the text of replies, that the log names who made each change, and that no key is logged.
 - What was acknowledged survives a crash or a power failure.
