@@ -335,6 +335,76 @@ test "no reply or log line has a key, even when it's refused" {
   })
 }
 
+// ## Refused readings in the log
+
+// Sends the reading 10,000 times, from 100 senders at once.
+fn flood(gauge: Str, reading: Str, reply: Str) {
+  datagram = signed("{gauge} {reading}", key_of(gauge))
+  senders = List.filled_by(100, n => "sender-{n}")
+  for sender in senders { udp_connect_to(sender, 8091) }
+  for _ in 0..100 {
+    for answer in tasks.map(senders, sender => write_bytes(sender, datagram, 10s)) {
+      expect answer.bytes() == "{reply}\n"
+    }
+  }
+}
+
+test "a flood of refused readings adds one line to the log for each gauge and word" {
+  set_time_limit(120s)
+  with_server(() => {
+    for gauge in ["r", "s"] {
+      add_gauge(gauge)
+      expect report(gauge, "2026-03-01 1 5") == "OK 2026-03-01"
+    }
+
+    since = checkpoint()
+    flood("r", "2026-03-01 1 6", "ERR conflict 2026-03-01")
+    first_date = time.Date.parse("2099-01-01") else panic("that's a date")
+    for n in 0..100 {
+      date = time.Date.from_day_number(first_date.day_number() + n)
+      expect report("r", "{date} 1 6") == "ERR early {date}"
+    }
+
+    expect report("s", "2026-03-01 1 6") == "ERR conflict 2026-03-01"
+    expect report("r", "2026-03-02 1 6") == "OK 2026-03-02"
+    expect checkpoint().at - since.at < 60_000
+    expect since.log_lines() == [
+      "refused the reading of r for 2026-03-01: conflict",
+      "refused the reading of r for 2099-01-01: early",
+      "refused the reading of s for 2026-03-01: conflict",
+    ]
+  })
+}
+
+test "a reading that's refused once a second is logged once a minute" {
+  with_server(() => {
+    add_gauge("r")
+    expect report("r", "2026-03-01 1 5") == "OK 2026-03-01"
+    since = checkpoint()
+    for second in 0..=120 {
+      wait(Duration.from_ms(since.at + 1_000 * second - checkpoint().at))
+      expect report("r", "2026-03-01 1 6") == "ERR conflict 2026-03-01"
+      expect since.log_lines().size == 1 + second / 60
+    }
+  })
+}
+
+test "a reading that's sent again and again while the disk fails is logged once" {
+  with_server(() => {
+    add_gauge("r")
+    since = checkpoint()
+    set_disk_fault(each(:full, :error))
+    for _ in 0..100 {
+      expect report("r", "2026-03-02 1 6") == "ERR down 2026-03-02"
+    }
+
+    // The store also reports on the disk, at its own pace.
+    lines = since.log_lines().filter(line => not line.starts_with("store: "))
+    expect lines.size == 1
+    expect lines[0].starts_with("can't save the reading of r for 2026-03-02: down")
+  })
+}
+
 // ## Terms
 
 // The season starts on March 1, 2 or 3, and the last day that can matter is March 11.
