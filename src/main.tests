@@ -337,6 +337,11 @@ test "no reply or log line has a key, even when it's refused" {
 
 // ## Refused readings in the log
 
+// Leaves out the store's reports on the disk, which come at its own pace.
+fn own_log_lines(since: scenarios.Checkpoint) -> List<Text> {
+  since.log_lines().filter(line => not line.starts_with("store: "))
+}
+
 // Sends the reading 10,000 times, from 100 senders at once.
 fn flood(gauge: Str, reading: Str, reply: Str) {
   datagram = signed("{gauge} {reading}", key_of(gauge))
@@ -389,6 +394,25 @@ test "a reading that's refused once a second is logged once a minute" {
   })
 }
 
+test "the store doesn't say more about a failing disk when more readings arrive" {
+  with_server(() => {
+    add_gauge("r")
+    set_disk_fault(each(:full, :error))
+    expect report("r", "2026-03-02 1 6") == "ERR down 2026-03-02"
+    wait(1m)
+
+    quiet = checkpoint()
+    wait(15s)
+    lines_when_quiet = quiet.log_lines().size
+
+    // The one line that's added is the reading's own.
+    busy = checkpoint()
+    flood("r", "2026-03-02 1 6", "ERR down 2026-03-02")
+    wait(Duration.from_ms(busy.at + 15_000 - checkpoint().at))
+    expect busy.log_lines().size == lines_when_quiet + 1
+  })
+}
+
 test "a reading that's sent again and again while the disk fails is logged once" {
   with_server(() => {
     add_gauge("r")
@@ -398,10 +422,86 @@ test "a reading that's sent again and again while the disk fails is logged once"
       expect report("r", "2026-03-02 1 6") == "ERR down 2026-03-02"
     }
 
-    // The store also reports on the disk, at its own pace.
-    lines = since.log_lines().filter(line => not line.starts_with("store: "))
+    lines = own_log_lines(since)
     expect lines.size == 1
     expect lines[0].starts_with("can't save the reading of r for 2026-03-02: down")
+  })
+}
+
+// What a gauge sends, and how the log has to name it. Which word it gets depends on what's saved,
+// the clock and the disk.
+table Sent  | reading: Str      | date: Str {
+  repeated  | "2026-03-01 1 5"  | "2026-03-01"
+  changed   | "2026-03-01 1 6"  | "2026-03-01"
+  fresh     | "2026-03-02 1 9"  | "2026-03-02"
+  rival     | "2026-03-02 1 8"  | "2026-03-02"
+  tomorrow  | "2026-05-02 1 9"  | "2026-05-02"
+  far_ahead | "9999-12-31 1 9"  | "9999-12-31"
+  malformed | "2026-03-03 1 -1" | "2026-03-03"
+  undated   | "soon"            | "no date"
+}
+
+table Pause       | length: Duration {
+  second          | 1s
+  half_a_minute   | 30s
+  nearly_a_minute | 59_800ms
+  minute          | 60s
+}
+
+type Sender = r | s
+
+type Traffic =
+  | send(Sender, Sent)
+  | forge(Sender, Sent)
+  | pause(Pause)
+  | jump(is_ahead: Bool)
+  | fail_disk
+
+type TrafficList = List<Traffic> where it.size <= 30
+
+test "whatever arrives, the log has just the first refusal in a minute for each gauge and word" (
+  traffic: TrafficList,
+) {
+  with_server(() => {
+    for gauge in Sender.all {
+      add_gauge(gauge.name)
+      expect report(gauge.name, Sent.repeated.reading) == "OK 2026-03-01"
+    }
+
+    // Times are in milliseconds that really passed, whatever the server's clock says.
+    var logged_at = Map<(Sender, Text), Int>(), jumped = 0s
+    for event in traffic + traffic {
+      since = checkpoint()
+      var expected: (Text, Text)? = none
+      match event {
+        :send(gauge, sent) => {
+          now = since.at - jumped.ms()
+          if report(gauge.name, sent.reading).words().list()[..] is ["ERR", word, ..]
+              and not (logged_at.get((gauge, word)) is some(last) and now - last < 60_000) {
+            logged_at[(gauge, word)] = now
+            expected = ("of {gauge.name} for {sent.date}", ": {word}")
+          }
+        }
+        :forge(gauge, sent) => {
+          expect send_datagram(signed("{gauge.name} {sent.reading}", key_of("stranger"))) == ""
+        }
+        :pause(pause) => wait(pause.length)
+        :jump(is_ahead) => {
+          jump = if is_ahead { 48h } else { -48h }
+          move_clock(jump)
+          jumped += jump
+        }
+        :fail_disk => set_disk_fault(:error, optional: true)
+      }
+
+      lines = own_log_lines(since)
+      match expected {
+        some((reading, word)) => {
+          expect lines.size == 1 and lines[0].contains(reading) and lines[0].contains(word)
+        }
+        none => expect lines.is_empty()
+      }
+    }
   })
 }
 
