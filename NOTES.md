@@ -14,9 +14,12 @@ None.
 8. A gauge's key is never shown or logged. It only affects whether a signature, or a repeated `GAUGE`, is accepted.
 9. No amount is shared out by a backup that saw less of it than the terms ask.
 10. A season that's already saved reads the same under a later version of the program.
+11. However many datagrams arrive, they add at most one line a minute to the log for each gauge and error word.
 
 ## Other rules
 - Every member of staff may use every command. The log says who added a gauge, replaced a key or agreed terms. That line is written just before the change is saved, so if a crash or a disk failure follows it, the change may not have been made.
+- For each gauge and error word, the first reading that gets it is logged, with the gauge and the date, and then no other for 60 seconds. That includes `bad`, whose line says `no date` if none could be read. Setting the clock doesn't change the waits, and a restart forgets them.
+- While the disk is failing, the store also logs its own lines, which begin with `store:`. On a full disk that's about one a second, however many datagrams arrive.
 - Once `REKEY` has returned `OK`, nothing more is saved under the old key, even a reading that had already arrived.
 - The connection is closed after a wrong token, an unknown command, a line of over 4,096 bytes, or five idle minutes.
 - Terms can only name gauges that have been added. They may be agreed at any time, even after their cutoff, and are then judged on the readings that had arrived by it.

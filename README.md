@@ -51,6 +51,8 @@ At each midnight in Kenya, a gauge notes its running total. It sends that as one
 | `ERR conflict DATE` | It contradicts readings that are already saved, which stand. |
 | `ERR bad` | It's malformed. |
 
+The log gets at most one refused reading a minute for each gauge and error word, so it doesn't list them all.
+
 ## Staff
 A request is one line over TCP, and the first must be `AUTH token`. The reply is `OK`, or `ERR` and a word, and a listing is `OK n` followed by n lines. The words are `denied` (a wrong token), `down` (a disk failure) and those in src/rejection.stet. Any request is safe to send again. Names have up to 64 of `a-z`, `0-9` and `-`.
 
@@ -109,6 +111,9 @@ These hold for any terms and any readings, in any order and whatever the clock d
 - A command only runs after a staff token has been accepted on its connection.
 - To someone who doesn't have a gauge's key, the saved data gives the same answers and refusals whatever that key is. Only checking a signature and a repeated `GAUGE` use it.
 
+**The log** (src/refusal_log.stet and src/collector.stet)
+- The code that answers a datagram only logs by beginning a wait for a gauge and a word, with one line for each wait. A wait begins exactly when no other for that gauge and word began in the last 60 seconds. The store's own lines, and the report of a panic, aren't covered.
+
 ### Where the proofs stop
 - They begin with a parsed request or reading and today's date, and end before the reply is written as text.
 - They cover the calls that return. A panic would end one request with no reply, and only tests look for those.
@@ -123,4 +128,5 @@ These hold for any terms and any readings, in any order and whatever the clock d
 - Today's date in Kenya, and that reading a season after its cutoff closes it first, even while readings arrive or the disk is full.
 - That a correct signature or token is accepted, and that `GAUGE` and `REKEY` save the key that was given.
 - Parsing, the text of replies, that the log names who made each change, and that no key is logged.
+- That each refused reading is offered to the log under its own gauge and word, that the waits ignore the date, and that a flood doesn't make the store say more about a failing disk.
 - What was acknowledged survives a crash or a power failure.

@@ -9,6 +9,7 @@ import server/rules
 import server/saved_state
 import ./names { GaugeName }
 import ./readings { Boot, Rain, Reading }
+import ./refusal_log { RefusalLog, Waits }
 import ./rejection { Rejection }
 import ./state { database, State }
 
@@ -18,11 +19,14 @@ data Datagram { sender: net.Peer, bytes: List<u8> }
 
 // Gives each datagram a task of its own, so that one sync of the disk can save many readings.
 pub fn serve(socket: net.Socket) {
-  tasks.workers<Datagram>(
-    limits: tasks.request_limits,
-    () => next_datagram(socket),
-    datagram => answer(socket, datagram),
-  )
+  with RefusalLog = Waits() {
+    tasks.workers<Datagram>(
+      limits: tasks.request_limits,
+      () => next_datagram(socket),
+      datagram => answer(socket, datagram),
+    )
+  }
+
   if not tasks.is_canceled() { panic("the gauges' socket failed") }
 }
 
@@ -52,10 +56,16 @@ fn answer(socket: net.Socket, datagram: Datagram) {
     }
   }
 
+  // A datagram's only way into the log is the one that's limited, apart from the store's own lines.
+  claim never uses Log except [refusal_log.write, saved_state.Database.change]
+
   signed = check_signature(database.state(), datagram.bytes) else return
   reply = match parse_reading(signed.message) {
     some(reading) => save(signed.gauge, reading, datagram.bytes) else return
-    none => "ERR bad"
+    none => {
+      refusal_log.write(signed.gauge, time.Date.parse(signed.message.cut(' ').0), "bad")
+      "ERR bad"
+    }
   }
 
   // If the reply is lost, the gauge sends the reading again.
@@ -110,11 +120,11 @@ fn save(gauge: GaugeName, reading: Reading, datagram: [u8]) -> Text? {
   }) catch e {
     match e {
       Rejection(reason) => {
-        Log.line("refused the reading of {gauge} for {date}: {reason.name}")
+        refusal_log.write(gauge, date, reason.name)
         return "ERR {reason.name} {date}"
       }
       error.Error(failure) => {
-        Log.line("can't save a reading: {failure}")
+        refusal_log.write(gauge, date, "down", failure)
         return "ERR down {date}"
       }
     }
