@@ -19,7 +19,7 @@ None.
 ## Other rules
 - Every member of staff may use every command. The log says who added a gauge, replaced a key or agreed terms. That line is written just before the change is saved, so if a crash or a disk failure follows it, the change may not have been made.
 - For each gauge and error word, the first reading that gets it is logged, with the gauge and the date, and then no other for 60 seconds. That includes `bad`, whose line says `no date` if none could be read. Setting the clock doesn't change the waits, and a restart forgets them.
-- While the disk is failing, the store also logs its own lines, which begin with `store:`. On a full disk that's about one a second, however many datagrams arrive.
+- A write that fails is logged with its cause, under the gauge or the member of staff that asked for it. The store's own three lines about each such write are left out. Its other reports on the disk begin with `store:` and come at its own pace, which on a full disk is about 20 a minute, however many datagrams arrive.
 - Once `REKEY` has returned `OK`, nothing more is saved under the old key, even a reading that had already arrived.
 - The connection is closed after a wrong token, an unknown command, a line of over 4,096 bytes, or five idle minutes.
 - Terms can only name gauges that have been added. They may be agreed at any time, even after their cutoff, and are then judged on the readings that had arrived by it.

@@ -128,5 +128,5 @@ These hold for any terms and any readings, in any order and whatever the clock d
 - Today's date in Kenya, and that reading a season after its cutoff closes it first, even while readings arrive or the disk is full.
 - That a correct signature or token is accepted, and that `GAUGE` and `REKEY` save the key that was given.
 - Parsing, the text of replies, that the log names who made each change, and that no key is logged.
-- That each refused reading is offered to the log under its own gauge and word, that the waits ignore the date, and that a flood doesn't make the store say more about a failing disk.
+- That each refused reading is offered to the log under its own gauge and word, that the waits ignore the date, and that a flood doesn't make the store add more lines about a failing disk.
 - What was acknowledged survives a crash or a power failure.

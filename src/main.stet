@@ -14,6 +14,7 @@ import server/saved_state_disk
 import ./collector
 import ./commands
 import ./gauge_keys { Gauge }
+import ./refusal_log { WithoutFailedWrites }
 import ./state { database, State }
 import ./talk
 
@@ -55,7 +56,7 @@ fn main() {
   system.private_file_modes()  // The saved data includes the gauges' keys.
   options = cli.read<Options>("rains")
   staff = config.tokens_from_env("STAFF_TOKENS")
-  with saved_state.Store = saved_state_disk.open(database) {
+  with Log = WithoutFailedWrites {}, saved_state.Store = saved_state_disk.open(database) {
     database.upkeep().run(() => serve(options, staff))
   }
 }
