@@ -13,7 +13,9 @@ with scenarios
 
 const token = "0123456789abcdef0123456789abcdef"
 
-fn with_server(scenario: fn()) {
+fn with_server(scenario: fn()) { with_data([], scenario) }
+
+fn with_data(files: [(Str, [u8])], scenario: fn()) {
   scenarios.run(
     main,
     settings: [
@@ -23,6 +25,7 @@ fn with_server(scenario: fn()) {
       "127.0.0.1:8091",
       "STAFF_TOKENS=wanjiru:{token}",
     ],
+    files: files,
     () => {
       set_date("2026-05-01")
       scenario()
@@ -827,6 +830,68 @@ test "when readings and reads race at the cutoff, everyone who sees it closed se
     settled = ask("RESULT long kitui")
     expect replies[0] == "OK 2026-03-01" and not settled.contains("open")
     for reply in replies[1..] { expect reply == settled or reply.contains("open best") }
+  })
+}
+
+// ## Seasons that an earlier version saved
+
+// The season starts on March 1, and its one stage lasts from March 2 to 21.
+fn sprouting(gauges: Str) -> Text {
+  "gauges={gauges} sowing=2026-03-01..2026-03-01 start=20.0/1 no-start=100 wet=2.5 "
+    + "stages=sprouting:20:10:60 cutoff=2026-04-30"
+}
+
+// The DATA folder of the last version that had no `backup-min`, without its reserves of empty
+// space. Never write it again with a later version, nor change what these tests expect of it: the
+// lender may have paid on such a result. For a new layout, add another folder.
+//
+// The villages `closed` and `unread` both have the terms `sprouting("own,clinic,market")`, and only
+// the first was read after the cutoff. `own` measured 25 mm on March 1, and 120 mm in the next 20
+// days. `clinic` saw only 0.2 mm, on March 3, and `market` saw 30 mm on every fifth day.
+const old_data = embed "old_data/"
+
+fn with_old_data(scenario: fn()) {
+  paths = old_data.map(((name, _)) => "data/{name}")
+  with_data(List.filled_by(paths.size, at => (paths[at][..], old_data[at].1[..])), scenario)
+}
+
+// All that staff can read of that season, as that version gave it.
+fn expect_shared_by_clinic(village: Str) {
+  expect ask("TERMS long {village}") == "OK {sprouting("own,clinic,market")}"
+  expect list("RESULT long {village}")
+    == ["final relief 60%", "start 2026-03-01", "spell sprouting 18"]
+  expect list("RESULTS long").has("{village} final relief 60%")
+
+  var rain: List<Text> = ["2026-03-01 25.0 own"]
+  for day in 2..=21 {
+    rain.push(
+      "2026-03-{day.zero_pad(2)} {if day == 3 { "120.0" } else { "0.0" }} own shared-by clinic"
+    )
+  }
+
+  expect list("RAIN long {village}") == rain
+}
+
+test "a season that an earlier version saved reads as it did, whether or not it had been closed" {
+  with_old_data(() => {
+    village = each("closed", "unread")
+    expect_shared_by_clinic(village)
+
+    // It's the same once this version has written to the folder.
+    expect ask("AGREE long {village} {sprouting("own,clinic,market")}") == "OK"
+    expect report("own", "2026-03-11 1 1000") == "OK 2026-03-11"
+    send_sigterm()
+    start([])
+    expect_shared_by_clinic(village)
+  })
+}
+
+test "a season that an earlier version closed stays closed, and one that it didn't isn't" {
+  with_old_data(() => {
+    set_date("2026-04-30")
+    expect summary_of("unread") == "open best 0% worst 60%"
+    expect report("own", "2026-03-11 1 1000") == "OK 2026-03-11"
+    expect_shared_by_clinic("closed")
   })
 }
 
