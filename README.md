@@ -67,7 +67,7 @@ A request is one line over TCP, and the first must be `AUTH token`. The reply is
 | `RESULTS season [after]` | Lists the relief of up to 100 villages by name. For more, pass the last name. |
 
 ### Terms
-All of these are needed, in this order.
+All of these but the last are needed, in this order.
 
 | Field | Meaning |
 |-|-|
@@ -78,6 +78,9 @@ All of these are needed, in this order.
 | `wet=2.5` | A day with less than 2.5 mm is dry. |
 | `stages=sprouting:20:10:30,…` | Up to 8 stages, which follow one another from the day after the start. This one lasts 20 days (180 at most), and earns 30% if 10 of its own days in a row are dry. The stages' shares add up, and may total 100% at most. |
 | `cutoff=2026-07-31` | The last day on which a reading can arrive and count. It must be after the end of the latest possible season. |
+| `backup-min=25` | A backup only shares out an amount if its own rain over those days is at least 25% of it. It's a whole number from 1 to 100. |
+
+**Use `backup-min` in any terms that name a backup,** since it can't be added later. Without it, 0.2 mm at a backup can put an outage's 120 mm on one day, and make the rest a final dry spell. Even with it, a backup's pattern is an agreed stand-in, and may not be what fell in the village.
 
 ### Results
 | First line | Meaning |
@@ -86,7 +89,7 @@ All of these are needed, in this order.
 | `open best 0% worst 30%` | The gaps matter, and readings may still come. The best case is the crop's, so it has the least relief. |
 | `undecided best 0% worst 30%` | They still matter after the cutoff and every backup. |
 
-If the village's own gauge hasn't settled it by the cutoff, the backups are used in order until one does. A backup supplies the rain of unknown days. Where only a total is known, the total stands, and is shared among its days in proportion to the backup's rain. `RAIN` marks those lines `shared-by`.
+If the village's own gauge hasn't settled it by the cutoff, the backups are used in order until one does. A backup supplies the rain of unknown days. Where only a total is known, the total stands, and is shared among its days in proportion to the backup's rain. `RAIN` marks those lines `shared-by`. If the backup saw less than `backup-min` asks, the total is left for the next one.
 
 ## What's proved
 These hold for any terms and any readings, in any order and whatever the clock does. src/truth.stet says what a rainfall earns, and src/saved_facts.stet says what the saved readings show.

@@ -833,13 +833,118 @@ test "when readings and reads race at the cutoff, everyone who sees it closed se
   })
 }
 
-// ## Seasons that an earlier version saved
+// ## How much rain a backup needs
 
 // The season starts on March 1, and its one stage lasts from March 2 to 21.
 fn sprouting(gauges: Str) -> Text {
   "gauges={gauges} sowing=2026-03-01..2026-03-01 start=20.0/1 no-start=100 wet=2.5 "
     + "stages=sprouting:20:10:60 cutoff=2026-04-30"
 }
+
+// Reports each day from March 1 to 21. `rain` has the tenths of a millimeter on each rainy one.
+fn report_march(gauge: Str, rain: [(Int, Int)]) {
+  for day in 1..=21 {
+    total = rain.sum(((rainy, amount)) => if rainy <= day { amount } else { 0 })
+    report_all(gauge, ["03-{day.zero_pad(2)} 1 {total}"])
+  }
+}
+
+// Agrees the terms for kitui, and passes the cutoff. `own` measured 25 mm on March 1, and 120 mm in
+// an outage of 20 days. `market` saw 30 mm on every fifth day, and `mute` never reported.
+fn play_outage(terms: Str, clinic_saw: Int = 2) {
+  set_date("2026-03-22")
+  for gauge in ["own", "clinic", "market", "mute"] { add_gauge(gauge) }
+  expect ask("AGREE long kitui {terms}") == "OK"
+  report_all("own", ["02-28 1 0", "03-01 1 250", "03-21 1 1450"])
+  report_march("clinic", [(3, clinic_saw)])
+  report_march("market", [(6, 300), (11, 300), (16, 300), (21, 300)])
+  set_date("2026-05-01")
+}
+
+test "without backup-min, a backup's drizzle shares out a large total" {
+  with_server(() => {
+    play_outage(sprouting("own,clinic,market"))
+    expect_shared_by_clinic("kitui")
+  })
+}
+
+test "a backup that saw too little is passed over for the next" {
+  with_server(() => {
+    play_outage("{sprouting("own,clinic,market")} backup-min=25")
+    expect list("RESULT long kitui") == ["final relief 0%", "start 2026-03-01", "spell sprouting 4"]
+    rain = list("RAIN long kitui")
+    expect rain.has("2026-03-06 30.0 own shared-by market")
+    expect not rain.any(line => line.contains("clinic"))
+  })
+}
+
+test "if no backup saw enough, the total stays whole, even if it's an earlier backup's" {
+  with_server(() => {
+    play_outage("{sprouting(each("own,clinic", "mute,own,clinic"))} backup-min=25")
+    expect list("RESULT long kitui")
+      == ["undecided best 0% worst 60%", "start 2026-03-01", "spell sprouting 0..19"]
+    expect list("RAIN long kitui") == ["2026-03-01 25.0 own", "2026-03-02..2026-03-21 120.0 own"]
+  })
+}
+
+test "a backup that saw exactly the percentage is used, and not one that saw 0.1 mm less" {
+  with_server(() => {
+    (clinic_saw, expected) = each((300, "final relief 60%"), (299, "undecided best 0% worst 60%"))
+    play_outage("{sprouting("own,clinic")} backup-min=25", clinic_saw)
+    expect list("RESULT long kitui")[..2] == [expected, "start 2026-03-01"]
+  })
+}
+
+test "a backup that's passed over still supplies an unknown day" {
+  with_server(() => {
+    set_date("2026-03-22")
+    for gauge in ["own", "clinic"] { add_gauge(gauge) }
+    expect ask("AGREE long kitui {sprouting("own,clinic")} backup-min=25") == "OK"
+    report_all("own", ["03-01 1 250", "03-21 1 1450"])
+    report_all("clinic", ["02-28 1 0"])
+    report_march("clinic", [(1, 220), (3, 2)])
+
+    set_date("2026-05-01")
+    expect list("RAIN long kitui") == ["2026-03-01 22.0 clinic", "2026-03-02..2026-03-21 120.0 own"]
+    expect list("RESULT long kitui")[..2] == ["undecided best 0% worst 60%", "start 2026-03-01"]
+  })
+}
+
+test "backup-min has to be a whole percentage, given once, as the last field" {
+  with_server(() => {
+    add_gauge("own")
+    terms = sprouting("own")
+    for value in ["0", "101", "2.5", "", "+25", "25%", "25 backup-min=25", "25 more"] {
+      expect ask("AGREE long kitui {terms} backup-min={value}") == "ERR bad"
+    }
+
+    expect ask("AGREE long kitui {terms} 25") == "ERR bad"
+    expect ask("AGREE long kitui {terms.replace("cutoff", "backup-min=25 cutoff")}") == "ERR bad"
+    expect ask("TERMS long kitui") == "ERR missing"
+  })
+}
+
+test "backup-min is kept, and can't be added, changed or left out afterward" {
+  with_server(() => {
+    for gauge in ["own", "clinic", "market"] { add_gauge(gauge) }
+    terms = sprouting("own,clinic,market")
+    expect ask("AGREE long kitui {terms} backup-min=25") == "OK"
+    expect ask("AGREE long mutomo {terms}") == "OK"
+    if each(false, true) {
+      power_loss()
+      start([])
+    }
+
+    expect ask("AGREE long kitui {terms} backup-min=25") == "OK"
+    expect ask("AGREE long kitui {terms} backup-min=30") == "ERR exists"
+    expect ask("AGREE long kitui {terms}") == "ERR exists"
+    expect ask("AGREE long mutomo {terms} backup-min=25") == "ERR exists"
+    expect ask("TERMS long kitui") == "OK {terms} backup-min=25"
+    expect ask("TERMS long mutomo") == "OK {terms}"
+  })
+}
+
+// ## Seasons that an earlier version saved
 
 // The DATA folder of the last version that had no `backup-min`, without its reserves of empty
 // space. Never write it again with a later version, nor change what these tests expect of it: the
@@ -879,6 +984,8 @@ test "a season that an earlier version saved reads as it did, whether or not it 
 
     // It's the same once this version has written to the folder.
     expect ask("AGREE long {village} {sprouting("own,clinic,market")}") == "OK"
+    expect ask("AGREE long {village} {sprouting("own,clinic,market")} backup-min=25")
+      == "ERR exists"
     expect report("own", "2026-03-11 1 1000") == "OK 2026-03-11"
     send_sigterm()
     start([])

@@ -3,6 +3,7 @@ part proofs/record, record_facts
 
 import ./names { GaugeName }
 import ./readings { are_in_order, Measure, Millimeters }
+import ./terms { BackupMin }
 
 // A record is a list of entries, in order of day, with each day of the season in exactly one.
 pub type Entry =
@@ -71,9 +72,14 @@ pub fn measures_in(entries: [Entry]) -> List<Measure> {
 
 // A backup supplies the rain of days that are unknown, and shares a total among its days. It never
 // changes an amount that the record already has.
-pub fn with_backup(entries: [Entry], backup: GaugeName, measures: [Measure]) -> List<Entry> {
+pub fn with_backup(
+  entries: [Entry],
+  backup: GaugeName,
+  measures: [Measure],
+  backup_min: BackupMin?,
+) -> List<Entry> {
   claim every part in result {
-    any entry in entries { comes_from(part, entry, backup, measures) }
+    any entry in entries { comes_from(part, entry, backup, measures, backup_min) }
   }
 
   claim every entry in entries { takes_all_within(result, entry, backup, measures) }
@@ -93,7 +99,7 @@ pub fn with_backup(entries: [Entry], backup: GaugeName, measures: [Measure]) -> 
       }
     }
 
-    parts = refine(entry, backup, measures)
+    parts = refine(entry, backup, measures, backup_min)
     proof if are_in_order(measures) and is_record(entries) {
       prove every total: Measure {
         if lines_up(entries, total) {
@@ -110,15 +116,21 @@ pub fn with_backup(entries: [Entry], backup: GaugeName, measures: [Measure]) -> 
   refined
 }
 
-fn refine(entry: Entry, backup: GaugeName, measures: [Measure]) -> List<Entry> {
+fn refine(
+  entry: Entry,
+  backup: GaugeName,
+  measures: [Measure],
+  backup_min: BackupMin?,
+) -> List<Entry> {
   claim if are_in_order(measures) and entry.after() < entry.through() { splits(result, entry) }
-  claim every part in result { comes_from(part, entry, backup, measures) }
+  claim every part in result { comes_from(part, entry, backup, measures, backup_min) }
   claim takes_all_within(result, entry, backup, measures)
 
   match entry {
     :unknown(after, through) => lay_out(after, through, backup, within(measures, after, through))
     :measured(total, gauge, _) => {
-      shares = share_out(total, within(measures, total.after, total.through)) else return [entry]
+      pattern = within(measures, total.after, total.through)
+      shares = share_out(total, pattern, backup_min) else return [entry]
       shares.map(share => Entry.measured(share, gauge, backup))
     }
   }
@@ -146,8 +158,8 @@ fn within(measures: [Measure], after: Int, through: Int) -> List<Measure> {
 }
 
 // Shares a total in proportion to what a backup measured. Returns none if that would be a guess,
-// because the backup missed some of the days, can't tell them apart either, or saw no rain.
-fn share_out(total: Measure, pattern: [Measure]) -> List<Measure>? {
+// because the backup missed some of the days, can't tell them apart either, or saw too little rain.
+fn share_out(total: Measure, pattern: [Measure], backup_min: BackupMin?) -> List<Measure>? {
   // **Totals.** The shares add up to exactly the known total.
   claim if result is some(shares) { shares.sum(share => share.rain) == total.rain }
   claim if result is some(shares) {
@@ -155,6 +167,8 @@ fn share_out(total: Measure, pattern: [Measure]) -> List<Measure>? {
       share.after == pattern[at].after and share.through == pattern[at].through
     }
   }
+
+  claim if result is not none { saw_enough(total, pattern, backup_min) }
 
   // Each is within a tenth of a millimeter of its exact proportion.
   claim if result is some(shares) {
@@ -172,6 +186,11 @@ fn share_out(total: Measure, pattern: [Measure]) -> List<Measure>? {
 
   is_complete = pattern.sum(part => part.through - part.after) == total.through - total.after
   if total.rain == 0 or pattern.size < 2 or not is_complete { return none }
+  if backup_min is some(percent)
+      and 100 * pattern.sum(part => Int(part.rain)) < percent * total.rain {
+    return none
+  }
+
   proof lengths_add_up(pattern, total.after, total.through)
   amounts = try Millimeters.units(total.rain).split_by_weights(pattern.map(part => Int(part.rain)))
   List.filled_by(pattern.size, at => Measure { ..pattern[at], rain: amounts[at].units })

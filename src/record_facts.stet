@@ -93,8 +93,19 @@ spec fn is_in_proportion(share: Measure, total: Measure, pattern: [Measure]) -> 
   }
 }
 
+// Whether the pattern has as much of the total as the terms ask.
+spec fn saw_enough(total: Measure, pattern: [Measure], backup_min: BackupMin?) -> Bool {
+  if backup_min is some(percent) { pattern.sum(part => part.rain) * 100 >= total.rain * percent }
+}
+
 // Whether the backup can have turned `entry` into `part`, among others.
-pub spec fn comes_from(part: Entry, entry: Entry, backup: GaugeName, measures: [Measure]) -> Bool {
+pub spec fn comes_from(
+  part: Entry,
+  entry: Entry,
+  backup: GaugeName,
+  measures: [Measure],
+  backup_min: BackupMin?,
+) -> Bool {
   part == entry or match (entry, part) {
     (:unknown(_, _), :unknown(_, _)) => true
     (:unknown(_, _), :measured(measure, gauge, none)) =>
@@ -104,6 +115,7 @@ pub spec fn comes_from(part: Entry, entry: Entry, backup: GaugeName, measures: [
       and is_inside(part, total)
       and is_watched_by(share, measures)
       and is_in_proportion(share, total, within(measures, total.after, total.through))
+      and saw_enough(total, within(measures, total.after, total.through), backup_min)
     else => false
   }
 }

@@ -66,7 +66,7 @@ pub fn assess(evidence: Evidence) -> Assessment {
       invariant if evidence.is_in_order() { evidence.is_kept_by(entries) }
 
       if outlook.is_decided() { break }
-      entries = record.with_backup(entries, backup.gauge, backup.measures)
+      entries = record.with_backup(entries, backup.gauge, backup.measures, agreed.backup_min)
       outlook = outlook_for(agreed, entries)
     }
   }

@@ -2,7 +2,7 @@ import random
 import ./outlook { Outlook }
 import ./readings { Boot, Rain }
 import ./results
-import ./terms { Cover, Planting, Stage }
+import ./terms { BackupMin, Cover, Planting, Stage }
 import ./terms_text
 
 const id: PolicyId = ("long", "kitui")
@@ -104,7 +104,7 @@ test "whichever readings arrive, in any order, what's possible only narrows" {
 }
 
 // The season is within days 4 to 37, and the cutoff is day 50.
-fn any_terms(edit rng: random.Rng) -> Terms {
+fn any_terms(edit rng: random.Rng, backup_min: BackupMin?) -> Terms {
   stages = List.filled_by(1 + rng.below(8), at => {
     days = 1 + rng.below(3)
     Stage { name: "s{at}", days, spell: 1 + rng.below(days), relief: rng.below(13) }
@@ -122,7 +122,14 @@ fn any_terms(edit rng: random.Rng) -> Terms {
   }
 
   backups: List<GaugeName> = ["near", "far"]
-  Terms { gauge: "own", backups: copy backups[..rng.below(3)], first_day: 4, cover, cutoff: 50 }
+  Terms {
+    gauge: "own",
+    backups: copy backups[..rng.below(3)],
+    first_day: 4,
+    cover,
+    cutoff: 50,
+    backup_min,
+  }
 }
 
 // Each gauge's readings in any order, with some that are garbled or hide a reset.
@@ -145,9 +152,10 @@ fn unreliable_readings(edit rng: random.Rng, gauges: [GaugeName]) -> List<(Gauge
 
 test "with any terms, faulty gauges and a clock that jumps, what's possible only narrows" {
   set_time_limit(120s)
+  backup_min: BackupMin? = each(none, 50)
   var rng = random.new(1), final_while_open = 0, refused = 0
   for _ in 0..200 {
-    agreed = any_terms(edit rng)
+    agreed = any_terms(edit rng, backup_min)
     var state = State {}
     for gauge in agreed.gauges() { state.add_gauge(gauge, key) }
     state.agree(id, agreed)

@@ -11,6 +11,9 @@ pub type Days = Int where 1 <= it <= 180
 // Relief is a share of the loan.
 pub type Percent = Int where 0 <= it <= 100
 
+// The least rain that a backup has to see, as a percentage of an amount, to share that amount out.
+pub type BackupMin = Int where 1 <= it <= 100
+
 pub type Threshold = Rain where it >= 1
 
 // The season starts on the first day of the sowing window on which the last `days` days add up to
@@ -33,7 +36,8 @@ pub data Terms {
   backups: List<GaugeName>,  // in the order that they're turned to
   first_day: Day,
   cover: Cover,
-  cutoff: Day,  // the last day on which a reading can arrive and count
+  cutoff: Day,                    // the last day on which a reading can arrive and count
+  backup_min: BackupMin? = none,  // Without it, any rain at all is enough.
 } where has_valid_gauges(gauge, backups) and first_day + cover.days() <= cutoff
 
 pub fn has_valid_stages(stages: [Stage]) -> Bool {

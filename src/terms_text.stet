@@ -2,12 +2,12 @@
 import time
 import ./names { GaugeName, StageName }
 import ./readings { Day, Millimeters, rain_text }
-import ./terms { Cover, Days, Percent, Planting, Stage, Terms, Threshold }
+import ./terms { BackupMin, Cover, Days, Percent, Planting, Stage, Terms, Threshold }
 
 pub fn write(agreed: Terms) -> Text {
   Cover { planting, no_start_relief, wet_day, stages } = agreed.cover
   stage_texts = stages.map(stage => "{stage.name}:{stage.days}:{stage.spell}:{stage.relief}")
-  [
+  var fields: List<Text> = [
     "gauges={agreed.gauges().join(",")}",
     "sowing={agreed.date_of(0)}..{agreed.date_of(planting.window - 1)}",
     "start={rain_text(planting.rain)}/{planting.days}",
@@ -15,12 +15,21 @@ pub fn write(agreed: Terms) -> Text {
     "wet={rain_text(wet_day)}",
     "stages={stage_texts.join(",")}",
     "cutoff={time.Date.from_day_number(agreed.cutoff)}",
-  ].join(" ")
+  ]
+  if agreed.backup_min is some(percent) { fields.push("backup-min={percent}") }
+  fields.join(" ")
 }
 
-// Returns none unless every field is there, in order, and they make sense together.
+// Returns none unless every required field is there, all are in order, and they make sense
+// together.
 pub fn parse(fields: [Str]) -> Terms? {
-  [gauges, sowing, start, no_start, wet, stages, cutoff] = fields else return none
+  [gauges, sowing, start, no_start, wet, stages, cutoff, ..] = fields else return none
+  backup_min: BackupMin? = match fields[7..] {
+    [] => none
+    [field] => try parse_backup_min(try field.strip_prefix("backup-min="))
+    else => return none
+  }
+
   (gauge, backups) = try parse_gauges(try gauges.strip_prefix("gauges="))
   (first_day, window) = try parse_window(try sowing.strip_prefix("sowing="))
   cover = Cover {
@@ -33,7 +42,7 @@ pub fn parse(fields: [Str]) -> Terms? {
   // The last day's reading can't be sent until the day after it.
   cutoff_day = try parse_day(try cutoff.strip_prefix("cutoff="))
   if cutoff_day < first_day + cover.days() { return none }
-  Terms { gauge, backups, first_day, cover, cutoff: cutoff_day }
+  Terms { gauge, backups, first_day, cover, cutoff: cutoff_day, backup_min }
 }
 
 fn parse_gauges(text: Str) -> (GaugeName, List<GaugeName>)? {
@@ -74,4 +83,5 @@ fn parse_stage(text: Str) -> Stage? {
 fn parse_day(text: Str) -> Day? { (try time.Date.parse(text)).day_number() }
 fn parse_days(text: Str) -> Days? { Days.of(try text.parse_digits(10)) }
 fn parse_percent(text: Str) -> Percent? { Percent.of(try text.parse_digits(10)) }
+fn parse_backup_min(text: Str) -> BackupMin? { BackupMin.of(try text.parse_digits(10)) }
 fn parse_threshold(text: Str) -> Threshold? { Threshold.of((try Millimeters.read(text)).units) }

@@ -13,6 +13,13 @@ test "terms are written as they were read" {
   expect parse_text(maize.replace("20.0/3", "20/3")) == agreed
 }
 
+test "backup-min is written only if it was agreed" {
+  expect parse_text(maize) is some(plain) and plain.backup_min is none
+  percent = each(1, 25, 100)
+  agreed = parse_text("{maize} backup-min={percent}") else panic("they're valid")
+  expect agreed.backup_min == percent and write(agreed) == "{maize} backup-min={percent}"
+}
+
 test "terms that make no sense are refused" {
   (good, bad) = each(
     ("ikutha", "kitui"),
@@ -38,7 +45,7 @@ test "terms that make no sense are refused" {
 }
 
 test "damaged terms are refused, or else are read back the same" (at: u8, byte: u8) {
-  var bytes = copy maize.bytes
+  var bytes = concat([maize, each("", " backup-min=25")])
   bytes[Int(at) % bytes.size] = byte
   if parse_text(bytes.utf8_lossy()) is some(agreed) { expect parse_text(write(agreed)) == agreed }
 }
