@@ -98,6 +98,7 @@ These hold for any terms and any readings, in any order and whatever the clock d
 - A gauge's total is used only if it reported in time at both ends, and none of its saved readings shows a reset in between. The amount is the difference between those two readings. None of the village's own totals for the season is left out.
 - Each day of the season is in exactly one line of the record. It's `unknown` unless the gauges that the line names measured it, so neither silence nor a reset becomes an amount.
 - The lines add up exactly to each of the village's own totals, even after backups have shared them out. Each time that a backup shares an amount out, each share is within 0.1 mm of its proportion of that backup's rain.
+- Under `backup-min`, a backup only shares out an amount if it measured at least that percentage of it over the same days. So for each `shared-by` line, the backup that it names saw that percentage of the line's rain on the line's own days, give or take the 0.1 mm of rounding.
 
 **The result** (src/results.stet and src/finality.stet)
 - However the record's gaps are filled, the relief is between the best and the worst case, and some way of filling them gives each of the two. A result is final exactly when they're equal, so a season with every day known is always final.
@@ -127,7 +128,7 @@ These hold for any terms and any readings, in any order and whatever the clock d
 
 ### What's only tested
 - The start dates and spells that `RESULT` lists are exactly those possible. They're compared with trying every rainfall in 10,000 small seasons, and with the real rain in 200 seasons of up to eight long stages.
-- Backups are tried in order until one settles it, and share out a total whenever they can.
+- Backups are tried in order until one settles it, and share out a total whenever they can and `backup-min` allows it.
 - Today's date in Kenya, and that reading a season after its cutoff closes it first, even while readings arrive or the disk is full.
 - That a correct signature or token is accepted, and that `GAUGE` and `REKEY` save the key that was given.
 - Parsing, the text of replies, that the log names who made each change, and that no key is logged.

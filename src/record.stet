@@ -131,6 +131,21 @@ fn refine(
     :measured(total, gauge, _) => {
       pattern = within(measures, total.after, total.through)
       shares = share_out(total, pattern, backup_min) else return [entry]
+      prove every at, share in shares {
+        if backup_min is some(percent) { is_backed_by(share, measures, percent) }
+      } by {
+        if backup_min is some(percent) {
+          share_is_backed(
+            share,
+            pattern[at],
+            measures,
+            total.rain,
+            pattern.sum(part => part.rain),
+            percent,
+          )
+        }
+      }
+
       shares.map(share => Entry.measured(share, gauge, backup))
     }
   }
@@ -168,7 +183,13 @@ fn share_out(total: Measure, pattern: [Measure], backup_min: BackupMin?) -> List
     }
   }
 
-  claim if result is not none { saw_enough(total, pattern, backup_min) }
+  // It's shared whenever the backup can tell its days apart and saw enough, and never otherwise.
+  claim (result is not none)
+    == (total.rain > 0
+      and pattern.size >= 2
+      and pattern.sum(part => part.through - part.after) == total.through - total.after
+      and pattern.sum(part => part.rain) > 0
+      and saw_enough(total, pattern, backup_min))
 
   // Each is within a tenth of a millimeter of its exact proportion.
   claim if result is some(shares) {

@@ -98,6 +98,17 @@ spec fn saw_enough(total: Measure, pattern: [Measure], backup_min: BackupMin?) -
   if backup_min is some(percent) { pattern.sum(part => part.rain) * 100 >= total.rain * percent }
 }
 
+// Whether the measures have this percentage of the share on just its days, but for the tenth of a
+// millimeter that rounding may have added.
+pub spec fn is_backed_by(share: Measure, measures: [Measure], percent: Int) -> Bool {
+  any seen: Measure {
+    seen.after == share.after
+      and seen.through == share.through
+      and is_given_by(seen, measures)
+      and (share.rain - 1) * percent < seen.rain * 100
+  }
+}
+
 // Whether the backup can have turned `entry` into `part`, among others.
 pub spec fn comes_from(
   part: Entry,
@@ -116,6 +127,7 @@ pub spec fn comes_from(
       and is_watched_by(share, measures)
       and is_in_proportion(share, total, within(measures, total.after, total.through))
       and saw_enough(total, within(measures, total.after, total.through), backup_min)
+      and if backup_min is some(percent) { is_backed_by(share, measures, percent) }
     else => false
   }
 }

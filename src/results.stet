@@ -3,7 +3,7 @@ import ./names { GaugeName }
 import ./outlook { Outlook }
 import ./rainfall { Rainfall, Range }
 import ./readings { are_in_order, Measure }
-import ./record { adds_up_to, Entry, is_given_by, is_watched_by, spans }
+import ./record { adds_up_to, Entry, is_backed_by, is_given_by, is_watched_by, spans }
 import ./terms { Terms }
 import ./truth { agrees, earns, earns_exactly, fits }
 
@@ -53,6 +53,11 @@ pub fn assess(evidence: Evidence) -> Assessment {
   // **Silence.** The record has no amount that a gauge didn't measure.
   claim every entry in result.entries { evidence.supports(entry) }
 
+  // **Drizzle.** Each backup is held to the terms' own minimum, so no line that it shared has far
+  // more rain than it saw on those days.
+  claim before record.with_backup(_, _, _, backup_min) { backup_min == evidence.agreed.backup_min }
+  claim every entry in result.entries { evidence.bears_out(entry) }
+
   // **Totals.** Each day has one entry, and they add up to each of the village's own totals.
   claim if evidence.is_in_order() { evidence.is_kept_by(result.entries) }
 
@@ -63,6 +68,7 @@ pub fn assess(evidence: Evidence) -> Assessment {
   if evidence.is_closed {
     for backup in evidence.backups {
       invariant every entry in entries { evidence.supports(entry) }
+      invariant every entry in entries { evidence.bears_out(entry) }
       invariant if evidence.is_in_order() { evidence.is_kept_by(entries) }
 
       if outlook.is_decided() { break }
@@ -166,6 +172,12 @@ spec fn Evidence.supports(self, entry: Entry) -> Bool {
           and is_watched_by(share, @own))
         or @backup_watched(gauge, share))
       and @backup_watched(sharer, share)
+  }
+}
+
+spec fn Evidence.bears_out(self, entry: Entry) -> Bool {
+  if entry is :measured(share, _, some(sharer)) and @agreed.backup_min is some(percent) {
+    @backups.any(backup => backup.gauge == sharer and is_backed_by(share, backup.measures, percent))
   }
 }
 

@@ -30,3 +30,22 @@ pub proof fn own_totals_add_up(entries: [Entry], total: Measure) {
 pub proof fn measures_are_in_order(entries: [Entry]) {
   claim if is_record(entries) { are_in_order(measures_in(entries)) }
 }
+
+// If a backup saw that percentage of the whole amount, it also saw it of each share.
+proof fn share_is_backed(
+  share: Measure,
+  seen: Measure,
+  measures: [Measure],
+  amount: Int,
+  whole: Int,
+  percent: BackupMin,
+) {
+  require seen.after == share.after, seen.through == share.through, is_given_by(seen, measures)
+  require whole > 0, whole * 100 >= amount * percent
+  require share.rain * whole - amount * seen.rain < whole
+  claim is_backed_by(share, measures, percent)
+
+  prove (share.rain - 1) * whole * percent < amount * seen.rain * percent
+  prove amount * percent * seen.rain <= whole * 100 * seen.rain
+  prove (share.rain - 1) * percent < seen.rain * 100
+}
