@@ -44,8 +44,4 @@ proof fn share_is_backed(
   require whole > 0, whole * 100 >= amount * percent
   require share.rain * whole - amount * seen.rain < whole
   claim is_backed_by(share, measures, percent)
-
-  prove (share.rain - 1) * whole * percent < amount * seen.rain * percent
-  prove amount * percent * seen.rain <= whole * 100 * seen.rain
-  prove (share.rain - 1) * percent < seen.rain * 100
 }
