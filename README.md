@@ -9,6 +9,10 @@ Build it with `stet build`, and then:
 
 `STAFF_TOKENS` is a list of `name:token` pairs with commas between them. Make real tokens and gauge keys with `openssl rand -hex 16`. Staff's connections aren't encrypted and `DATA` holds the gauges' keys, so keep both private. Only `--gauges` needs to face the internet.
 
+**Keep the server's clock right.** It's believed, so while it's set ahead, reading a season whose cutoff seems past closes that season for good, and readings that arrive never count for it. Setting the clock back undoes neither.
+
+Once any terms have `backup-min`, a version from before that field won't start on `DATA`.
+
 Then try this in bash. The gauge sees the planting rain on March 1, and only 1.5 mm in an outage of eight days. That could have saved either stage of the crop, but not both.
 
 ```bash
@@ -116,13 +120,13 @@ These hold for any terms and any readings, in any order and whatever the clock d
 - To someone who doesn't have a gauge's key, the saved data gives the same answers and refusals whatever that key is. Only checking a signature and a repeated `GAUGE` use it.
 
 **The log** (src/refusal_log.stet and src/collector.stet)
-- The code that answers a datagram only logs by beginning a wait for a gauge and a word, with one line for each wait. A wait begins exactly when no other for that gauge and word began in the last 60 seconds. The store's own lines, and the report of a panic, aren't covered.
+- A datagram only reaches the log through one limit. That writes a line for a gauge and an error word exactly when it has written none for them in the last 60 seconds, by the times that it's given. The store's own lines, and the report of a panic, aren't covered.
 
 ### Where the proofs stop
 - They begin with a parsed request or reading and today's date, and end before the reply is written as text.
 - They cover the calls that return. A panic would end one request with no reply, and only tests look for those.
 - They take the store, sha256 and the library's token check on trust, and assume that only this program has written to `DATA`.
-- Results aren't saved, but are worked out each time. So a final result could change under a version of this program that judges differently.
+- Results aren't saved, but are worked out each time. So no proof stops a later version from judging a final result differently. Tests only notice that for the one season in src/old_data.
 - A reset can't be seen if the boot number stayed the same and no saved reading shows the total falling.
 - The proof about keys says nothing of timing or the log. It covers a list of calls, and only a script checks that the list is complete.
 
@@ -132,5 +136,6 @@ These hold for any terms and any readings, in any order and whatever the clock d
 - Today's date in Kenya, and that reading a season after its cutoff closes it first, even while readings arrive or the disk is full.
 - That a correct signature or token is accepted, and that `GAUGE` and `REKEY` save the key that was given.
 - Parsing, the text of replies, that the log names who made each change, and that no key is logged.
-- That each refused reading is offered to the log under its own gauge and word, that the waits ignore the date, and that a flood doesn't make the store add more lines about a failing disk.
+- That every refused reading goes to the log's limit, under its own gauge and word, that the waits ignore changes to the clock, and that a flood doesn't make the store add more lines about a failing disk.
+- A season that the version before `backup-min` saved, closed or not, gives the same terms, result and rain as it did.
 - What was acknowledged survives a crash or a power failure.
