@@ -480,8 +480,10 @@ test "whatever arrives, the log has just the first refusal in a minute for each 
       var expected: (Text, Text)? = none
       match event {
         :send(gauge, sent) => {
-          now = since.at - jumped.ms()
-          if report(gauge.name, sent.reading).words().list()[..] is ["ERR", word, ..]
+          // A failing disk can hold a reading up, so it's timed by its reply.
+          reply = report(gauge.name, sent.reading)
+          now = checkpoint().at - jumped.ms()
+          if reply.words().list()[..] is ["ERR", word, ..]
               and not (logged_at.get((gauge, word)) is some(last) and now - last < 60_000) {
             logged_at[(gauge, word)] = now
             expected = ("of {gauge.name} for {sent.date}", ": {word}")
