@@ -1,7 +1,7 @@
 # Notes
 
 ## Open questions about the spec
-None.
+- **Is it right to leave the store's lines about each failed write out of the log?** A reading that's resent to a failing disk made the store add three lines each time, against rule 11. They can't be limited, nor left out for gauges alone. So they're left out for every write, and the log no longer says when the store has recovered.
 
 ## Rules that must always hold
 1. A silent gauge never counts as a dry day.
