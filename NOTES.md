@@ -1,7 +1,7 @@
 # Notes
 
 ## Open questions about the spec
-- **Is it right to leave the store's lines about each failed write out of the log?** A reading that's resent to a failing disk made the store add three lines each time, against rule 11. They can't be limited, nor left out for gauges alone. So they're left out for every write, and the log no longer says when the store has recovered.
+None.
 
 ## Rules that must always hold
 1. A silent gauge never counts as a dry day.
@@ -15,17 +15,19 @@
 9. No amount is shared out by a backup that saw less of it than the terms ask.
 10. A season that's already saved reads the same under a later version of the program.
 11. However many datagrams arrive, they add at most one line a minute to the log for each gauge and error word.
+12. A gap that `GAPS` leaves out can't change the relief. Two rainfalls that fit the record, and agree on every day of the listed gaps, earn the same.
+13. `VISITS` lists every silent gauge that a village needs, and no other.
 
 ## Other rules
 - Every member of staff may use every command. The log says who added a gauge, replaced a key or agreed terms. That line is written just before the change is saved, so if a crash or a disk failure follows it, the change may not have been made.
 - For each gauge and error word, the first reading that gets it is logged, with the gauge and the date, and then no other for 60 seconds. That includes `bad`, whose line says `no date` if none could be read. Setting the clock doesn't change the waits, and a restart forgets them.
-- A write that fails is logged with its cause, under the gauge or the member of staff that asked for it. The store's own three lines about each such write are left out. Its other reports on the disk begin with `store:` and come at its own pace, which on a full disk is about 20 a minute, however many datagrams arrive.
+- A write that fails is logged with its cause, under the gauge or the member of staff that asked for it. The store's own three lines about each such write are left out, for staff's writes too, so the log doesn't say when the store has recovered. Its other reports on the disk begin with `store:` and come at its own pace, which on a full disk is about 20 a minute, however many datagrams arrive.
 - Once `REKEY` has returned `OK`, nothing more is saved under the old key, even a reading that had already arrived.
 - The connection is closed after a wrong token, an unknown command, a line of over 4,096 bytes, or five idle minutes.
 - Terms can only name gauges that have been added. They may be agreed at any time, even after their cutoff, and are then judged on the readings that had arrived by it.
 - Only the start of the season and its dry spells are judged, and not a stage's total rain.
 - The server doesn't settle an `undecided` season. It keeps its best and worst cases, and the lender has to settle it.
-- A season is closed for good when it's first read after its cutoff, by the server's clock. Setting the clock back doesn't reopen it.
+- A season is closed for good when `RESULT`, `RESULTS`, `RAIN` or `GAPS` first reads it after its cutoff, by the server's clock. Setting the clock back doesn't reopen it. `VISITS` saves nothing, and closes no season.
 - The server's clock is believed. If it's set ahead, reading a season can close it early. A reading that arrives then gets `OK`, but never counts for a season whose cutoff seemed past, even if it's sent again once the clock is right.
 - A signed reading is believed, so a blocked funnel looks like a drought. Staff can stop a gauge by replacing its key, but can't withdraw what it has sent.
 - Replies to gauges aren't signed, so someone on the network can drop a reading and forge its `OK`, which leaves a gap.
@@ -38,3 +40,7 @@
 - If the terms have `backup-min`, a backup's own rain over an amount's days also has to be at least that percentage of the amount, compared exactly. That goes for the village's own total, an earlier backup's total and a share. Otherwise the amount stays as it was for the next backup, and the one that was passed over still supplies unknown days and shares out other amounts.
 - Under terms without `backup-min`, any rain at all is enough, so 0.1 mm at a backup can put a large total on one day.
 - A later backup may share out a share again, and `shared-by` then names only that one.
+- `none` counts as a possible start, but has no days of its own that are added up. So a gap in the sowing window only holds up the start if it's added up for a date that's possible.
+- A gap may be listed although filling it alone wouldn't settle the result.
+- A gauge's last day comes from all of its saved readings, whichever season they're in and whenever they arrived.
+- One reply to `VISITS` is worked out from what was saved when it began, and by that day's date. Readings that arrive meanwhile count for the next one.
