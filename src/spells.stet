@@ -66,7 +66,7 @@ pub fn make_spell(known: Rainfall, period: Period, spell: Size, owed: Int) -> In
 
 // Returns what's still owed if every day of the run is dry, or none if some stretch has too much
 // rain for that.
-fn keep_dry(known: Rainfall, run: Period, owed: Int) -> Int? {
+pub fn keep_dry(known: Rainfall, run: Period, owed: Int) -> Int? {
   require run.end <= known.days.size
 
   claim every totals: List<Int> {
