@@ -2,12 +2,13 @@
 import cores
 import server/rules
 import server/store
+import ./gaps
 import ./names { PolicyId }
 import ./protocol { Request }
 import ./readings
 import ./rejection { Rejection }
 import ./report
-import ./results { Assessment }
+import ./results { Assessment, Evidence }
 import ./state { database }
 import ./terms_text
 
@@ -50,6 +51,12 @@ pub fn run(request: Request, user: Str) -> Text {
       close_if_due([id])
       report.listing(report.result_lines(database.state().terms_of(id), assess(id)))
     }
+    :gaps(id) => {
+      close_if_due([id])
+      evidence = evidence_of(id)
+      holdups = cores.compute(() => gaps.holdups(evidence)) else fail Rejection.busy
+      report.listing(holdups.map(report.holdup_line))
+    }
     :results(season, after) => {
       ids = database.state().policies_in(season, after else "", villages_per_page)
       close_if_due(ids)
@@ -67,8 +74,12 @@ fn close_if_due(ids: [PolicyId]) {
   })
 }
 
+fn evidence_of(id: PolicyId) -> Evidence {
+  store.read_state(database.state(), state => state.evidence(id))
+}
+
 fn assess(id: PolicyId) -> Assessment {
-  evidence = store.read_state(database.state(), state => state.evidence(id))
+  evidence = evidence_of(id)
 
   // A season that's mostly gaps takes a while, so this leaves the core free for the gauges.
   cores.compute(() => results.assess(evidence)) else fail Rejection.busy

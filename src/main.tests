@@ -795,7 +795,8 @@ test "a season that can't be closed gives no result until it can" {
     report_all("b", dry_days)
     set_date("2026-06-01")
     set_disk_fault(:full)
-    expect ask(each("RESULT long kitui", "RAIN long kitui", "RESULTS long")) == "ERR down"
+    expect ask(each("RESULT long kitui", "RAIN long kitui", "GAPS long kitui", "RESULTS long"))
+      == "ERR down"
 
     set_disk_fault(:ok)
     wait(1m)
@@ -1075,5 +1076,125 @@ test "a season's villages are listed by name, each with its result" {
     expect list("RESULTS long") == ["kitui undecided best 0% worst 30%", "mutomo final relief 0%"]
     expect list("RESULTS long kitui") == ["mutomo final relief 0%"]
     expect list("RESULTS long mutomo").is_empty()
+  })
+}
+
+// ## The gaps that hold up a result
+
+// The season starts on March 1, 2 or 3, and the last day that can matter is March 19.
+fn maize(gauges: Str) -> Text {
+  "gauges={gauges} sowing=2026-03-01..2026-03-03 start=20/2 no-start=100 wet=2.5 "
+    + "stages=sprouting:8:3:30,flowering:8:3:50 cutoff=2026-03-31"
+}
+
+// Adds the gauges that the terms name, and agrees them.
+fn agree_terms(village: Str, terms: Str, season: Str = "long") {
+  for gauge in terms.cut(' ').0.trim_prefix("gauges=").split(',') { add_gauge(gauge) }
+  expect ask("AGREE {season} {village} {terms}") == "OK"
+}
+
+// Days are those of March, so February 28 is day 0.
+fn report_day(gauge: Str, day: Int, total: Int, boot: Int = 1) {
+  date = if day == 0 { "02-28" } else { "03-{day.zero_pad(2)}" }
+  report_all(gauge, ["{date} {boot} {total}"])
+}
+
+// 25 mm falls on March 1, and 5 mm on each later day.
+fn usual_total(day: Int) -> Int {
+  if day == 0 { 0 } else { 200 + 50 * day }
+}
+
+fn report_usual(gauge: Str, through: Int = 19, missing: [Int] = []) {
+  for day in 0..=through {
+    if not missing.has(day) { report_day(gauge, day, usual_total(day)) }
+  }
+}
+
+// Today is March 25, and `school` has had three outages.
+fn play_three_outages(gauges: Str) {
+  set_date("2026-03-25")
+  agree_terms("kitui", maize(gauges))
+  report_usual("school", missing: [3, 10, 13, 14, 15, 16])
+}
+
+test "only the gap that matters is listed, and it narrows until the result is final" {
+  with_server(() => {
+    play_three_outages("school")
+    expect summary_of("kitui") == "open best 0% worst 50%"
+    expect list("RAIN long kitui").count(line => line.contains("..")) == 3
+    expect list("GAPS long kitui") == ["spell flowering 2026-03-13..2026-03-17"]
+
+    report_day("school", 15, usual_total(15))
+    expect list("GAPS long kitui")
+      == ["spell flowering 2026-03-13..2026-03-15", "spell flowering 2026-03-16..2026-03-17"]
+
+    report_day("school", 14, usual_total(14))
+    expect summary_of("kitui") == "final relief 0%"
+    expect ask("GAPS long kitui") == "OK 0"
+  })
+}
+
+test "a gap has a line for the start, and for each stage that has a share" {
+  with_server(() => {
+    (share, lines) = each((50, 3), (0, 2))
+    set_date("2026-03-25")
+    agree_terms("kitui", maize("school").replace("flowering:8:3:50", "flowering:8:3:{share}"))
+    report_usual("school", missing: List.filled_by(11, at => at + 1))
+    expected: List<Text> = [
+      "start 2026-03-01..2026-03-12",
+      "spell sprouting 2026-03-01..2026-03-12",
+      "spell flowering 2026-03-01..2026-03-12",
+    ]
+    expect list("GAPS long kitui") == expected[..lines]
+  })
+}
+
+test "a day that a reset hides is only listed if it can complete a spell" {
+  with_server(() => {
+    (on_march_7, expected) = each((0, "OK 1\nspell sprouting 2026-03-06"), (50, "OK 0"))
+    set_date("2026-03-25")
+    agree_terms("kitui", maize("school"))
+    report_usual("school", through: 4)
+    report_day("school", 5, usual_total(4))
+    report_day("school", 6, 0, boot: 2)
+    for day in 7..=19 {
+      report_day("school", day, on_march_7 + 50 * (day - 7), boot: 2)
+    }
+
+    expect ask("GAPS long kitui") == expected
+  })
+}
+
+test "after the cutoff, GAPS closes the season and lists what the backups left" {
+  with_server(() => {
+    play_three_outages("school,clinic,mute")
+    report_usual("clinic", missing: [14, 15, 16])
+    set_date("2026-03-31")
+    expect list("GAPS long kitui") == ["spell flowering 2026-03-13..2026-03-17"]
+    set_date("2026-04-01")
+    expect list("GAPS long kitui") == ["spell flowering 2026-03-14..2026-03-17"]
+
+    set_date("2026-03-25")
+    expect summary_of("kitui") == "undecided best 0% worst 50%"
+  })
+}
+
+test "a gap that crosses the season's edge is listed whole" {
+  with_server(() => {
+    agree("kitui", "a")
+    report_all("a", ["02-20 1 0", "03-01 1 250", "03-02 1 250", "03-03 1 250", "03-20 1 350"])
+    expect list("GAPS long kitui") == [
+      "start 2026-02-21..2026-03-01",
+      "spell sprouting 2026-03-04..2026-03-20",
+      "spell flowering 2026-03-04..2026-03-20",
+    ]
+  })
+}
+
+test "GAPS needs a season and a village that has terms for it" {
+  with_server(() => {
+    agree("kitui", "a")
+    for request in ["GAPS long", "GAPS long kitui more"] { expect ask(request) == "ERR bad" }
+    expect ask("GAPS long nowhere") == "ERR missing"
   })
 }

@@ -12,6 +12,7 @@ pub type Request =
   | terms(id: PolicyId)
   | rain(id: PolicyId)
   | result(id: PolicyId)
+  | gaps(id: PolicyId)
   | results(season: SeasonName, after: VillageName?)
 
 pub fn parse(line: [u8]) -> Request {
@@ -39,6 +40,7 @@ fn parse_arguments(command: Str, arguments: [Str]) -> Request? {
     "TERMS" => :terms(try parse_id(arguments))
     "RAIN" => :rain(try parse_id(arguments))
     "RESULT" => :result(try parse_id(arguments))
+    "GAPS" => :gaps(try parse_id(arguments))
     "RESULTS" => match arguments {
       [season] => :results(try SeasonName.of(season), none)
       [season, after] => :results(try SeasonName.of(season), try VillageName.of(after))

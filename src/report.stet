@@ -1,5 +1,6 @@
 // Writes what staff read about a village's season.
 import time
+import ./gaps { Holdup }
 import ./rainfall { Range }
 import ./readings { rain_text }
 import ./record { Entry }
@@ -41,8 +42,17 @@ pub fn rain_line(entry: Entry) -> Text {
       "{rain_text(measure.rain)} {gauge} shared-by {backup}"
   }
 
-  "{dates(entry.after() + 1, entry.through())} {amount}"
+  "{dates_of(entry)} {amount}"
 }
+
+pub fn holdup_line(holdup: Holdup) -> Text {
+  match holdup.subject {
+    :start => "start {dates_of(holdup.gap)}"
+    :spell(stage) => "spell {stage} {dates_of(holdup.gap)}"
+  }
+}
+
+fn dates_of(entry: Entry) -> Text { dates(entry.after() + 1, entry.through()) }
 
 fn dates(first: Int, last: Int) -> Text {
   first_date = time.Date.from_day_number(first)
