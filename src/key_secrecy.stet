@@ -9,6 +9,7 @@ pub type Call =
   | replace_key(GaugeName, GaugeKey)
   | is_signed_by(GaugeName, body: Text, signature: List<u8>)
   | add_reading(GaugeName, Reading, today: Day)
+  | last_day_of(GaugeName)
   | agree(PolicyId, Terms)
   | terms_of(PolicyId)
   | policies_in(SeasonName, after: Text, limit: Size)
@@ -20,6 +21,7 @@ type Answer =
   | done
   | refused(Rejection)
   | truth(Bool)
+  | day(Day?)
   | terms(Terms)
   | ids(List<PolicyId>)
   | evidence(Evidence)
@@ -33,6 +35,7 @@ fn answer_to(take state: State, call: Call) -> Answer {
       :is_signed_by(name, body, signature) =>
         return :truth(state.is_signed_by(name, body, signature))
       :add_reading(name, reading, today) => state.add_reading(name, reading, today)
+      :last_day_of(name) => return :day(state.last_day_of(name))
       :agree(id, agreed) => state.agree(id, agreed)
       :terms_of(id) => return :terms(state.terms_of(id))
       :policies_in(season, after, limit) => return :ids(state.policies_in(season, after, limit))

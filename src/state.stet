@@ -158,6 +158,18 @@ fn State.reading_after(self, gauge: GaugeName, day: Day) -> Reading? {
   saved.reading
 }
 
+// Returns the latest day whose rain the gauge measured, alone or in a total.
+pub fn State.last_day_of(self, gauge: GaugeName) -> Day? {
+  var next: Reading? = none
+  for row in @readings.all().under(gauge).reversed() {
+    reading = row.value().reading
+    if next is some(later) and measure_between(reading, later) is not none { return later.day }
+    next = reading
+  }
+
+  none
+}
+
 // ## Terms
 
 // Agreeing the same terms again changes nothing, so a retry is safe.

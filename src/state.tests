@@ -50,6 +50,36 @@ test "a total that falls is a reset, even under the same boot number" {
     == [Measure { after: 2, through: 3, rain: 5 }]
 }
 
+// ## A gauge's last day
+
+// The gauges whose names sort on either side have measured days of their own.
+fn last_day(sent: [Reading]) -> Day? {
+  var state = State {}
+  for gauge in ["ow", "own-2"] {
+    for day in [0, 20] { state.add_reading(gauge, reading(day, 0), 30) }
+  }
+
+  for each in sent { state.add_reading("own", each, 30) }
+  state.last_day_of("own")
+}
+
+test "a gauge has no last day until two of its readings give an amount" {
+  expect last_day([]) is none and last_day([reading(1, 0)]) is none
+  expect last_day([reading(1, 0), reading(2, 0, boot: 2), reading(3, 0)]) is none
+  expect last_day([reading(1, 0), reading(2, 0)]) == 2
+}
+
+test "the end of a total is a last day, whichever reading arrived last" {
+  expect last_day([reading(9, 50), reading(1, 0), reading(2, 0)]) == 9
+}
+
+test "a reading just after a reset doesn't move the last day, and the next one does" {
+  before: List<Reading> = [reading(1, 100), reading(2, 100)]
+  boot = each(1, 2)
+  expect last_day(before + [reading(5, 99, boot)]) == 2
+  expect last_day(before + [reading(5, 99, boot), reading(7, 99, boot)]) == 7
+}
+
 // ## Results as readings arrive
 
 // What a gauge counts over 22 days, with a reset to any total now and then.
