@@ -11,6 +11,7 @@ import ./report
 import ./results { Assessment, Evidence }
 import ./state { database }
 import ./terms_text
+import ./visits
 
 const villages_per_page = 100
 
@@ -61,6 +62,14 @@ pub fn run(request: Request, user: Str) -> Text {
       ids = database.state().policies_in(season, after else "", villages_per_page)
       close_if_due(ids)
       report.listing(ids.map(id => "{id.1} {report.summary(assess(id))}"))
+    }
+    :visits(season, patience) => {
+      // The whole list comes from one version of the data. It's read in slices, so that gauges get
+      // their replies meanwhile.
+      today = readings.day_at(Clock.now())
+      planned =
+        store.read_state(database.state(), state => visits.plan(state, season, patience, today))
+      report.listing(planned.map(report.visit_line))
     }
   }
 }

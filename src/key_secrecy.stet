@@ -13,6 +13,7 @@ pub type Call =
   | agree(PolicyId, Terms)
   | terms_of(PolicyId)
   | policies_in(SeasonName, after: Text, limit: Size)
+  | all_policies_in(SeasonName)
   | is_due_to_close(PolicyId, today: Day)
   | close_if_due(List<PolicyId>, today: Day)
   | evidence(PolicyId)
@@ -39,6 +40,7 @@ fn answer_to(take state: State, call: Call) -> Answer {
       :agree(id, agreed) => state.agree(id, agreed)
       :terms_of(id) => return :terms(state.terms_of(id))
       :policies_in(season, after, limit) => return :ids(state.policies_in(season, after, limit))
+      :all_policies_in(season) => return :ids(state.all_policies_in(season))
       :is_due_to_close(id, today) => return :truth(state.is_due_to_close(id, today))
       :close_if_due(ids, today) => state.close_if_due(ids, today)
       :evidence(id) => return :evidence(state.evidence(id))

@@ -4,6 +4,7 @@ import ./names { GaugeName, PolicyId, SeasonName, VillageName }
 import ./rejection { Rejection }
 import ./terms { Terms }
 import ./terms_text
+import ./visits { Patience }
 
 pub type Request =
   | add_gauge(gauge: GaugeName, key: GaugeKey)
@@ -14,6 +15,7 @@ pub type Request =
   | result(id: PolicyId)
   | gaps(id: PolicyId)
   | results(season: SeasonName, after: VillageName?)
+  | visits(season: SeasonName, patience: Patience)
 
 pub fn parse(line: [u8]) -> Request {
   text = line.utf8() else fail Rejection.unknown
@@ -45,6 +47,10 @@ fn parse_arguments(command: Str, arguments: [Str]) -> Request? {
       [season] => :results(try SeasonName.of(season), none)
       [season, after] => :results(try SeasonName.of(season), try VillageName.of(after))
       else => none
+    }
+    "VISITS" => {
+      [season, days] = arguments else return none
+      :visits(try SeasonName.of(season), try Patience.of(try days.parse_digits(10)))
     }
     else => fail Rejection.unknown
   }

@@ -1,4 +1,4 @@
-// Writes what staff read about a village's season.
+// Writes what staff read about a season.
 import time
 import ./gaps { Holdup }
 import ./rainfall { Range }
@@ -6,6 +6,7 @@ import ./readings { rain_text }
 import ./record { Entry }
 import ./results { Assessment }
 import ./terms { Terms }
+import ./visits { Visit }
 
 pub fn listing(lines: [Text]) -> Text {
   var reply = "OK {lines.size}"
@@ -50,6 +51,14 @@ pub fn holdup_line(holdup: Holdup) -> Text {
     :start => "start {dates_of(holdup.gap)}"
     :spell(stage) => "spell {stage} {dates_of(holdup.gap)}"
   }
+}
+
+pub fn visit_line(visit: Visit) -> Text {
+  last = visit.last_day.map(day => "{time.Date.from_day_number(day)}") else "never"
+  var line = "{visit.gauge} last={last} cutoff={time.Date.from_day_number(visit.cutoff)}"
+  if not visit.own.is_empty() { line.add(" own={visit.own.join(",")}") }
+  if not visit.backup.is_empty() { line.add(" backup={visit.backup.join(",")}") }
+  line
 }
 
 fn dates_of(entry: Entry) -> Text { dates(entry.after() + 1, entry.through()) }

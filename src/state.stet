@@ -190,6 +190,11 @@ pub fn State.policies_in(self, season: SeasonName, after: Str, limit: Size) -> L
   @policies.all().under(season).after((season, after)).limit(limit).keys()
 }
 
+// Returns all of the season's villages, by name.
+pub fn State.all_policies_in(self, season: SeasonName) -> List<PolicyId> {
+  @policies.all().under(season).keys()
+}
+
 // ## Closing a season
 
 pub fn State.is_due_to_close(self, id: PolicyId, today: Day) -> Bool {
