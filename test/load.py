@@ -5,11 +5,13 @@ import os
 import socket
 import subprocess
 import time
+from concurrent.futures import ThreadPoolExecutor
 from datetime import date, timedelta
 
 HOST, PORT = "127.0.0.1", int(os.environ["PORT"])
 TOKEN = "0123456789abcdef0123456789abcdef"
 VILLAGES = 250
+WAITING_VILLAGES = 2000
 FIRST_DAY = date(2020, 3, 1)
 
 
@@ -117,12 +119,53 @@ def check_largest_terms(staff):
         assert staff.ask(f"AGREE largest {gauge} {terms}") == "OK"
         assert len(timed(gauge, staff.list, f"RESULT largest {gauge}")) == 10
         assert staff.list(f"RAIN largest {gauge}")
+        assert timed(f"{gauge} gaps", staff.list, f"GAPS largest {gauge}")
+
+    assert timed("largest visits", staff.list, "VISITS largest 1")[0].startswith("silent last=never")
 
     # This season is past its cutoff, so every backup is tried.
     terms = terms.replace("9999-12-31", str(day(1620)))
     assert staff.ask(f"AGREE largest closed {terms}") == "OK"
     result = timed("closed", staff.list, "RESULT largest closed")
     assert result[0] == "undecided best 0% worst 100%"
+    whole = f"{day(0)}..{day(1619)}"
+    assert staff.list("GAPS largest closed") == [f"start {whole}"] + [
+        f"spell s{n} {whole}" for n in range(8)
+    ]
+
+
+def load_waiting_villages(staff):
+    """Each has eight backups. Every gauge saw the start on day 45, and stopped after day 110."""
+    names = [f"w{number:04}" for number in range(WAITING_VILLAGES)]
+    for name in names:
+        staff.add_gauge(name)
+        report(name, {n: 250 * max(n - 44, 0) for n in range(-1, 111)})
+    for number, name in enumerate(names):
+        gauges = ",".join(names[number - back] for back in range(9))
+        terms = (
+            f"gauges={gauges} sowing={day(0)}..{day(45)} start=20/3 no-start=100 wet=2.5 "
+            "stages=sprouting:20:10:30,growing:30:30:0,flowering:26:8:70 cutoff=9999-12-31"
+        )
+        assert staff.ask(f"AGREE waiting {name} {terms}") == "OK"
+    return names
+
+
+def check_visits(staff, names):
+    """A gauge keeps sending new readings while the list is made."""
+    staff.add_gauge("chatty")
+    with ThreadPoolExecutor() as pool:
+        began = time.monotonic()
+        listing = pool.submit(staff.list, "VISITS waiting 2")
+        replies = 0
+        while not listing.done():
+            report("chatty", {-replies: 0})
+            replies += 1
+        assert time.monotonic() - began < 10
+    assert replies > 10, "the gauge had to wait for the list"
+
+    for number, (name, line) in enumerate(zip(names, listing.result(), strict=True)):
+        backup = ",".join(sorted(names[(number + on) % len(names)] for on in range(1, 9)))
+        assert line == f"{name} last={day(110)} cutoff=9999-12-31 own={name} backup={backup}"
 
 
 def timed(label, step, *arguments):
@@ -135,10 +178,12 @@ def timed(label, step, *arguments):
 server = start_server()
 try:
     timed("loading", load_villages, Staff())
+    waiting = timed("loading more", load_waiting_villages, Staff())
     server.kill()
     server.wait()
     server = start_server()
     timed("listing", check_villages, Staff())
+    timed("visits", check_visits, Staff(), waiting)
     check_largest_terms(Staff())
     server.terminate()
     assert server.wait(30) == 0
