@@ -5,10 +5,10 @@ import ./course { Course, Side }
 import ./planting { Start }
 import ./rainfall { endless, Rainfall, Range }
 import ./spells { Period }
-import ./terms { Cover, Planting, Stage, Threshold }
+import ./terms { Cover, Days, Planting, Stage, Threshold }
 import ./truth {
-  earns, earns_exactly, fell, has_spell, is_possible, is_waiting, never_falls, stages_relief,
-  starts_on, yet_to_fall,
+  earns, earns_exactly, fell, has_spell, is_possible, is_waiting, never_falls, stage_has_spell,
+  stages_relief, starts_on, yet_to_fall,
 }
 
 // Each end of each range is what some possible rainfall would give.
@@ -21,12 +21,48 @@ pub data Outlook {
 
 pub fn Outlook.is_decided(self) -> Bool { @relief.least == @relief.most }
 
+// Whether it lists this rain's start, and has each stage's longest spell in its range.
+pub spec fn Outlook.allows(self, totals: [Int], cover: Cover) -> Bool {
+  (@may_not_start or not is_waiting(totals, cover.planting, cover.planting.window))
+    and every day in 0..cover.planting.window {
+      if starts_on(totals, cover.planting, day) {
+        (any listed in @start_days { listed == day })
+          and @longest_spells.size == cover.stages.size
+          and every at, range in @longest_spells {
+            has_longest_spell(range, totals, cover, day, at)
+          }
+      }
+    }
+}
+
+// Whether the stage has every spell up to the range's least, and none beyond its most.
+pub spec fn has_longest_spell(
+  range: Range,
+  totals: [Int],
+  cover: Cover,
+  start: Int,
+  at: Int,
+) -> Bool {
+  every spell: Days {
+    if stage_has_spell(totals, cover, start, at, spell) {
+      spell <= range.most
+    } else {
+      range.least < spell
+    }
+  }
+}
+
 pub fn Outlook.new(cover: Cover, known: Rainfall) -> Outlook {
   require cover.days() <= known.days.size
 
   // **Best and worst.** However the gaps are filled, the relief is within the range.
   claim every totals: List<Int> {
     if is_possible(totals, known) { earns(totals, cover, result.relief) }
+  }
+
+  // Nor can it give a start or a spell that isn't listed.
+  claim every totals: List<Int> {
+    if is_possible(totals, known) { result.allows(totals, cover) }
   }
 
   // Each end of the range is what some possible rain earns.
@@ -188,20 +224,38 @@ fn most_relief(
 // ## Dry spells
 
 fn longest_spells(cover: Cover, known: Rainfall, starts: [Start]) -> List<Range> {
+  claim starts.is_empty() or result.size == cover.stages.size
+  claim every start in starts {
+    every at, range in result { covers_spells(range, cover, known, start, at) }
+  }
+
   if starts.is_empty() { return [] }
 
   // Each range begins inside out, and every start widens it as far as it can.
   var ranges = cover.stages.map(stage => Range { least: stage.days, most: 0 })
-  for start in starts {
+  for done, start in starts {
+    invariant ranges.size == cover.stages.size
+    invariant every earlier in starts[..done] {
+      every at, range in ranges { covers_spells(range, cover, known, earlier, at) }
+    }
+
     var first = start.day + 1, owed = start.left.least, spare = start.left.most
     for at, stage in cover.stages {
-      period = Period { first, end: first + stage.days, wet_day: cover.wet_day }
-      edit range = ranges[at]
-      while spells.make_spell(known, period, range.most + 1, owed) is not none { range.most += 1 }
-      while range.least > 0 and spells.avoid_spell(known, period, range.least, spare) is not none {
-        range.least -= 1
+      invariant ranges.size == cover.stages.size
+      invariant first == start.day + 1 + cover.stages[..at].sum(earlier => earlier.days)
+      invariant every earlier in starts[..done] {
+        every other, range in ranges { covers_spells(range, cover, known, earlier, other) }
       }
 
+      invariant every other in 0..at { covers_spells(ranges[other], cover, known, start, other) }
+      invariant every totals: List<Int> {
+        if is_possible(totals, known) and start.allows(totals, known) {
+          owed <= yet_to_fall(totals, known, first) <= spare
+        }
+      }
+
+      period = Period { first, end: first + stage.days, wet_day: cover.wet_day }
+      ranges[at] = widened_for_spells(ranges[at], known, period, owed, spare)
       first = period.end
       owed = 0
       spare = spells.keep_spare(known, period, spare)
@@ -209,4 +263,39 @@ fn longest_spells(cover: Cover, known: Rainfall, starts: [Start]) -> List<Range>
   }
 
   ranges
+}
+
+// Returns a range that also has the longest spell of any rain that the period may have.
+fn widened_for_spells(
+  range: Range,
+  known: Rainfall,
+  period: Period,
+  owed: Int,
+  spare: Int,
+) -> Range {
+  claim result.least <= range.least and range.most <= result.most
+  claim every totals: List<Int> {
+    every spell: Days {
+      if is_possible(totals, known) and owed <= yet_to_fall(totals, known, period.first) <= spare {
+        if has_spell(totals, period.wet_day, period.first, period.end, spell) {
+          spell <= result.most
+        } else {
+          result.least < spell
+        }
+      }
+    }
+  }
+
+  var least = range.least, most = range.most
+  while spells.make_spell(known, period, most + 1, owed) is not none { most += 1 }
+  while least > 0 and spells.avoid_spell(known, period, least, spare) is not none { least -= 1 }
+  Range { least, most }
+}
+
+spec fn covers_spells(range: Range, cover: Cover, known: Rainfall, start: Start, at: Int) -> Bool {
+  every totals: List<Int> {
+    if is_possible(totals, known) and start.allows(totals, known) {
+      has_longest_spell(range, totals, cover, start.day, at)
+    }
+  }
 }

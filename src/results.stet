@@ -31,6 +31,9 @@ pub fn assess(evidence: Evidence) -> Assessment {
     is_exact(result.outlook.relief, evidence.agreed, record.measures_in(result.entries))
   }
 
+  // No such rain has a start or a spell that isn't listed.
+  claim if evidence.is_in_order() { allows_all(result.outlook, evidence.agreed, result.entries) }
+
   // If the village's own gauge settles it, that's the result, and no backup is asked.
   claim every relief: Int {
     if evidence.is_in_order() and settles(evidence.agreed, evidence.own, relief) {
@@ -108,6 +111,7 @@ fn outlook_for(agreed: Terms, entries: [Entry]) -> Outlook {
   claim holds_the_truth(result, agreed, entries)
   claim if record.is_record(entries) {
     is_exact(result.relief, agreed, record.measures_in(entries))
+      and allows_all(result, agreed, entries)
   }
 
   proof record.measures_are_in_order(entries)
@@ -138,6 +142,14 @@ pub spec fn is_exact(relief: Range, agreed: Terms, measures: [Measure]) -> Bool 
     and any totals: List<Int> {
       fits(totals, first_day, cover.days(), measures) and earns_exactly(totals, cover, relief.most)
     }
+}
+
+pub spec fn allows_all(outlook: Outlook, agreed: Terms, entries: [Entry]) -> Bool {
+  every totals: List<Int> {
+    if fits(totals, agreed.first_day, agreed.cover.days(), record.measures_in(entries)) {
+      outlook.allows(totals, agreed.cover)
+    }
+  }
 }
 
 // Whether all the rain that fits the measures earns this same relief.

@@ -88,6 +88,13 @@ pub spec fn stages_relief(totals: [Int], wet_day: Int, stages: [Stage], first: I
   own + stages_relief(totals, wet_day, stages[1..], end)
 }
 
+// Whether the stage at `at` has this many dry days in a row, if the season starts on `start`.
+pub spec fn stage_has_spell(totals: [Int], cover: Cover, start: Int, at: Int, spell: Int) -> Bool {
+  stage = cover.stages.get(at) else return false
+  first = start + 1 + cover.stages[..at].sum(earlier => earlier.days)
+  has_spell(totals, cover.wet_day, first, first + stage.days, spell)
+}
+
 // Whether the relief that this rain earns is in the range.
 pub spec fn earns(totals: [Int], cover: Cover, relief: Range) -> Bool {
   (if is_waiting(totals, cover.planting, cover.planting.window) {
