@@ -72,6 +72,22 @@ spec fn State.is_measure(self, gauge: GaugeName, measure: Measure, deadline: Dea
   }
 }
 
+// Whether the gauge has a known total that ends on this day, whenever its readings arrived.
+spec fn State.has_measured(self, gauge: GaugeName, day: Day) -> Bool {
+  @readings.row((gauge, day)) is not none and any earlier: Day {
+    earlier < day
+      and @readings.row((gauge, earlier)) is not none
+      and @has_no_reset(gauge, earlier, day)
+  }
+}
+
+// Whether this is the latest day that the gauge has measured, or is none and it has measured none.
+pub spec fn State.is_last_day(self, gauge: GaugeName, last_day: Day?) -> Bool {
+  (if last_day is some(last) { @has_measured(gauge, last) }) and every day: Day {
+    if @has_measured(gauge, day) { last_day is some(last) and day <= last }
+  }
+}
+
 // Whether these are all of the gauge's measures that touch the days `first..=last`, and no others.
 spec fn State.are_measures(
   self,

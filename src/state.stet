@@ -160,9 +160,36 @@ fn State.reading_after(self, gauge: GaugeName, day: Day) -> Reading? {
 
 // Returns the latest day whose rain the gauge measured, alone or in a total.
 pub fn State.last_day_of(self, gauge: GaugeName) -> Day? {
+  claim if @is_valid() { @is_last_day(gauge, result) }
+
   var next: Reading? = none
   for row in @readings.all().under(gauge).reversed() {
+    invariant if @is_valid() and next is some(seen) {
+      @readings.row((gauge, seen.day))?.reading == seen
+    }
+
+    invariant every day: Day {
+      if @is_valid() and @readings.row((gauge, day)) is not none {
+        _rest.rows_left().has((gauge, day))
+          == (next is none or next is some(seen) and day < seen.day)
+      }
+    }
+
+    invariant every day: Day {
+      if @is_valid() and next is some(seen) and day > seen.day { not @has_measured(gauge, day) }
+    }
+
     reading = row.value().reading
+    prove if @is_valid() {
+      row.key() == (gauge, reading.day) and @readings.row((gauge, reading.day))?.reading == reading
+    }
+
+    prove every day: Day {
+      if @is_valid() and day > reading.day and @readings.row((gauge, day)) is not none {
+        next is some(seen) and seen.day <= day
+      }
+    }
+
     if next is some(later) and measure_between(reading, later) is not none { return later.day }
     next = reading
   }
