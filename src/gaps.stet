@@ -1,4 +1,6 @@
 // Finds the gaps in a village's record that keep its result from being final.
+part proofs/gaps
+
 import ./names { StageName }
 import ./outlook { Outlook }
 import ./planting { Start }
@@ -7,6 +9,10 @@ import ./record { Entry }
 import ./results { Evidence }
 import ./spells { Period }
 import ./terms { Cover, Planting, Stage, Terms }
+import ./truth {
+  earns_exactly, fell, fits, has_planting_rain, has_spell, is_dry, is_possible, is_waiting,
+  stage_has_spell, stages_relief, starts_on,
+}
 
 pub type Subject = start | spell(StageName)
 
@@ -15,6 +21,26 @@ pub data Holdup { subject: Subject, gap: Entry }
 
 // The start comes first, then the stages in order, and within each the gaps by date.
 pub fn holdups(evidence: Evidence) -> List<Holdup> {
+  // **Nothing that matters is left out.** Two rainfalls that fit the record, and agree on every day
+  // of the listed gaps, earn the same.
+  claim if results.assess(evidence) returns shown {
+    every one: List<Int> {
+      every other: List<Int> {
+        if evidence.is_in_order()
+            and look_alike(one, other, evidence.agreed, shown.entries, result) {
+          earn_the_same(one, other, evidence.agreed.cover)
+        }
+      }
+    }
+  }
+
+  // Only the record's gaps are listed, and none once the result is final.
+  claim if results.assess(evidence) returns shown {
+    every holdup in result {
+      shown.status is not :final and shown.entries.has(holdup.gap) and is_gap(holdup.gap)
+    }
+  }
+
   assessment = results.assess(evidence)
   if assessment.status is :final { return [] }
 
@@ -22,16 +48,72 @@ pub fn holdups(evidence: Evidence) -> List<Holdup> {
   cover = agreed.cover
   var found = gaps_in(agreed, entries, runs_behind_start(cover.planting, outlook), :start)
 
+  proof record.measures_are_in_order(entries)
   known = Rainfall(record.measures_in(entries), agreed.first_day, cover.days())
   starts = planting.find_starts(cover.planting, known).possible
   for at, longest in outlook.longest_spells {
+    invariant every holdup in found { entries.has(holdup.gap) and is_gap(holdup.gap) }
+    invariant covers_start(found, agreed, entries, outlook)
+    invariant every earlier in 0..at {
+      if evidence.is_in_order()
+          and is_in_doubt(cover.stages[earlier], outlook.longest_spells[earlier]) {
+        covers_stage(found, agreed, entries, earlier)
+      }
+    }
+
     stage = cover.stages[at]
     if not is_in_doubt(stage, longest) { continue }
     runs = possible_spells(cover, known, starts, at)
-    found.append(gaps_in(agreed, entries, runs, :spell(stage.name)))
+    held = gaps_in(agreed, entries, runs, :spell(stage.name))
+    proof if evidence.is_in_order() {
+      stage_is_covered(held, agreed, entries, known, starts, runs, at)
+    }
+
+    proof stages_stay_covered(found, held, agreed, entries)
+    found.append(held)
+  }
+
+  prove every one: List<Int> {
+    every other: List<Int> {
+      if evidence.is_in_order() and look_alike(one, other, agreed, entries, found) {
+        earn_the_same(one, other, cover)
+      }
+    }
+  } by {
+    relief_is_the_same(one, other, agreed, entries, outlook, found)
   }
 
   found
+}
+
+// Whether both rainfalls fit the record, and they agree on every day of the listed gaps.
+spec fn look_alike(
+  one: [Int],
+  other: [Int],
+  agreed: Terms,
+  entries: [Entry],
+  listed: [Holdup],
+) -> Bool {
+  Terms { first_day, cover, .. } = agreed
+  fits(one, first_day, cover.days(), record.measures_in(entries))
+    and fits(other, first_day, cover.days(), record.measures_in(entries))
+    and every holdup in listed {
+      every day in 0..cover.days() {
+        if holdup.gap.after() < first_day + day <= holdup.gap.through() {
+          fell(one, day, day + 1) == fell(other, day, day + 1)
+        }
+      }
+    }
+}
+
+spec fn earn_the_same(one: [Int], other: [Int], cover: Cover) -> Bool {
+  every first: Int {
+    every second: Int {
+      if earns_exactly(one, cover, first) and earns_exactly(other, cover, second) {
+        first == second
+      }
+    }
+  }
 }
 
 // Whether the entry leaves the rain of any of its days in doubt.
@@ -47,6 +129,9 @@ data Run { first: Int, end: Int } where first < end
 
 // Returns the gaps that have a day in any of the runs.
 fn gaps_in(agreed: Terms, entries: [Entry], runs: [Run], subject: Subject) -> List<Holdup> {
+  claim every holdup in result { entries.has(holdup.gap) and is_gap(holdup.gap) }
+  claim every run in runs { lists_gaps_in(result, agreed, entries, run.first, run.end) }
+
   entries
     .filter(entry => is_gap(entry) and runs.any(run => overlaps(entry, agreed.first_day, run)))
     .map(gap => Holdup { subject, gap })
@@ -75,10 +160,16 @@ fn is_in_doubt(stage: Stage, longest_spell: Range) -> Bool {
 // Returns each run that can be a dry spell of the stage at `at`, and is just long enough to earn
 // its share. A longer spell is made up of these.
 fn possible_spells(cover: Cover, known: Rainfall, starts: [Start], at: Size) -> List<Run> {
+  require at < cover.stages.size and known.days.size == cover.days()
+
+  claim has_spells(result, cover, known, starts, at, known.days.size)
+
   stage = cover.stages[at]
   days_before = cover.stages[..at].sum(earlier => earlier.days)
   var runs = List<Run>()
   for first in 0..known.days.size - stage.spell + 1 {
+    invariant has_spells(runs, cover, known, starts, at, first)
+
     run = Period { first, end: first + stage.spell, wet_day: cover.wet_day }
     is_possible_spell = starts.any(start => {
       begins = start.day + 1 + days_before
