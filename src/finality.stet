@@ -137,6 +137,14 @@ pub proof fn closed_evidence_is_fixed(
   evidence_is_the_same(before, after, id, was, now)
 }
 
+pub proof fn evidence_is_unique(state: State, id: PolicyId, one: Evidence, other: Evidence) {
+  require state.is_valid(), state.shows(id, one), state.shows(id, other)
+
+  claim identical(other, one)
+
+  evidence_is_the_same(state, state, id, one, other)
+}
+
 // It's also the same if no reading has arrived, and the season hasn't just closed.
 proof fn evidence_is_the_same(
   before: State,

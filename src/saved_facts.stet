@@ -114,6 +114,13 @@ spec fn State.deadline(self, id: PolicyId, agreed: Terms) -> Deadline {
   Deadline { day: agreed.cutoff, last_reading: @closings.row(id)?.last_reading else @last_reading }
 }
 
+pub spec fn State.has_terms(self, id: PolicyId) -> Bool { @policies.row(id) is not none }
+
+// Whether the village's terms name the gauge, as its own or as a backup.
+pub spec fn State.names(self, id: PolicyId, gauge: GaugeName) -> Bool {
+  @policies.row(id) is some(agreed) and (agreed.gauge == gauge or agreed.backups.has(gauge))
+}
+
 // Whether this is the season's evidence: its terms, and what each gauge that they name measured.
 pub spec fn State.shows(self, id: PolicyId, evidence: Evidence) -> Bool {
   agreed = evidence.agreed

@@ -219,6 +219,8 @@ pub fn State.policies_in(self, season: SeasonName, after: Str, limit: Size) -> L
 
 // Returns all of the season's villages, by name.
 pub fn State.all_policies_in(self, season: SeasonName) -> List<PolicyId> {
+  claim every id: PolicyId { result.has(id) == (id.0 == season and @has_terms(id)) }
+
   @policies.all().under(season).keys()
 }
 

@@ -1,9 +1,13 @@
 // Lists the gauges that have stopped reporting, and that a village's result is waiting for.
+part visit_facts
+
 import ./gaps
 import ./names { GaugeName, PolicyId, SeasonName, VillageName }
 import ./readings { Day }
 import ./rejection { Rejection }
+import ./results { Evidence }
 import ./state { State }
+import ./terms { Terms }
 
 // A gauge is silent once its last day is more than this many days before today.
 pub type Patience = Int where 1 <= it <= 365
@@ -18,25 +22,34 @@ pub data Visit {
 }
 
 // Returns the most urgent visit first.
-pub fn plan(state: State, season: SeasonName, patience: Patience, today: Day) -> List<Visit> {
-  ids = state.all_policies_in(season)
-  if ids.is_empty() { fail Rejection.missing }
+pub fn plan(saved: State, season: SeasonName, patience: Patience, today: Day) -> List<Visit> {
+  claim if is_known(saved, season) { succeeds } else { fails :missing }
 
-  var waits = Map<GaugeName, List<Wait>>()
-  for id in ids {
-    until = waits_until(state, id, today) else continue
-    agreed = state.terms_of(id)
-    for gauge in agreed.gauges() {
-      wait = Wait { village: id.1, is_own: gauge == agreed.gauge, cutoff: agreed.cutoff, until }
-      waits.get_or_insert(gauge, []).push(wait)
+  // **Every silent gauge that a village needs** is listed.
+  claim every gauge: GaugeName {
+    every last_day: Day? {
+      every village: VillageName {
+        if succeeds
+            and saved.is_valid()
+            and saved.is_last_day(gauge, last_day)
+            and has_stopped(last_day, patience, today)
+            and needs(saved, (season, village), gauge, last_day, today) {
+          any visit in result { visit.gauge == gauge }
+        }
+      }
     }
   }
 
+  // **No other** is listed, and each has just the villages that need it.
+  claim if succeeds and saved.is_valid() {
+    every visit in result { is_called_for(visit, saved, season, patience, today) }
+  }
+
   var visits = List<Visit>()
-  for gauge, villages in waits {
-    last_day = state.last_day_of(gauge)
+  for gauge, waits in waits_by_gauge(saved, season, today) {
+    last_day = saved.last_day_of(gauge)
     if not is_silent(last_day, patience, today) { continue }
-    if visit_for(gauge, last_day, villages) is some(visit) { visits.push(visit) }
+    if visit_for(gauge, last_day, waits) is some(visit) { visits.push(visit) }
   }
 
   visits.sort_by(visit => urgency(visit))
@@ -46,10 +59,69 @@ pub fn plan(state: State, season: SeasonName, patience: Patience, today: Day) ->
 // A village that names a gauge, and is held up by gaps. The latest of them ends on `until`.
 data Wait { village: VillageName, is_own: Bool, cutoff: Day, until: Int }
 
+// Returns the villages that are held up, in order of name, under each gauge that they name.
+fn waits_by_gauge(saved: State, season: SeasonName, today: Day) -> Map<GaugeName, List<Wait>> {
+  claim if is_known(saved, season) { succeeds } else { fails :missing }
+  claim every gauge: GaugeName {
+    every village: VillageName {
+      every last_day: Day? {
+        if succeeds and saved.is_valid() {
+          is_waiting_for(result, gauge, village, last_day)
+            == needs(saved, (season, village), gauge, last_day, today)
+        }
+      }
+    }
+  }
+
+  ids = saved.all_policies_in(season)
+  if ids.is_empty() { fail Rejection.missing }
+
+  var waits = Map<GaugeName, List<Wait>>()
+  for at, id in ids {
+    invariant if saved.is_valid() { has_needs(waits, saved, season, ids[..at], today) }
+
+    until = waits_until(saved, id, today) else continue
+    add_waits(edit waits, id.1, saved.terms_of(id), until)
+  }
+
+  waits
+}
+
+fn add_waits(
+  edit waits: Map<GaugeName, List<Wait>>,
+  village: VillageName,
+  agreed: Terms,
+  until: Int,
+) {
+  claim adds_village(waits, old waits, village, agreed.gauges(), until)
+
+  gauges = agreed.gauges()
+  for at, gauge in gauges {
+    invariant adds_village(waits, old waits, village, gauges[..at], until)
+
+    wait = Wait { village, is_own: gauge == agreed.gauge, cutoff: agreed.cutoff, until }
+    waits.get_or_insert(gauge, []).push(wait)
+  }
+}
+
 // Returns the day on which the village's latest holdup ends, or none if no reading can help it.
-fn waits_until(state: State, id: PolicyId, today: Day) -> Int? {
-  if today > state.terms_of(id).cutoff { return none }
-  evidence = state.evidence(id)
+fn waits_until(saved: State, id: PolicyId, today: Day) -> Int? {
+  claim if saved.has_terms(id) { succeeds }
+  claim every last_day: Day? {
+    if succeeds and saved.is_valid() {
+      is_held_up_after(saved, id, last_day, today)
+        == (result is some(until) and is_after(until, last_day))
+    }
+  }
+
+  if today > saved.terms_of(id).cutoff { return none }
+  evidence = saved.evidence(id)
+  prove every other: Evidence {
+    if saved.is_valid() and saved.shows(id, other) { identical(other, evidence) }
+  } by {
+    state.evidence_is_unique(saved, id, evidence, other)
+  }
+
   if evidence.is_closed { return none }
   gaps.holdups(evidence).map(holdup => holdup.gap.through()).max()
 }
@@ -61,13 +133,22 @@ fn is_silent(last_day: Day?, patience: Patience, today: Day) -> Bool {
 
 // Returns none if the gauge has already measured all that these villages are waiting for.
 fn visit_for(gauge: GaugeName, last_day: Day?, waits: [Wait]) -> Visit? {
-  needs = waits.filter(wait => not (last_day is some(last) and wait.until <= last))
+  claim if result is some(visit) {
+    visit.gauge == gauge and visit.last_day == last_day and visit.own.size + visit.backup.size > 0
+  }
+
+  claim every village: VillageName {
+    is_waiting(waits, village, last_day)
+      == (result is some(visit) and (visit.own.has(village) or visit.backup.has(village)))
+  }
+
+  in_need = waits.filter(wait => not (last_day is some(last) and wait.until <= last))
   Visit {
     gauge,
     last_day,
-    cutoff: try needs.map(need => need.cutoff).min(),
-    own: needs.filter(need => need.is_own).map(need => need.village),
-    backup: needs.filter(need => not need.is_own).map(need => need.village),
+    cutoff: try in_need.map(wait => wait.cutoff).min(),
+    own: in_need.filter(wait => wait.is_own).map(wait => wait.village),
+    backup: in_need.filter(wait => not wait.is_own).map(wait => wait.village),
   }
 }
 
