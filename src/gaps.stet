@@ -52,7 +52,6 @@ pub fn holdups(evidence: Evidence) -> List<Holdup> {
   known = Rainfall(record.measures_in(entries), agreed.first_day, cover.days())
   starts = planting.find_starts(cover.planting, known).possible
   for at, longest in outlook.longest_spells {
-    invariant every holdup in found { entries.has(holdup.gap) and is_gap(holdup.gap) }
     invariant covers_start(found, agreed, entries, outlook)
     invariant every earlier in 0..at {
       if evidence.is_in_order()

@@ -234,14 +234,8 @@ fn longest_spells(cover: Cover, known: Rainfall, starts: [Start]) -> List<Range>
   // Each range begins inside out, and every start widens it as far as it can.
   var ranges = cover.stages.map(stage => Range { least: stage.days, most: 0 })
   for done, start in starts {
-    invariant ranges.size == cover.stages.size
-    invariant every earlier in starts[..done] {
-      every at, range in ranges { covers_spells(range, cover, known, earlier, at) }
-    }
-
     var first = start.day + 1, owed = start.left.least, spare = start.left.most
     for at, stage in cover.stages {
-      invariant ranges.size == cover.stages.size
       invariant first == start.day + 1 + cover.stages[..at].sum(earlier => earlier.days)
       invariant every earlier in starts[..done] {
         every other, range in ranges { covers_spells(range, cover, known, earlier, other) }

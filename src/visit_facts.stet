@@ -5,6 +5,26 @@ spec fn is_known(saved: State, season: SeasonName) -> Bool {
   any village: VillageName { saved.has_terms((season, village)) }
 }
 
+// Whether the gauge is listed, if it's silent and any of the season's villages needs it.
+spec fn lists_if_needed(
+  visits: [Visit],
+  gauge: GaugeName,
+  saved: State,
+  season: SeasonName,
+  patience: Patience,
+  today: Day,
+) -> Bool {
+  every last_day: Day? {
+    every village: VillageName {
+      if saved.is_last_day(gauge, last_day)
+          and has_stopped(last_day, patience, today)
+          and needs(saved, (season, village), gauge, last_day, today) {
+        any visit in visits { visit.gauge == gauge }
+      }
+    }
+  }
+}
+
 // Whether its gauge is silent and needed, and it names just the villages that need it.
 spec fn is_called_for(
   visit: Visit,

@@ -27,16 +27,8 @@ pub fn plan(saved: State, season: SeasonName, patience: Patience, today: Day) ->
 
   // **Every silent gauge that a village needs** is listed.
   claim every gauge: GaugeName {
-    every last_day: Day? {
-      every village: VillageName {
-        if succeeds
-            and saved.is_valid()
-            and saved.is_last_day(gauge, last_day)
-            and has_stopped(last_day, patience, today)
-            and needs(saved, (season, village), gauge, last_day, today) {
-          any visit in result { visit.gauge == gauge }
-        }
-      }
+    if succeeds and saved.is_valid() {
+      lists_if_needed(result, gauge, saved, season, patience, today)
     }
   }
 
@@ -45,8 +37,19 @@ pub fn plan(saved: State, season: SeasonName, patience: Patience, today: Day) ->
     every visit in result { is_called_for(visit, saved, season, patience, today) }
   }
 
+  by_gauge = waits_by_gauge(saved, season, today)
   var visits = List<Visit>()
-  for gauge, waits in waits_by_gauge(saved, season, today) {
+  for gauge, waits in by_gauge {
+    invariant if saved.is_valid() {
+      every visit in visits { is_called_for(visit, saved, season, patience, today) }
+    }
+
+    invariant every done: GaugeName {
+      if saved.is_valid() and not _rest.has(done) {
+        lists_if_needed(visits, done, saved, season, patience, today)
+      }
+    }
+
     last_day = saved.last_day_of(gauge)
     if not is_silent(last_day, patience, today) { continue }
     if visit_for(gauge, last_day, waits) is some(visit) { visits.push(visit) }

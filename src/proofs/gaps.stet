@@ -111,16 +111,6 @@ proof fn stages_stay_covered(listed: [Holdup], added: [Holdup], agreed: Terms, e
 
 // ## Days on which two rainfalls agree
 
-proof fn some_entry_has(entries: [Entry], day: Int, from: Int) {
-  require record.is_record(entries), 0 <= from < entries.size
-  require entries[from].after() < day <= entries[entries.size - 1].through()
-  decreases entries.size - from
-
-  claim any entry in entries { entry.after() < day <= entry.through() }
-
-  if entries[from].through() < day { some_entry_has(entries, day, from + 1) }
-}
-
 // A day that isn't in a gap has just one possible amount.
 proof fn run_agrees(
   one: [Int],
@@ -142,7 +132,6 @@ proof fn run_agrees(
 
   if first == end { return }
   run_agrees(one, other, agreed, entries, listed, first + 1, end)
-  some_entry_has(entries, agreed.first_day + first, 0)
   prove every entry in entries {
     if entry.after() < agreed.first_day + first <= entry.through() {
       fell(one, first, first + 1) == fell(other, first, first + 1)
@@ -184,10 +173,8 @@ proof fn start_is_shared(
     if starts_on(other, rule, day) { day <= start }
   }
 
-  prove outlook.allows(one, agreed.cover) and outlook.allows(other, agreed.cover)
   if outlook.start_days.size > 1 or outlook.may_not_start {
     run_agrees(one, other, agreed, entries, listed, max(start + 1 - rule.days, 0), start + 1)
-    prove has_planting_rain(other, rule, start)
   }
 }
 
@@ -214,11 +201,8 @@ proof fn spell_is_shared(
     stage_has_spell(other, cover, start, at, stage.spell)
   }
 
-  prove outlook.allows(one, cover) and outlook.allows(other, cover)
   if not is_in_doubt(stage, outlook.longest_spells[at]) { return }
 
-  prove cover.stages[..at].sum(earlier => earlier.days) + stage.days
-    <= cover.stages.sum(each => each.days)
   prove every first in 0..=cover.days() - stage.spell {
     if is_spell(one, cover, start, at, first) { is_spell(other, cover, start, at, first) }
   } by {
@@ -259,7 +243,6 @@ proof fn relief_is_the_same(
   claim earn_the_same(one, other, cover)
 
   rule = cover.planting
-  prove look_alike(other, one, agreed, entries, listed)
   prove every start in 0..rule.window {
     if starts_on(one, rule, start) {
       not is_waiting(other, rule, rule.window) and every day in 0..rule.window {
