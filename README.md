@@ -1,5 +1,5 @@
 # Did the Rains Fail
-A server that collects running totals from rain gauges over UDP, finds each village's planting rains and dry spells, and decides drought relief only when the missing readings can't change it. Until then, staff see the best and the worst case that are still possible.
+A server that collects running totals from rain gauges over UDP, finds each village's planting rains and dry spells, and decides drought relief only when the missing readings can't change it. Until then, staff see the best and the worst case that are still possible, which gaps keep a result open, and which gauges to mend.
 
 ## Running it
 Build it with `stet build`, and then:
@@ -30,10 +30,12 @@ ask AGREE long-2026 kitui gauges=school sowing=2026-03-01..2026-03-03 start=20/2
   wet=1 stages=sprouting:4:3:30,flowering:4:3:50 cutoff=2099-12-31
 report school 2026-02-28 1 0
 report school 2026-03-01 1 250
+ask VISITS long-2026 2       # school last=2026-03-01 cutoff=2099-12-31 own=kitui
 report school 2026-03-09 1 265
 ask RESULT long-2026 kitui   # open best 30% worst 80%
 report school 2026-03-05 1 265
 ask RESULT long-2026 kitui   # open best 50% worst 80%
+ask GAPS long-2026 kitui     # spell sprouting 2026-03-02..2026-03-05
 report school 2026-03-02 1 265
 ask RESULT long-2026 kitui   # final relief 80%
 ```
@@ -69,6 +71,8 @@ A request is one line over TCP, and the first must be `AUTH token`. The reply is
 | `RESULT season village` | Lists the relief, the possible start dates, and each stage's longest dry spell in days. |
 | `RAIN season village` | Lists the rain behind that result, in millimeters, with the gauge that measured it. A line with a range of dates is their total, or is `unknown`. |
 | `RESULTS season [after]` | Lists the relief of up to 100 villages by name. For more, pass the last name. |
+| `GAPS season village` | Lists the gaps that hold up the result. |
+| `VISITS season days` | Lists the gauges that have been silent for more than `days` days, from 1 to 365, and that a village needs. |
 
 ### Terms
 All of these but the last are needed, in this order.
@@ -95,6 +99,35 @@ All of these but the last are needed, in this order.
 
 If the village's own gauge hasn't settled it by the cutoff, the backups are used in order until one does. A backup supplies the rain of unknown days. Where only a total is known, the total stands, and is shared among its days in proportion to the backup's rain. `RAIN` marks those lines `shared-by`. If the backup saw less than `backup-min` asks, the total is left for the next one.
 
+### Gaps
+A gap is a line of `RAIN` that's `unknown`, or has several days and a total above zero. `GAPS` has a line for each gap and each thing that it holds up, with the whole gap's dates, even days that are still to come. A final result has none. Like `RAIN`, it closes a season that's past its cutoff, and then lists what the backups left.
+
+    GAPS long kitui
+    OK 3
+    start 2026-03-01..2026-03-12
+    spell sprouting 2026-03-01..2026-03-12
+    spell flowering 2026-03-01..2026-03-12
+
+- A gap holds up the `start` if more than one is possible, counting `none`, and it has one of the days that are added up for a possible start date.
+- It holds up a stage if the stage has a share, its `spell` range in `RESULT` has a length that earns the share and one that doesn't, and in some rainfall that fits the record, a day of the gap is in a dry spell that earns it.
+
+The start comes first, then the stages in order, and within each the gaps by date.
+
+### Visits
+`VISITS` is the morning's list for whoever mends the gauges. It saves nothing and closes no season, so a script can run it daily. A season with no terms is `ERR missing`.
+
+    VISITS long 2
+    OK 3
+    farm last=2026-03-07 cutoff=2026-03-25 own=tulia
+    school last=2026-03-05 cutoff=2026-03-31 own=kitui backup=mwingi
+    market last=never cutoff=2026-03-25 backup=mwingi,tulia
+
+- `last` is the latest day whose rain the gauge measured, alone or in a total. A first reading, one just after a reset and a refused one don't move it. The gauge is silent if that's `never`, or more than `days` days before today in Kenya.
+- A village needs a gauge if its terms name it, and a gap that `GAPS` would list ends after `last`. One that's final, closed or past its cutoff needs none.
+- `own` and `backup` are the villages that need it, and `cutoff` is the earliest of theirs.
+
+Gauges with `own` come first, and after that the order is by `cutoff`, oldest `last` and name.
+
 ## What's proved
 These hold for any terms and any readings, in any order and whatever the clock does. src/truth.stet says what a rainfall earns, and src/saved_facts.stet says what the saved readings show.
 
@@ -106,8 +139,13 @@ These hold for any terms and any readings, in any order and whatever the clock d
 
 **The result** (src/results.stet and src/finality.stet)
 - However the record's gaps are filled, the relief is between the best and the worst case, and some way of filling them gives each of the two. A result is final exactly when they're equal, so a season with every day known is always final.
+- No way of filling them gives a start that `RESULT` doesn't list, or a longest spell outside its range.
 - **A final result stays final, at the same relief, whatever is saved afterward.** Once a season is closed, its rain and the rest of its result don't change either.
 - No backup is used until the season is closed, or at all if the village's own gauge settles it.
+
+**Gaps and visits** (src/gaps.stet and src/visits.stet)
+- **A gap that `GAPS` leaves out can't change the relief.** Two rainfalls that fit the record, and agree on every day of the listed gaps, earn the same. It only lists lines of the record, and none for a final result.
+- **`VISITS` lists every silent gauge that a village needs, and no other,** going by the gaps that `GAPS` would list. Each has its true last day, and names just the villages that need it.
 
 **The saved data** (src/state.stet and src/collector.stet)
 - No command or reading changes or removes a saved reading or terms, removes a gauge or reopens a season. That's also checked on every write.
@@ -131,9 +169,11 @@ These hold for any terms and any readings, in any order and whatever the clock d
 - The proof about keys says nothing of timing or the log. It covers a list of calls, and only a script checks that the list is complete.
 
 ### What's only tested
-- The start dates and spells that `RESULT` lists are exactly those possible. They're compared with trying every rainfall in 10,000 small seasons, and with the real rain in 200 seasons of up to eight long stages.
+- Each start date that `RESULT` lists is possible, and so are both ends of each spell's range. They're compared with trying every rainfall in 10,000 small seasons, and with the real rain in 200 seasons of up to eight long stages.
+- `GAPS` lists no more than it should, under the right start or stage and in order. It's compared with trying every rainfall in 10,000 small seasons.
+- `VISITS` lists a gauge once, in order, with the right cutoff and each village under `own` or `backup`, and it closes no season. For 2,000 villages with seasons of four months, it answers within 10 seconds, and gauges get their replies meanwhile.
 - Backups are tried in order until one settles it, and share out a total whenever they can and `backup-min` allows it.
-- Today's date in Kenya, and that reading a season after its cutoff closes it first, even while readings arrive or the disk is full.
+- Today's date in Kenya, and that `RESULT`, `RESULTS`, `RAIN` and `GAPS` first close a season that's past its cutoff, even while readings arrive or the disk is full.
 - That a correct signature or token is accepted, and that `GAUGE` and `REKEY` save the key that was given.
 - Parsing, the text of replies, that the log names who made each change, and that no key is logged.
 - That every refused reading goes to the log's limit, under its own gauge and word, that the waits ignore changes to the clock, and that a flood doesn't make the store add more lines about a failing disk.
