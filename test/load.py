@@ -121,7 +121,8 @@ def check_largest_terms(staff):
         assert staff.list(f"RAIN largest {gauge}")
         assert timed(f"{gauge} gaps", staff.list, f"GAPS largest {gauge}")
 
-    assert timed("largest visits", staff.list, "VISITS largest 1")[0].startswith("silent last=never")
+    visits = timed("largest visits", staff.list, "VISITS largest 1")
+    assert visits[0] == "silent last=never cutoff=9999-12-31 own=silent"
 
     # This season is past its cutoff, so every backup is tried.
     terms = terms.replace("9999-12-31", str(day(1620)))
@@ -134,20 +135,37 @@ def check_largest_terms(staff):
     ]
 
 
-def load_waiting_villages(staff):
+def load_waiting_villages():
     """Each has eight backups. Every gauge saw the start on day 45, and stopped after day 110."""
     names = [f"w{number:04}" for number in range(WAITING_VILLAGES)]
-    for name in names:
-        staff.add_gauge(name)
-        report(name, {n: 250 * max(n - 44, 0) for n in range(-1, 111)})
-    for number, name in enumerate(names):
+
+    def add_gauge(staff, number):
+        staff.add_gauge(names[number])
+        report(names[number], {n: 250 * max(n - 44, 0) for n in range(-1, 111)})
+
+    def agree(staff, number):
         gauges = ",".join(names[number - back] for back in range(9))
         terms = (
             f"gauges={gauges} sowing={day(0)}..{day(45)} start=20/3 no-start=100 wet=2.5 "
             "stages=sprouting:20:10:30,growing:30:30:0,flowering:26:8:70 cutoff=9999-12-31"
         )
-        assert staff.ask(f"AGREE waiting {name} {terms}") == "OK"
+        assert staff.ask(f"AGREE waiting {names[number]} {terms}") == "OK"
+
+    for_each_waiting_village(add_gauge)
+    for_each_waiting_village(agree)
     return names
+
+
+def for_each_waiting_village(step, clients=16):
+    """Several clients work at once, so that one sync of the disk saves many of their writes."""
+
+    def work(first):
+        staff = Staff()
+        for number in range(first, WAITING_VILLAGES, clients):
+            step(staff, number)
+
+    with ThreadPoolExecutor(clients) as pool:
+        list(pool.map(work, range(clients)))
 
 
 def check_visits(staff, names):
@@ -178,7 +196,7 @@ def timed(label, step, *arguments):
 server = start_server()
 try:
     timed("loading", load_villages, Staff())
-    waiting = timed("loading more", load_waiting_villages, Staff())
+    waiting = timed("loading more", load_waiting_villages)
     server.kill()
     server.wait()
     server = start_server()
