@@ -1,38 +1,43 @@
 # Notes
 
 ## Open questions about the spec
-None.
+- **Should `EXTEND` ever reopen a result that a backup made final?** The ticket says that backups wait for the new date, and makes no exception. But the village's own late readings could then change a relief that may have been paid, against rule 4. So that one case is `ERR conflict`, and the result stands. Allowing it would mean giving up rule 4.
 
 ## Rules that must always hold
 1. A silent gauge never counts as a dry day.
 2. A counter reset never counts as rain.
 3. Daily amounts agree exactly with the known totals.
-4. A result is final only when the remaining gaps can't change it, and then it never changes.
+4. A result is final only when the remaining gaps can't change it, and then it never changes, even by an extension.
 5. The best and the worst case are both still possible, and the true result is between them.
 6. A reading or terms that were acknowledged are never lost or altered.
-7. Only a gauge can report its rain, and only staff can agree terms or read results.
+7. Only a gauge can report its rain, and only staff can agree terms, extend a cutoff or read results.
 8. A gauge's key is never shown or logged. It only affects whether a signature, or a repeated `GAUGE`, is accepted.
 9. No amount is shared out by a backup that saw less of it than the terms ask.
 10. A season that's already saved reads the same under a later version of the program.
 11. However many datagrams arrive, they add at most one line a minute to the log for each gauge and error word.
 12. A gap that `GAPS` leaves out can't change the relief. Two rainfalls that fit the record, and agree on every day of the listed gaps, earn the same.
 13. `VISITS` lists every silent gauge that a village needs, and no other.
+14. An extension that got `OK` is never lost, even in a crash.
+15. A village that was never extended reads as before, even if it shares its gauges with one that was.
+16. A village's cutoff only moves later, and never to more than 60 days after the one that was agreed.
 
 ## Other rules
-- Every member of staff may use every command. The log says who added a gauge, replaced a key or agreed terms. That line is written just before the change is saved, so if a crash or a disk failure follows it, the change may not have been made.
+- Every member of staff may use every command. The log says who added a gauge, replaced a key, agreed terms or extended a cutoff. That line is written just before the change is saved, so if a crash or a disk failure follows it, the change may not have been made. Repeating an extension isn't logged.
 - For each gauge and error word, the first reading that gets it is logged, with the gauge and the date, and then no other for 60 seconds. That includes `bad`, whose line says `no date` if none could be read. Setting the clock doesn't change the waits, and a restart forgets them.
 - A write that fails is logged with its cause, under the gauge or the member of staff that asked for it. The store's own three lines about each such write are left out, for staff's writes too, so the log doesn't say when the store has recovered. Its other reports on the disk begin with `store:` and come at its own pace, which on a full disk is about 20 a minute, however many datagrams arrive.
 - Once `REKEY` has returned `OK`, nothing more is saved under the old key, even a reading that had already arrived.
 - The connection is closed after a wrong token, an unknown command, a line of over 4,096 bytes, or five idle minutes.
 - Terms can only name gauges that have been added. They may be agreed at any time, even after their cutoff, and are then judged on the readings that had arrived by it.
 - Only the start of the season and its dry spells are judged, and not a stage's total rain.
-- The server doesn't settle an `undecided` season. It keeps its best and worst cases, and the lender has to settle it.
-- A season is closed for good when `RESULT`, `RESULTS`, `RAIN` or `GAPS` first reads it after its cutoff, by the server's clock. Setting the clock back doesn't reopen it. `VISITS` saves nothing, and closes no season.
-- The server's clock is believed. If it's set ahead, reading a season can close it early. A reading that arrives then gets `OK`, but never counts for a season whose cutoff seemed past, even if it's sent again once the clock is right.
+- The server doesn't settle an `undecided` season. It keeps its best and worst cases, and the lender has to extend it or settle it.
+- A season is closed when `RESULT`, `RESULTS`, `RAIN` or `GAPS` first reads it after its cutoff, by the server's clock. Only an extension reopens it, and setting the clock back doesn't. `VISITS` saves nothing, and closes no season.
+- A closed season that's final can only be extended if the village's own gauge, with the readings that would then count, already settles it at the same relief. It's then reopened, so its rain, start and spells may change, but not its relief.
+- `EXTEND` closes no season. One that nobody has read since its cutoff has given no result from its backups, so it can be extended even if they would have settled it.
+- The server's clock is believed. If it's set ahead, reading a season can close it early. A reading that arrives then gets `OK`, but never counts for a season whose cutoff seemed past, even if it's sent again once the clock is right, unless the season is extended to the day on which it seemed to arrive.
 - A signed reading is believed, so a blocked funnel looks like a drought. Staff can stop a gauge by replacing its key, but can't withdraw what it has sent.
 - Replies to gauges aren't signed, so someone on the network can drop a reading and forge its `OK`, which leaves a gap.
 - A late reading that shows a reset inside a known total is refused as a conflict, and the total stands, since a final result may rest on it. So the order in which such readings arrive can change the result.
-- A reading that arrives after a season's cutoff is still saved, and counts for other terms whose cutoff is later. It adds no amount to that season, but no total is counted across a reset that it shows.
+- A reading that arrives after a season's cutoff is still saved, and counts for other terms whose cutoff is later. Unless that season is extended, it adds no amount to it, but no total is counted across a reset that it shows.
 - A total that crosses the season's edge only limits the rain inside, since any of it may have fallen outside. `RAIN` lists it whole.
 - Backups are used only after the cutoff, since until then the village's own gauge may still send what it missed.
 - A backup's total that reaches outside the gap is ignored unless it's zero, even if that leaves the season `undecided`.
