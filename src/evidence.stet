@@ -7,7 +7,11 @@ pub fn State.evidence(self, id: PolicyId) -> Evidence {
 
   agreed = @terms_of(id)
   closing = @closings.get(id)
-  deadline = Deadline { day: agreed.cutoff, last_reading: closing?.last_reading else @last_reading }
+  deadline = Deadline {
+    day: @cutoff_of(id),
+    last_reading: closing?.last_reading else @last_reading,
+  }
+
   own = @measures_of(agreed.gauge, agreed.first_day, agreed.last_day(), deadline)
   (first, last) = days_to_cover(agreed, own)
   backups = agreed.backups.map(gauge => {

@@ -17,6 +17,9 @@ pub type Call =
   | is_due_to_close(PolicyId, today: Day)
   | close_if_due(List<PolicyId>, today: Day)
   | evidence(PolicyId)
+  | extension_of(PolicyId)
+  | cutoff_of(PolicyId)
+  | extend(PolicyId, date: Day, today: Day)
 
 type Answer =
   | done
@@ -44,6 +47,9 @@ fn answer_to(take state: State, call: Call) -> Answer {
       :is_due_to_close(id, today) => return :truth(state.is_due_to_close(id, today))
       :close_if_due(ids, today) => state.close_if_due(ids, today)
       :evidence(id) => return :evidence(state.evidence(id))
+      :extension_of(id) => return :day(state.extension_of(id))
+      :cutoff_of(id) => return :day(state.cutoff_of(id))
+      :extend(id, date, today) => return :truth(state.extend(id, date, today))
     }
   } catch reason {
     return :refused(reason)

@@ -110,8 +110,20 @@ spec fn State.are_measures(
     }
 }
 
+// The latest extension takes the place of the cutoff that was agreed.
+spec fn State.cutoff(self, id: PolicyId, agreed: Terms) -> Day {
+  @extensions.row(id)?.cutoff else agreed.cutoff
+}
+
+pub spec fn State.is_past_cutoff(self, id: PolicyId, today: Day) -> Bool {
+  @policies.row(id) is some(agreed) and today > @cutoff(id, agreed)
+}
+
 spec fn State.deadline(self, id: PolicyId, agreed: Terms) -> Deadline {
-  Deadline { day: agreed.cutoff, last_reading: @closings.row(id)?.last_reading else @last_reading }
+  Deadline {
+    day: @cutoff(id, agreed),
+    last_reading: @closings.row(id)?.last_reading else @last_reading,
+  }
 }
 
 pub spec fn State.has_terms(self, id: PolicyId) -> Bool { @policies.row(id) is not none }

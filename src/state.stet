@@ -1,5 +1,5 @@
 // The stored data, and the rules that every change to it has to follow.
-part evidence, finality, key_secrecy, proofs/evidence, saved_facts
+part evidence, extensions, finality, key_secrecy, proofs/evidence, saved_facts
 
 import server/saved_state
 import server/store
@@ -18,12 +18,16 @@ data SavedReading { reading: Reading, received: Day, number: Int }
 // back could reopen the season, and change a result that was final.
 data Closing { last_reading: Int }
 
+// A village's latest extension. It's kept apart from the terms, which stay as they were agreed.
+data Extension { cutoff: Day }
+
 pub type State {
   gauges: store.Table<GaugeName, Gauge> = store.Table(),
   readings: store.Table<(GaugeName, Day), SavedReading, store.OnDisk> = store.Table(),
   last_reading: Int = 0,
   policies: store.Table<PolicyId, Terms> = store.Table(),
   closings: store.Table<PolicyId, Closing> = store.Table(),
+  extensions: store.Table<PolicyId, Extension> = store.Table(),
 }
 
 pub State is store.Tables
@@ -48,6 +52,14 @@ pub State is saved_state.Stored {
     closings_are_fixed = after.closings.all_old_rows(before.closings, _ => false)
     kept_closings = tx.keeps_rule("a closed season is never reopened", closings_are_fixed)
     proved require kept_closings
+
+    extensions_grow = after.extensions.all_changes(before.extensions, (_, was, now) => {
+      now is some(later)
+        and (if was is some(earlier) { later.cutoff >= earlier.cutoff } else { true })
+    })
+
+    kept_extensions = tx.keeps_rule("an extension is never removed or shortened", extensions_grow)
+    proved require kept_extensions
 
     // Only tests skip the proof, to break a rule on purpose.
     if not tx.skips_proof {
@@ -227,7 +239,7 @@ pub fn State.all_policies_in(self, season: SeasonName) -> List<PolicyId> {
 // ## Closing a season
 
 pub fn State.is_due_to_close(self, id: PolicyId, today: Day) -> Bool {
-  today > @terms_of(id).cutoff and not @closings.has(id)
+  today > @cutoff_of(id) and not @closings.has(id)
 }
 
 pub fn State.close_if_due(edit self, ids: [PolicyId], today: Day) {
@@ -236,8 +248,7 @@ pub fn State.close_if_due(edit self, ids: [PolicyId], today: Day) {
   // A season closes exactly when it's read after its cutoff.
   claim every id: PolicyId {
     if succeeds and old @closings.row(id) is none {
-      (@closings.row(id) is not none)
-        == (ids.has(id) and @policies.row(id) is some(agreed) and today > agreed.cutoff)
+      (@closings.row(id) is not none) == (ids.has(id) and @is_past_cutoff(id, today))
     }
   }
 
@@ -245,9 +256,7 @@ pub fn State.close_if_due(edit self, ids: [PolicyId], today: Day) {
     invariant every other: PolicyId {
       match (old @closings).row(other) {
         some(closing) => @closings.row(other) == closing
-        none => if ids[..at].has(other)
-            and @policies.row(other) is some(agreed)
-            and today > agreed.cutoff {
+        none => if ids[..at].has(other) and @is_past_cutoff(other, today) {
           @closings.row(other)?.last_reading == @last_reading
         } else {
           @closings.row(other) is none

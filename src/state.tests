@@ -210,13 +210,41 @@ test "with any terms, faulty gauges and a clock that jumps, what's possible only
   expect final_while_open > 30 and refused > 200
 }
 
+// ## Extensions
+
+test "an extension is after the present cutoff, not before today, and within 60 days" {
+  (date, today) = each((30, 20), (29, 20), (34, 35), (91, 20), (91, 91))
+  var state = state_with_terms()
+  expect state.extend(id, date, today) fails :bad
+  expect state.extension_of(id) is none and state.cutoff_of(id) == 30
+
+  expect state.extend(id, 31, 31) and state.extend(id, 90, 90)
+  for other in [31, 89, 91] { expect state.extend(id, other, 20) fails :bad }
+  expect not state.extend(id, 90, 999)
+  expect state.cutoff_of(id) == 90 and state.terms_of(id).cutoff == 30
+}
+
+test "an extension counts the readings that arrive by it, and the season closes after it" {
+  var state = state_with_terms()
+  for (day, received) in [(4, 30), (5, 31), (6, 40), (7, 41)] {
+    state.add_reading("own", reading(day, 0), received)
+  }
+
+  expect state.evidence(id).own.is_empty()
+  expect state.extend(id, 40, 35)
+  expect state.evidence(id).own.map(measure => measure.through) == [5, 6]
+  expect not state.is_due_to_close(id, 40) and state.is_due_to_close(id, 41)
+}
+
 // ## The rules on every change
 
-// Returns whether the rules allow this edit to a closed season that has one reading.
+// Returns whether the rules allow this edit to a closed season that has one reading, and had been
+// extended to day 35.
 fn is_allowed(make_edit: fn(edit State) fails Rejection) -> Bool {
   var before = state_with_terms()
   before.add_reading("own", Reading { day: 5, boot: 0, total: 0 }, 6)
-  before.close_if_due([id], 31)
+  _ = before.extend(id, 35, 30)
+  before.close_if_due([id], 36)
 
   var after = copy before, tx = saved_state.fake_tx("", Moment.epoch())
   make_edit(edit after)
@@ -237,4 +265,6 @@ test "what a result rests on can be added to, but not changed or removed" {
   })
 
   expect not is_allowed(state => state.closings.remove(id))
+  expect not is_allowed(state => state.extensions.remove(id))
+  expect not is_allowed(state => state.extensions.put(id, Extension { cutoff: 34 }))
 }

@@ -55,7 +55,7 @@ spec fn is_held_up_after(saved: State, id: PolicyId, last_day: Day?, today: Day)
   any evidence: Evidence {
     saved.shows(id, evidence)
       and not evidence.is_closed
-      and today <= evidence.agreed.cutoff
+      and not saved.is_past_cutoff(id, today)
       and gaps.holdups(evidence) returns _
       and any holdup in gaps.holdups(evidence) { is_after(holdup.gap.through(), last_day) }
   }

@@ -84,7 +84,7 @@ fn waits_by_gauge(saved: State, season: SeasonName, today: Day) -> Map<GaugeName
     invariant if saved.is_valid() { has_needs(waits, saved, season, ids[..at], today) }
 
     until = waits_until(saved, id, today) else continue
-    add_waits(edit waits, id.1, saved.terms_of(id), until)
+    add_waits(edit waits, id.1, saved.terms_of(id), saved.cutoff_of(id), until)
   }
 
   waits
@@ -94,6 +94,7 @@ fn add_waits(
   edit waits: Map<GaugeName, List<Wait>>,
   village: VillageName,
   agreed: Terms,
+  cutoff: Day,
   until: Int,
 ) {
   claim adds_village(waits, old waits, village, agreed.gauges(), until)
@@ -102,7 +103,7 @@ fn add_waits(
   for at, gauge in gauges {
     invariant adds_village(waits, old waits, village, gauges[..at], until)
 
-    wait = Wait { village, is_own: gauge == agreed.gauge, cutoff: agreed.cutoff, until }
+    wait = Wait { village, is_own: gauge == agreed.gauge, cutoff, until }
     waits.get_or_insert(gauge, []).push(wait)
   }
 }
@@ -117,7 +118,7 @@ fn waits_until(saved: State, id: PolicyId, today: Day) -> Int? {
     }
   }
 
-  if today > saved.terms_of(id).cutoff { return none }
+  if today > saved.cutoff_of(id) { return none }
   evidence = saved.evidence(id)
   prove every other: Evidence {
     if saved.is_valid() and saved.shows(id, other) { identical(other, evidence) }
