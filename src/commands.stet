@@ -1,5 +1,6 @@
 // Carries out staff's requests. A write returns only once it's on disk.
 import cores
+import time
 import server/rules
 import server/store
 import ./gaps
@@ -10,7 +11,6 @@ import ./rejection { Rejection }
 import ./report
 import ./results { Assessment, Evidence }
 import ./state { database }
-import ./terms_text
 import ./visits
 
 const villages_per_page = 100
@@ -43,7 +43,19 @@ pub fn run(request: Request, user: Str) -> Text {
 
       "OK"
     }
-    :terms(id) => "OK {terms_text.write(database.state().terms_of(id))}"
+    :extend(id, date) => {
+      database.change(rules.no_caller(), (state, tx) => {
+        if state.extend(id, date, readings.day_at(tx.now)) {
+          Log.line("{user} extended {id.1} in {id.0} to {time.Date.from_day_number(date)}")
+        }
+      })
+
+      "OK"
+    }
+    :terms(id) => {
+      saved = database.state()
+      "OK {report.terms_line(saved.terms_of(id), saved.extension_of(id))}"
+    }
     :rain(id) => {
       close_if_due([id])
       report.listing(assess(id).entries.map(report.rain_line))

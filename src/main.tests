@@ -134,13 +134,14 @@ test "the log says who agreed terms that were saved during a shutdown" {
 
 test "whatever fails, the log says who made each change that was saved" {
   with_server(() => {
-    for gauge in ["a", "b"] { add_gauge(gauge) }
+    agree("tulia", "a,b")
 
     // The rival request is refused exactly if the first was saved.
     (request, rival, deed) = each(
       ("GAUGE c {key_of("c")}", "GAUGE c {key_of("rival")}", "added the gauge"),
       ("REKEY a {key_of("new")}", "GAUGE a {key_of("a")}", "replaced the key"),
       ("AGREE long kitui {beans("a")}", "AGREE long kitui {beans("b")}", "agreed terms"),
+      ("EXTEND long tulia 2026-06-10", "EXTEND long tulia 2026-06-09", "extended"),
     )
     since = checkpoint()
     _ = simulate(() => ask(request))
@@ -1341,5 +1342,141 @@ test "a list that's made while a reading arrives is the one from before it or fr
     )
     expect replies[0] == "OK 2026-03-02" and replies[1..].all(reply => lists.has(reply))
     expect ask("VISITS long 2") == lists[1]
+  })
+}
+
+// ## More time for readings
+
+// Today is March 25, and `school` has missed March 13 to 16.
+fn play_one_outage(gauges: Str) {
+  set_date("2026-03-25")
+  agree_terms("kitui", maize(gauges))
+  report_usual("school", missing: [13, 14, 15, 16])
+}
+
+// These two settle the result at 0%.
+fn report_kept_readings() {
+  for day in [14, 15] { report_day("school", day, usual_total(day)) }
+}
+
+fn extend(village: Str, date: Str) -> Text { ask("EXTEND long {village} 2026-{date}") }
+
+test "an extended village stays open and on the list of visits, and counts readings by the date" {
+  with_server(() => {
+    play_one_outage("school,mute")
+    expect extend("kitui", "04-10") == "OK"
+    set_date("2026-04-05")
+    expect summary_of("kitui") == "open best 0% worst 50%"
+    expect list("VISITS long 2") == ["mute last=never cutoff=2026-04-10 backup=kitui"]
+
+    (arrival, expected) =
+      each(("2026-04-10", "final relief 0%"), ("2026-04-11", "undecided best 0% worst 50%"))
+    set_date(arrival)
+    report_kept_readings()
+    set_date("2026-04-11")
+    expect ask("VISITS long 2") == "OK 0"
+    expect summary_of("kitui") == expected
+  })
+}
+
+test "backups wait until the extension has passed" {
+  with_server(() => {
+    play_one_outage("school,clinic")
+    report_usual("clinic")
+    expect extend("kitui", "04-10") == "OK"
+    for date in ["2026-04-01", "2026-04-10"] {
+      set_date(date)
+      expect summary_of("kitui") == "open best 0% worst 50%"
+      expect list("RAIN long kitui").has("2026-03-13..2026-03-17 25.0 school")
+    }
+
+    set_date("2026-04-11")
+    expect summary_of("kitui") == "final relief 0%"
+    expect list("RAIN long kitui").has("2026-03-13 5.0 school shared-by clinic")
+  })
+}
+
+test "a gauge's visit goes by the earliest cutoff of the villages that still need it" {
+  with_server(() => {
+    play_one_outage("school,mute")
+    agree_terms("mwingi", maize("school,mute"))
+    expect extend("kitui", "04-10") == "OK"
+    expect list("VISITS long 2") == ["mute last=never cutoff=2026-03-31 backup=kitui,mwingi"]
+    set_date("2026-04-01")
+    expect list("VISITS long 2") == ["mute last=never cutoff=2026-04-10 backup=kitui"]
+  })
+}
+
+test "EXTEND needs terms, and a date that's later, not past, and within 60 days of the agreed one" {
+  with_server(() => {
+    play_one_outage("school")
+    set_date("2026-04-05")
+    for request in ["EXTEND", "EXTEND long kitui", "EXTEND long kitui 2026-04-10 more"] {
+      expect ask(request) == "ERR bad"
+    }
+
+    for date in ["03-31", "04-04", "04-31", "05-31"] { expect extend("kitui", date) == "ERR bad" }
+    for date in ["0001-01-01", "9999-12-31"] { expect ask("EXTEND long kitui {date}") == "ERR bad" }
+    expect extend("nowhere", "04-10") == "ERR missing"
+    expect ask("EXTEND short kitui 2026-04-10") == "ERR missing"
+
+    for date in ["04-05", "05-30"] { expect extend("kitui", date) == "OK" }
+    for date in ["04-05", "05-29", "05-31"] { expect extend("kitui", date) == "ERR bad" }
+  })
+}
+
+test "a date is past for EXTEND at midnight in Kenya" {
+  with_server(() => {
+    play_one_outage("school")
+    set_date("2026-04-05")
+    (since_noon, expected) = each((12h - 1m, "OK"), (12h, "ERR bad"))
+    move_clock(since_noon)
+    expect extend("kitui", "04-05") == expected
+  })
+}
+
+test "an extension is logged once and kept, and the terms stay as they were agreed" {
+  with_server(() => {
+    set_date("2026-03-25")
+    terms = maize("school") + each("", " backup-min=25")
+    agree_terms("kitui", terms)
+    agreed = ask("TERMS long kitui")
+    since = checkpoint()
+    for _ in 0..2 { expect extend("kitui", "04-10") == "OK" }
+    expect extend("kitui", "04-09") == "ERR bad"
+    expect since.log_lines() == [`"wanjiru" extended kitui in long to 2026-04-10`]
+
+    power_loss()
+    start([])
+    expect ask("TERMS long kitui") == "{agreed} extended=2026-04-10"
+    expect ask("AGREE long kitui {terms}") == "OK"
+    expect ask("AGREE long kitui {terms.replace("03-31", "04-10")}") == "ERR exists"
+    expect ask("AGREE long kitui {terms} extended=2026-04-10") == "ERR bad"
+    expect ask("TERMS long kitui") == "{agreed} extended=2026-04-10"
+
+    expect extend("kitui", "04-20") == "OK"
+    expect ask("TERMS long kitui") == "{agreed} extended=2026-04-20"
+  })
+}
+
+test "when two people extend a village at once, the later date stands" {
+  with_server(() => {
+    agree("kitui", "a")
+    replies = simulate(only: [], () => {
+      tasks.map(["06-10", "06-20"], date => ask("EXTEND long kitui 2026-{date}", date))
+    })
+
+    expect replies == ["OK", "OK"] or replies == ["ERR bad", "OK"]
+    expect ask("TERMS long kitui") == "OK {beans("a")} extended=2026-06-20"
+  })
+}
+
+test "whatever fails, an extension that was acknowledged is kept, even to someone who repeated it" {
+  with_server(() => {
+    agree("kitui", "a")
+    replies = simulate(() => tasks.map(["x", "y"], who => ask("EXTEND long kitui 2026-06-10", who)))
+    saved = ask("TERMS long kitui")
+    expect saved == "OK {beans("a")} extended=2026-06-10"
+      or (saved == "OK {beans("a")}" and not replies.has("OK"))
   })
 }

@@ -1,6 +1,7 @@
 // Parses a line from staff into a request. README.md lists the commands.
 import ./gauge_keys { GaugeKey }
 import ./names { GaugeName, PolicyId, SeasonName, VillageName }
+import ./readings { Day }
 import ./rejection { Rejection }
 import ./terms { Terms }
 import ./terms_text
@@ -10,6 +11,7 @@ pub type Request =
   | add_gauge(gauge: GaugeName, key: GaugeKey)
   | replace_key(gauge: GaugeName, key: GaugeKey)
   | agree(id: PolicyId, agreed: Terms)
+  | extend(id: PolicyId, date: Day)
   | terms(id: PolicyId)
   | rain(id: PolicyId)
   | result(id: PolicyId)
@@ -38,6 +40,10 @@ fn parse_arguments(command: Str, arguments: [Str]) -> Request? {
     "AGREE" => {
       id = try parse_id(arguments.first_items(2))
       :agree(id, try terms_text.parse(arguments[2..]))
+    }
+    "EXTEND" => {
+      [_, _, date] = arguments else return none
+      :extend(try parse_id(arguments[..2]), try terms_text.parse_day(date))
     }
     "TERMS" => :terms(try parse_id(arguments))
     "RAIN" => :rain(try parse_id(arguments))

@@ -2,16 +2,23 @@
 import time
 import ./gaps { Holdup }
 import ./rainfall { Range }
-import ./readings { rain_text }
+import ./readings { Day, rain_text }
 import ./record { Entry }
 import ./results { Assessment }
 import ./terms { Terms }
+import ./terms_text
 import ./visits { Visit }
 
 pub fn listing(lines: [Text]) -> Text {
   var reply = "OK {lines.size}"
   for line in lines { reply.add("\n{line}") }
   reply
+}
+
+pub fn terms_line(agreed: Terms, extension: Day?) -> Text {
+  var line = terms_text.write(agreed)
+  if extension is some(date) { line.add(" extended={time.Date.from_day_number(date)}") }
+  line
 }
 
 pub fn result_lines(agreed: Terms, assessment: Assessment) -> List<Text> {

@@ -80,7 +80,7 @@ fn parse_stage(text: Str) -> Stage? {
   Stage { name: try StageName.of(name), days, spell, relief: try parse_percent(relief) }
 }
 
-fn parse_day(text: Str) -> Day? { (try time.Date.parse(text)).day_number() }
+pub fn parse_day(text: Str) -> Day? { (try time.Date.parse(text)).day_number() }
 fn parse_days(text: Str) -> Days? { Days.of(try text.parse_digits(10)) }
 fn parse_percent(text: Str) -> Percent? { Percent.of(try text.parse_digits(10)) }
 fn parse_backup_min(text: Str) -> BackupMin? { BackupMin.of(try text.parse_digits(10)) }
