@@ -17,7 +17,21 @@ pub fn State.extend(edit self, id: PolicyId, date: Day, today: Day) -> Bool {
     fail Rejection.bad
   }
 
-  if @closings.has(id) { fail Rejection.conflict }
+  if @closings.has(id) and not @can_reopen(id, date) { fail Rejection.conflict }
+  @closings.remove(id)
   @extensions.put(id, Extension { cutoff: date })
   true
+}
+
+// A final result never changes, but a reopened season loses its backups until it closes again. So
+// if it's final, the village's own readings have to settle it at the same relief without them.
+fn State.can_reopen(self, id: PolicyId, date: Day) -> Bool {
+  closed = results.assess(@evidence(id))
+  if closed.status is not :final { return true }
+
+  agreed = @terms_of(id)
+  deadline = Deadline { day: date, last_reading: @last_reading }
+  own = @measures_of(agreed.gauge, agreed.first_day, agreed.last_day(), deadline)
+  reopened = results.assess(Evidence { agreed, own, backups: [], is_closed: false })
+  reopened.outlook.relief == closed.outlook.relief
 }

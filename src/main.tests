@@ -1480,3 +1480,144 @@ test "whatever fails, an extension that was acknowledged is kept, even to someon
       or (saved == "OK {beans("a")}" and not replies.has("OK"))
   })
 }
+
+// ## Extending a season that's closed
+
+test "an extension counts readings that came too late, but not for a village with the same gauge" {
+  with_server(() => {
+    play_one_outage("school")
+    agree_terms("mwingi", maize("school"))
+    undecided: List<Text> = [
+      "kitui undecided best 0% worst 50%",
+      "mwingi undecided best 0% worst 50%",
+    ]
+    set_date("2026-04-01")
+    expect list("RESULTS long") == undecided
+    set_date("2026-04-02")
+    report_kept_readings()
+    expect list("RESULTS long") == undecided
+
+    set_date("2026-04-03")
+    before = all_about("mwingi")
+    expect extend("kitui", "04-10") == "OK"
+    expect list("RESULTS long") == ["kitui final relief 0%", undecided[1]]
+    expect all_about("mwingi") == before
+  })
+}
+
+fn all_about(village: Str) -> List<Text> {
+  ["TERMS", "RESULT", "RAIN", "GAPS"].map(command => ask("{command} long {village}"))
+}
+
+test "an undecided season reopens and closes again, and repeating its extension changes nothing" {
+  with_server(() => {
+    play_one_outage("school,clinic")
+    report_usual("clinic", missing: [14, 15, 16])
+    set_date("2026-04-01")
+    expect summary_of("kitui") == "undecided best 0% worst 50%"
+    expect list("GAPS long kitui") == ["spell flowering 2026-03-14..2026-03-17"]
+
+    expect extend("kitui", "04-03") == "OK"
+    if each(false, true) {
+      power_loss()
+      start([])
+    }
+
+    expect summary_of("kitui") == "open best 0% worst 50%"
+    expect list("GAPS long kitui") == ["spell flowering 2026-03-13..2026-03-17"]
+
+    set_date("2026-04-04")
+    expect summary_of("kitui") == "undecided best 0% worst 50%"
+    expect list("GAPS long kitui") == ["spell flowering 2026-03-14..2026-03-17"]
+    report_kept_readings()
+    expect extend("kitui", "04-03") == "OK"
+    expect summary_of("kitui") == "undecided best 0% worst 50%"
+
+    // The repeat didn't reopen it, as a clock that's set back would show.
+    set_date("2026-04-02")
+    expect summary_of("kitui") == "undecided best 0% worst 50%"
+    set_date("2026-04-04")
+    expect extend("kitui", "04-20") == "OK"
+    expect summary_of("kitui") == "final relief 0%"
+  })
+}
+
+test "a reopened village is back on the list of visits" {
+  with_server(() => {
+    play_one_outage("school,mute")
+    set_date("2026-04-01")
+    expect summary_of("kitui") == "undecided best 0% worst 50%"
+    expect extend("kitui", "04-10") == "OK"
+    expect list("VISITS long 2") == ["mute last=never cutoff=2026-04-10 backup=kitui"]
+  })
+}
+
+// Today is April 1, and `clinic` would settle kitui at 0%, but nobody has read it yet.
+fn play_backup_that_settles() {
+  play_one_outage("school,clinic")
+  report_usual("clinic")
+  set_date("2026-04-01")
+}
+
+// This shows that March 13 to 16 were dry at `school`, which earns 50%.
+fn report_dry_outage() { report_day("school", 16, usual_total(12)) }
+
+test "a result that a backup made final can't be extended, so late readings can't change it" {
+  with_server(() => {
+    play_backup_that_settles()
+    expect summary_of("kitui") == "final relief 0%"
+    before = all_about("kitui")
+    since = checkpoint()
+    expect extend("kitui", "04-10") == "ERR conflict"
+    report_dry_outage()
+    expect extend("kitui", "04-10") == "ERR conflict"
+    expect extend("kitui", "03-31") == "ERR bad"
+    expect all_about("kitui") == before and not since.was_logged("extended")
+  })
+}
+
+test "a season that nobody has read since its cutoff can be extended, whatever its backups saw" {
+  with_server(() => {
+    play_backup_that_settles()
+    expect extend("kitui", "04-10") == "OK"
+    report_dry_outage()
+    expect summary_of("kitui") == "final relief 50%"
+  })
+}
+
+test "a final result can be extended if the village's own gauge gives the same relief" {
+  with_server(() => {
+    play_one_outage("school,clinic")
+    report_usual("clinic")
+    set_date(each("2026-03-31", "2026-04-01"))
+    report_kept_readings()
+    set_date("2026-04-02")
+    expect summary_of("kitui") == "final relief 0%"
+    expect extend("kitui", "04-10") == "OK"
+    expect summary_of("kitui") == "final relief 0%"
+    expect list("RAIN long kitui").has("2026-03-15 5.0 school")
+  })
+}
+
+test "a result that a backup made final after an extension only allows that one to be repeated" {
+  with_server(() => {
+    play_backup_that_settles()
+    expect extend("kitui", "04-10") == "OK"
+    set_date("2026-04-11")
+    expect summary_of("kitui") == "final relief 0%"
+    report_dry_outage()
+    expect extend("kitui", "04-10") == "OK" and extend("kitui", "04-20") == "ERR conflict"
+    expect summary_of("kitui") == "final relief 0%"
+  })
+}
+
+test "a season that an earlier version saved can be extended, unless it was closed as final" {
+  with_old_data(() => {
+    expect extend("closed", "05-10") == "ERR conflict"
+    expect extend("unread", "05-10") == "OK"
+    send_sigterm()
+    start([])
+    expect summary_of("unread") == "open best 0% worst 60%"
+    expect_shared_by_clinic("closed")
+  })
+}

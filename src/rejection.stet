@@ -5,5 +5,5 @@ pub type Rejection =
   | missing   // There's no such gauge, or the village has no terms for that season.
   | exists    // Something else is already saved under that name.
   | early     // The reading's day hasn't ended yet.
-  | conflict  // The reading disagrees with ones that are already saved.
+  | conflict  // The reading disagrees with saved ones, or the extension with a final result.
   | busy      // The server is stopping, or has too much to do.

@@ -9,7 +9,7 @@ import ./truth { agrees, earns, earns_exactly, fits }
 
 pub data Backup { gauge: GaugeName, measures: List<Measure> }
 
-// All that a result depends on. Once the season is closed, none of it changes.
+// All that a result depends on. While the season is closed, none of it changes.
 pub data Evidence { agreed: Terms, own: List<Measure>, backups: List<Backup>, is_closed: Bool }
 
 pub type Status =

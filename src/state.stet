@@ -15,7 +15,7 @@ import ./truth { fell, fits, fits_total }
 data SavedReading { reading: Reading, received: Day, number: Int }
 
 // Saved when a season is first read after its cutoff. Going by the date alone, a clock that was set
-// back could reopen the season, and change a result that was final.
+// back could reopen the season, and change a result that was final. An extension removes it.
 data Closing { last_reading: Int }
 
 // A village's latest extension. It's kept apart from the terms, which stay as they were agreed.
@@ -49,8 +49,11 @@ pub State is saved_state.Stored {
     kept_terms = tx.keeps_rule("terms are never changed or removed", terms_are_fixed)
     proved require kept_terms
 
-    closings_are_fixed = after.closings.all_old_rows(before.closings, _ => false)
-    kept_closings = tx.keeps_rule("a closed season is never reopened", closings_are_fixed)
+    closings_stay = after.closings.all_changes(before.closings, (id, was, now) => {
+      was is none or (now is none and after.extensions.get(id) != before.extensions.get(id))
+    })
+
+    kept_closings = tx.keeps_rule("only an extension reopens a closed season", closings_stay)
     proved require kept_closings
 
     extensions_grow = after.extensions.all_changes(before.extensions, (_, was, now) => {

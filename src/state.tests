@@ -254,6 +254,7 @@ fn is_allowed(make_edit: fn(edit State) fails Rejection) -> Bool {
 
 test "what a result rests on can be added to, but not changed or removed" {
   expect is_allowed(state => state.add_reading("own", Reading { day: 6, boot: 0, total: 0 }, 7))
+  expect is_allowed(state => { _ = state.extend(id, 40, 36) })
   expect not is_allowed(state => state.gauges.remove("own"))
   expect not is_allowed(state => state.readings.remove(("own", 5)))
   expect not is_allowed(state => {
@@ -265,6 +266,7 @@ test "what a result rests on can be added to, but not changed or removed" {
   })
 
   expect not is_allowed(state => state.closings.remove(id))
+  expect not is_allowed(state => state.closings.put(id, Closing { last_reading: 0 }))
   expect not is_allowed(state => state.extensions.remove(id))
   expect not is_allowed(state => state.extensions.put(id, Extension { cutoff: 34 }))
 }
