@@ -1621,3 +1621,32 @@ test "a season that an earlier version saved can be extended, unless it was clos
     expect_shared_by_clinic("closed")
   })
 }
+
+test "when an extension races with the reads that would close a season, a final result stands" {
+  with_server(() => {
+    play_backup_that_settles()
+    report_dry_outage()
+    replies = simulate(only: [], () => tasks.map(["extender", "reader"], who => {
+      ask(if who == "reader" { "RESULTS long" } else { "EXTEND long kitui 2026-04-10" }, who)
+    }))
+
+    settled = ask("RESULTS long")
+    expect (replies[0], settled) == ("OK", "OK 1\nkitui final relief 50%")
+      or (replies[0], settled) == ("ERR conflict", "OK 1\nkitui final relief 0%")
+    expect replies[1] == settled
+  })
+}
+
+test "whatever fails, a closed season is reopened exactly if its extension was saved" {
+  with_server(() => {
+    agree("kitui", "a")
+    set_date("2026-06-01")
+    expect summary_of("kitui") == "undecided best 0% worst 100%"
+    reply = simulate(() => extend("kitui", "06-10"))
+
+    set_date("2026-06-01")
+    is_saved = ask("TERMS long kitui").ends_with(" extended=2026-06-10")
+    expect is_saved or reply != "OK"
+    expect summary_of("kitui") == "{if is_saved { "open" } else { "undecided" }} best 0% worst 100%"
+  })
+}

@@ -236,6 +236,51 @@ test "an extension counts the readings that arrive by it, and the season closes 
   expect not state.is_due_to_close(id, 40) and state.is_due_to_close(id, 41)
 }
 
+// What the village would read before closing, if it had agreed this cutoff in the first place.
+fn as_if_agreed(take state: State, cutoff: Day) -> results.Assessment {
+  twin: PolicyId = ("long", "twin")
+  state.agree(twin, Terms { ..state.terms_of(id), cutoff })
+  results.assess(state.evidence(twin))
+}
+
+test "an extension reads as if its date had been agreed, unless that would undo a final result" {
+  set_time_limit(120s)
+  var rng = random.new(1), refused = 0, reopened_final = 0, reopened_undecided = 0
+  for _ in 0..200 {
+    agreed = any_terms(edit rng, none)
+    var state = State {}, cutoff = agreed.cutoff
+    for gauge in agreed.gauges() { state.add_gauge(gauge, key) }
+    state.agree(id, agreed)
+
+    var previous = results.assess(state.evidence(id))
+    for (gauge, each) in unreliable_readings(edit rng, agreed.gauges()) {
+      state.add_reading(gauge, each, cutoff - 2 + rng.below(4)) catch :conflict {}
+      if rng.below(15) == 0 { state.close_if_due([id], cutoff + 1) }
+      if cutoff < 100 and rng.below(15) == 0 {
+        date = cutoff + 1 + rng.below(3)
+        (was, would_be) = (results.assess(state.evidence(id)), as_if_agreed(copy state, date))
+        if was.status is :final and would_be.outlook.relief != was.outlook.relief {
+          expect state.extend(id, date, cutoff) fails :conflict
+          expect results.assess(state.evidence(id)) == was
+          refused += 1
+        } else {
+          if was.status is :final and state.closings.has(id) { reopened_final += 1 }
+          if was.status is :undecided { reopened_undecided += 1 }
+          expect state.extend(id, date, cutoff)
+          expect results.assess(state.evidence(id)) == would_be
+          cutoff = date
+        }
+      }
+
+      current = results.assess(state.evidence(id))
+      if previous.status is :final { expect current.outlook.relief == previous.outlook.relief }
+      previous = current
+    }
+  }
+
+  expect refused > 20 and reopened_final > 20 and reopened_undecided > 20
+}
+
 // ## The rules on every change
 
 // Returns whether the rules allow this edit to a closed season that has one reading, and had been

@@ -135,6 +135,21 @@ def check_largest_terms(staff):
     ]
 
 
+def check_largest_extension(staff):
+    """Reopens a season with the largest terms, which has to be judged with every backup first."""
+    today = date.today()
+    stages = ",".join(f"s{n}:180:90:12" for n in range(8))
+    gauges = ",".join(["short-gaps"] + [f"backup{n}" for n in range(8)])
+    terms = (
+        f"gauges={gauges} sowing={day(0)}..{day(179)} start=5/3 no-start=100 wet=2.5 "
+        f"stages={stages} cutoff={today - timedelta(10)}"
+    )
+    assert staff.ask(f"AGREE largest late {terms}") == "OK"
+    assert staff.list("RESULT largest late")[0] == "undecided best 0% worst 100%"
+    assert timed("extension", staff.ask, f"EXTEND largest late {today + timedelta(50)}") == "OK"
+    assert staff.list("RESULT largest late") == staff.list("RESULT largest short-gaps")
+
+
 def load_waiting_villages():
     """Each has eight backups. Every gauge saw the start on day 45, and stopped after day 110."""
     names = [f"w{number:04}" for number in range(WAITING_VILLAGES)]
@@ -203,6 +218,7 @@ try:
     timed("listing", check_villages, Staff())
     timed("visits", check_visits, Staff(), waiting)
     check_largest_terms(Staff())
+    check_largest_extension(Staff())
     server.terminate()
     assert server.wait(30) == 0
 finally:
