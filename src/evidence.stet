@@ -12,6 +12,7 @@ pub fn State.evidence(self, id: PolicyId) -> Evidence {
     last_reading: closing?.last_reading else @last_reading,
   }
 
+  prove deadline == @deadline(id, agreed)
   own = @measures_of(agreed.gauge, agreed.first_day, agreed.last_day(), deadline)
   (first, last) = days_to_cover(agreed, own)
   backups = agreed.backups.map(gauge => {

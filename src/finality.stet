@@ -20,13 +20,46 @@ pub proof fn final_result_never_changes(
     }
   }
 
-  if was.is_closed { closed_evidence_is_fixed(before, after, id, was, now) }
+  if was.is_closed and not after.was_extended_since(before, id) {
+    closed_evidence_is_fixed(before, after, id, was, now)
+  }
+
   gaps_only_narrow(before, after, id, was, now)
   prove was.is_in_order() and now.is_in_order()
 
   // If it was open, the village's own gauge settled it, and still does.
   prove every relief: Int {
     if results.settles(was.agreed, was.own, relief) { results.settles(now.agreed, now.own, relief) }
+  }
+
+  // If it was closed and has been extended, the village's own gauge settles it now.
+  prove every relief: Int {
+    if after.was_extended_since(before, id) and before.has_closed_at(id, was, relief) {
+      results.settles(now.agreed, now.own, relief)
+    }
+  } by {
+    own_measures_settle(after, id, now, relief)
+  }
+}
+
+// What some of the known totals settle, the gauge's measures settle too.
+proof fn own_measures_settle(state: State, id: PolicyId, evidence: Evidence, relief: Int) {
+  require state.shows(id, evidence)
+  require state.is_settled(evidence.agreed, state.deadline(id, evidence.agreed), relief)
+
+  claim results.settles(evidence.agreed, evidence.own, relief)
+
+  agreed = evidence.agreed
+  deadline = state.deadline(id, agreed)
+  prove every totals: List<Int> {
+    every total: Measure {
+      if state.has_total(agreed.gauge, total, deadline)
+          and fits(totals, agreed.first_day, agreed.cover.days(), evidence.own) {
+        fits_total(totals, agreed.first_day, agreed.cover.days(), total)
+      }
+    }
+  } by {
+    measures_add_up(state, agreed, deadline, evidence.own, totals, total)
   }
 }
 
@@ -103,14 +136,47 @@ proof fn measures_add_up(
 
 // The store's rules prove `builds_on` of each change, so it's true of any two states in order.
 pub proof fn changes_add_up(first: State, second: State, third: State) {
-  require second.builds_on(first), third.builds_on(second)
+  require first.is_valid(), second.is_valid(), second.builds_on(first), third.builds_on(second)
 
   claim third.builds_on(first)
+
+  prove every id: PolicyId {
+    every closed: Evidence {
+      every relief: Int {
+        if third.was_extended_since(first, id) and first.has_closed_at(id, closed, relief) {
+          third.is_settled(closed.agreed, third.deadline(id, closed.agreed), relief)
+        }
+      }
+    }
+  } by {
+    if second.was_extended_since(first, id) {
+      prove second.is_settled(closed.agreed, second.deadline(id, closed.agreed), relief)
+      known_totals_stand(second, third, id, closed.agreed)
+    } else {
+      closed_evidence_stands(first, second, id, closed)
+      prove second.has_closed_at(id, closed, relief)
+    }
+  }
+}
+
+proof fn closed_evidence_stands(before: State, after: State, id: PolicyId, closed: Evidence) {
+  require before.is_valid(), after.builds_on(before), not after.was_extended_since(before, id)
+  require before.shows(id, closed), closed.is_closed
+
+  claim after.shows(id, closed)
+
+  deadline = before.deadline(id, closed.agreed)
+  prove every gauge: GaugeName {
+    every measure: Measure {
+      after.is_measure(gauge, measure, deadline) == before.is_measure(gauge, measure, deadline)
+    }
+  }
 }
 
 // **Totals.** A total that counts for a season does so for good.
 pub proof fn known_totals_stand(before: State, after: State, id: PolicyId, agreed: Terms) {
   require before.is_valid(), after.builds_on(before)
+  require identical(before.policies.row(id), some(agreed))
 
   claim every gauge: GaugeName {
     every total: Measure {
@@ -121,7 +187,7 @@ pub proof fn known_totals_stand(before: State, after: State, id: PolicyId, agree
   }
 }
 
-// **Closing.** Once a season is closed, its evidence stays as it is.
+// **Closing.** Once a season is closed, its evidence stays as it is, unless it's extended.
 pub proof fn closed_evidence_is_fixed(
   before: State,
   after: State,
@@ -129,7 +195,7 @@ pub proof fn closed_evidence_is_fixed(
   was: Evidence,
   now: Evidence,
 ) {
-  require before.is_valid(), after.builds_on(before)
+  require before.is_valid(), after.builds_on(before), not after.was_extended_since(before, id)
   require before.shows(id, was), after.shows(id, now), was.is_closed
 
   claim identical(now, was)
@@ -153,7 +219,7 @@ proof fn evidence_is_the_same(
   was: Evidence,
   now: Evidence,
 ) {
-  require before.is_valid(), after.builds_on(before)
+  require before.is_valid(), after.builds_on(before), not after.was_extended_since(before, id)
   require before.shows(id, was), after.shows(id, now)
   require was.is_closed or (not now.is_closed and after.last_reading == before.last_reading)
 

@@ -86,6 +86,10 @@ pub fn key_changes_no_answer(
     state.contradicts(sender, reading) == original.contradicts(sender, reading)
   }
 
+  prove if call is :extend(id, date, _) {
+    state.would_unsettle(id, date) == original.would_unsettle(id, date)
+  }
+
   proof if original.is_valid()
       and call is :evidence(id)
       and first is :evidence(was)

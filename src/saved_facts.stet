@@ -10,8 +10,13 @@ pub spec fn State.is_valid(self) -> Bool {
       }
     }
   })
-    and every id: PolicyId {
+    and (every id: PolicyId {
       if @closings.row(id) is some(closing) { closing.last_reading <= @last_reading }
+    })
+    and every id: PolicyId {
+      if @extensions.row(id) is some(extension) {
+        @policies.row(id) is some(agreed) and agreed.cutoff < extension.cutoff <= agreed.cutoff + 60
+      }
     }
 }
 
@@ -148,6 +153,46 @@ pub spec fn State.shows(self, id: PolicyId, evidence: Evidence) -> Bool {
     }
 }
 
+// ## Extensions
+
+// Whether the date is after the present cutoff, not past, and within 60 days of the agreed one.
+spec fn State.is_timely(self, id: PolicyId, date: Day, today: Day) -> Bool {
+  @policies.row(id) is some(agreed)
+    and @cutoff(id, agreed) < date <= agreed.cutoff + 60
+    and today <= date
+}
+
+// Whether some of the totals that count for the village's own gauge leave only this relief.
+spec fn State.is_settled(self, agreed: Terms, deadline: Deadline, relief: Int) -> Bool {
+  any known: List<Measure> {
+    results.settles(agreed, known, relief)
+      and every total in known { @has_total(agreed.gauge, total, deadline) }
+  }
+}
+
+// Whether the season is closed, and this evidence makes it final at this relief.
+spec fn State.has_closed_at(self, id: PolicyId, evidence: Evidence, relief: Int) -> Bool {
+  @shows(id, evidence)
+    and evidence.is_closed
+    and results.assess(evidence) returns _
+    and results.assess(evidence).status is :final
+    and results.assess(evidence).outlook.relief.least == relief
+}
+
+// Whether the season closed as final, and what its own gauge sent by `date` doesn't give the same.
+spec fn State.would_unsettle(self, id: PolicyId, date: Day) -> Bool {
+  deadline = Deadline { day: date, last_reading: @last_reading }
+  any closed: Evidence {
+    agreed = closed.agreed
+    any relief: Int {
+      @has_closed_at(id, closed, relief) and any own: List<Measure> {
+        @are_measures(own, agreed.gauge, agreed.first_day, agreed.last_day(), deadline)
+          and not results.settles(agreed, own, relief)
+      }
+    }
+  }
+}
+
 // ## Changes
 
 // Whether this could follow `before`, by any number of changes.
@@ -156,6 +201,7 @@ pub spec fn State.builds_on(self, before: State) -> Bool {
     and @keeps_readings(before)
     and @keeps_totals(before)
     and @keeps_seasons(before)
+    and @keeps_final_results(before)
 }
 
 // A saved reading stays as it is, and a new one has a later number than any that's saved.
@@ -185,13 +231,38 @@ spec fn State.keeps_totals(self, before: State) -> Bool {
   }
 }
 
-// Terms and closings stay as they are, and a season that closes keeps every reading so far.
+spec fn State.was_extended_since(self, before: State, id: PolicyId) -> Bool {
+  @extensions.row(id) != before.extensions.row(id)
+}
+
+// Terms stay as they are, and a cutoff only moves later. A closed season stays closed until it's
+// extended, and a season that closes keeps every reading so far.
 spec fn State.keeps_seasons(self, before: State) -> Bool {
   every id: PolicyId {
-    (if before.policies.row(id) is some(agreed) { identical(@policies.row(id), some(agreed)) })
-      and match before.closings.row(id) {
-        some(closing) => @closings.row(id) == closing
-        none => if @closings.row(id) is some(added) { added.last_reading >= before.last_reading }
+    (if before.policies.row(id) is some(agreed) {
+      identical(@policies.row(id), some(agreed))
+        and @cutoff(id, agreed) >= before.cutoff(id, agreed)
+    })
+      and (if before.extensions.row(id) is some(earlier) {
+        @extensions.row(id) is some(later) and later.cutoff >= earlier.cutoff
+      })
+      and if before.closings.row(id) is some(closing) and not @was_extended_since(before, id) {
+        @closings.row(id) == closing
+      } else {
+        if @closings.row(id) is some(added) { added.last_reading >= before.last_reading }
       }
+  }
+}
+
+// A season that closed as final is only extended if its own gauge settles it at the same relief.
+spec fn State.keeps_final_results(self, before: State) -> Bool {
+  every id: PolicyId {
+    every closed: Evidence {
+      every relief: Int {
+        if @was_extended_since(before, id) and before.has_closed_at(id, closed, relief) {
+          @is_settled(closed.agreed, @deadline(id, closed.agreed), relief)
+        }
+      }
+    }
   }
 }
