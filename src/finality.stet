@@ -150,11 +150,9 @@ pub proof fn changes_add_up(first: State, second: State, third: State) {
     }
   } by {
     if second.was_extended_since(first, id) {
-      prove second.is_settled(closed.agreed, second.deadline(id, closed.agreed), relief)
       known_totals_stand(second, third, id, closed.agreed)
     } else {
       closed_evidence_stands(first, second, id, closed)
-      prove second.has_closed_at(id, closed, relief)
     }
   }
 }
