@@ -9,9 +9,9 @@ Build it with `stet build`, and then:
 
 `STAFF_TOKENS` is a list of `name:token` pairs with commas between them. Make real tokens and gauge keys with `openssl rand -hex 16`. Staff's connections aren't encrypted and `DATA` holds the gauges' keys, so keep both private. Only `--gauges` needs to face the internet.
 
-**Keep the server's clock right.** It's believed, so while it's set ahead, reading a season whose cutoff seems past closes that season for good, and readings that arrive never count for it. Setting the clock back undoes neither.
+**Keep the server's clock right.** It's believed, so while it's set ahead, reading a season whose cutoff seems past closes that season, and readings that arrive don't count for it. Setting the clock back undoes neither, and `EXTEND` only helps within its limits.
 
-Once any terms have `backup-min`, a version from before that field won't start on `DATA`.
+Once any terms have `backup-min`, a version from before that field won't start on `DATA`. Nor will a version from before `EXTEND`, once any village has been extended.
 
 Then try this in bash. The gauge sees the planting rain on March 1, and only 1.5 mm in an outage of eight days. That could have saved either stage of the crop, but not both.
 
@@ -36,6 +36,8 @@ ask RESULT long-2026 kitui   # open best 30% worst 80%
 report school 2026-03-05 1 265
 ask RESULT long-2026 kitui   # open best 50% worst 80%
 ask GAPS long-2026 kitui     # spell sprouting 2026-03-02..2026-03-05
+ask EXTEND long-2026 kitui 2100-01-15
+ask TERMS long-2026 kitui    # … cutoff=2099-12-31 extended=2100-01-15
 report school 2026-03-02 1 265
 ask RESULT long-2026 kitui   # final relief 80%
 ```
@@ -67,7 +69,8 @@ A request is one line over TCP, and the first must be `AUTH token`. The reply is
 | `GAUGE name key` | Adds a gauge. Its key has 32 to 128 printable ASCII characters. |
 | `REKEY name key` | Replaces a gauge's key. |
 | `AGREE season village terms` | Saves a village's terms, which can't be changed afterward. |
-| `TERMS season village` | Gives them back, after the `OK`. |
+| `EXTEND season village DATE` | Moves a village's cutoff to a later date. |
+| `TERMS season village` | Gives the terms back as they were agreed, after the `OK`, and then `extended=DATE` with the latest extension, if there is one. |
 | `RESULT season village` | Lists the relief, the possible start dates, and each stage's longest dry spell in days. |
 | `RAIN season village` | Lists the rain behind that result, in millimeters, with the gauge that measured it. A line with a range of dates is their total, or is `unknown`. |
 | `RESULTS season [after]` | Lists the relief of up to 100 villages by name. For more, pass the last name. |
@@ -85,7 +88,7 @@ All of these but the last are needed, in this order.
 | `no-start=100` | The relief, as a percentage of the loan, if it never starts. |
 | `wet=2.5` | A day with less than 2.5 mm is dry. |
 | `stages=sprouting:20:10:30,…` | Up to 8 stages, which follow one another from the day after the start. This one lasts 20 days (180 at most), and earns 30% if 10 of its own days in a row are dry. The stages' shares add up, and may total 100% at most. |
-| `cutoff=2026-07-31` | The last day on which a reading can arrive and count. It must be after the end of the latest possible season. |
+| `cutoff=2026-07-31` | The last day on which a reading can arrive and count, unless it's extended. It must be after the end of the latest possible season. |
 | `backup-min=25` | A backup only shares out an amount if its own rain over those days is at least 25% of it. It's a whole number from 1 to 100. |
 
 **Use `backup-min` in any terms that name a backup,** since it can't be added later. Without it, 0.2 mm at a backup can put an outage's 120 mm on one day, and make the rest a final dry spell. Even with it, a backup's pattern is an agreed stand-in, and may not be what fell in the village.
@@ -128,6 +131,26 @@ The start comes first, then the stages in order, and within each the gaps by dat
 
 Gauges with `own` come first, and after that the order is by `cutoff`, oldest `last` and name.
 
+### Extensions
+If a gauge is mended too late, `EXTEND` lets the readings that it kept count. Here they arrived on April 2, after a cutoff of March 31, and today is April 3.
+
+    RESULTS long
+    OK 2
+    kitui undecided best 0% worst 50%
+    mwingi undecided best 0% worst 50%
+    EXTEND long kitui 2026-04-10
+    OK
+    RESULTS long
+    OK 2
+    kitui final relief 0%
+    mwingi undecided best 0% worst 50%
+
+The date becomes that village's cutoff everywhere, including `VISITS`. Every reading that arrives by it counts, even one that's already there, and backups wait until it has passed. A closed season reopens, and closes again after the date. The log says who extended it.
+
+- The date must be later than the present cutoff, no earlier than today in Kenya, and at most 60 days after the cutoff that was agreed. Otherwise it's `ERR bad`, but repeating the latest extension is always `OK`, and changes nothing.
+- A village with no terms for that season is `ERR missing`.
+- **A final result is never taken back.** If the season has closed and a backup made it final, `EXTEND` is `ERR conflict`, unless the village's own readings now give the same relief. Reading a season after its cutoff closes it, so if a gauge is being mended, extend its villages before then.
+
 ## What's proved
 These hold for any terms and any readings, in any order and whatever the clock does. src/truth.stet says what a rainfall earns, and src/saved_facts.stet says what the saved readings show.
 
@@ -140,15 +163,20 @@ These hold for any terms and any readings, in any order and whatever the clock d
 **The result** (src/results.stet and src/finality.stet)
 - However the record's gaps are filled, the relief is between the best and the worst case, and some way of filling them gives each of the two. A result is final exactly when they're equal, so a season with every day known is always final.
 - No way of filling them gives a start that `RESULT` doesn't list, or a longest spell outside its range.
-- **A final result stays final, at the same relief, whatever is saved afterward.** Once a season is closed, its rain and the rest of its result don't change either.
+- **A final result stays final, at the same relief, whatever is saved afterward,** even an extension. Once a season is closed, its rain and the rest of its result don't change either, unless that village is extended.
 - No backup is used until the season is closed, or at all if the village's own gauge settles it.
 
 **Gaps and visits** (src/gaps.stet and src/visits.stet)
 - **A gap that `GAPS` leaves out can't change the relief.** Two rainfalls that fit the record, and agree on every day of the listed gaps, earn the same. It only lists lines of the record, and none for a final result.
 - **`VISITS` lists every silent gauge that a village needs, and no other,** going by the gaps that `GAPS` would list. Each has its true last day, and names just the villages that need it.
 
+**Extensions** (src/extensions.stet)
+- `EXTEND` is refused exactly when the village has no terms, the date breaks the rules above, or it would undo a final result. Otherwise that date decides which readings count and when the season closes. A repeat or a refusal changes nothing.
+- No village's cutoff is ever more than 60 days after the one that it agreed.
+- Extending one village changes no other's cutoff, readings or result, whatever gauges they share.
+
 **The saved data** (src/state.stet and src/collector.stet)
-- No command or reading changes or removes a saved reading or terms, removes a gauge or reopens a season. That's also checked on every write.
+- No command or reading changes or removes a saved reading or terms, removes a gauge, or removes or shortens an extension. Only a village's own extension reopens its season. That's also checked on every write.
 - A well-formed, signed reading is only refused as `early` if its day hasn't ended, and as `conflict` if it contradicts saved ones. One that's accepted leaves every known total standing.
 - A gauge is only told `OK` after its reading has been added, and the store has reported the write as on disk.
 
@@ -173,6 +201,7 @@ These hold for any terms and any readings, in any order and whatever the clock d
 - `GAPS` lists no more than it should, under the right start or stage and in order. It's compared with trying every rainfall in 10,000 small seasons.
 - `VISITS` lists a gauge once, in order, with the right cutoff and each village under `own` or `backup`, and it closes no season. For 2,000 villages with seasons of four months, it answers within 10 seconds, and gauges get their replies meanwhile.
 - Backups are tried in order until one settles it, and share out a total whenever they can and `backup-min` allows it.
+- That `EXTEND` is only answered `OK` once it's on disk, and that `TERMS` shows it. An extended village is compared with one that agreed that cutoff, in 200 random seasons.
 - Today's date in Kenya, and that `RESULT`, `RESULTS`, `RAIN` and `GAPS` first close a season that's past its cutoff, even while readings arrive or the disk is full.
 - That a correct signature or token is accepted, and that `GAUGE` and `REKEY` save the key that was given.
 - Parsing, the text of replies, that the log names who made each change, and that no key is logged.
