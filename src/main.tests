@@ -1637,6 +1637,22 @@ test "when an extension races with the reads that would close a season, a final 
   })
 }
 
+// This season has few readings, so that many more orders can be tried.
+test "an extension that races with a read is refused exactly if the backup's result was given" {
+  with_server(() => {
+    agree("kitui", "a,b")
+    report_all("b", ["02-28 1 0", "03-03 1 0"])
+    set_date("2026-06-01")
+    replies = simulate(only: [], () => tasks.map(["extender", "reader"], who => {
+      ask(if who == "reader" { "RESULTS long" } else { "EXTEND long kitui 2026-06-10" }, who)
+    }))
+
+    expect replies == ["OK", "OK 1\nkitui open best 0% worst 100%"]
+      or replies == ["ERR conflict", "OK 1\nkitui final relief 100%"]
+    expect ask("RESULTS long") == replies[1]
+  })
+}
+
 test "whatever fails, a closed season is reopened exactly if its extension was saved" {
   with_server(() => {
     agree("kitui", "a")
