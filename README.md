@@ -152,26 +152,26 @@ The date becomes that village's cutoff everywhere, including `VISITS`. Every rea
 - **A final result is never taken back.** If the season has closed and a backup made it final, `EXTEND` is `ERR conflict`, unless the village's own readings now give the same relief. Reading a season after its cutoff closes it, so if a gauge is being mended, extend its villages before then.
 
 ## What's proved
-These hold for any terms and any readings, in any order and whatever the clock does. src/truth.stet says what a rainfall earns, and src/saved_facts.stet says what the saved readings show.
+These hold for any terms and any readings, in any order and whatever the clock does. A village's *record* is the lines that `RAIN` lists, and its season is *closed* once it has been read after its cutoff. src/truth.stet says what a rainfall earns, and src/saved_facts.stet says what the saved readings show.
 
 **The rain** (src/evidence.stet and src/results.stet)
 - A gauge's total is used only if it reported in time at both ends, and none of its saved readings shows a reset in between. The amount is the difference between those two readings. None of the village's own totals for the season is left out.
-- Each day of the season is in exactly one line of the record. It's `unknown` unless the gauges that the line names measured it, so neither silence nor a reset becomes an amount.
+- Each day of the season is in exactly one line of the record. It's `unknown` unless the gauges that the line names measured it, so silence never becomes an amount, and nor does a reset that the saved readings show.
 - The lines add up exactly to each of the village's own totals, even after backups have shared them out. Each time that a backup shares an amount out, each share is within 0.1 mm of its proportion of that backup's rain.
 - Under `backup-min`, a backup only shares out an amount if it measured at least that percentage of it over the same days. So for each `shared-by` line, the backup that it names saw that percentage of the line's rain on the line's own days, give or take the 0.1 mm of rounding.
 
 **The result** (src/results.stet and src/finality.stet)
-- However the record's gaps are filled, the relief is between the best and the worst case, and some way of filling them gives each of the two. A result is final exactly when they're equal, so a season with every day known is always final.
+- However the record's gaps are filled, the relief is between the best and the worst case, and some way of filling them gives each of the two. A result is final exactly when the best and the worst are equal, so a season with every day known is always final.
 - No way of filling them gives a start that `RESULT` doesn't list, or a longest spell outside its range.
 - **A final result stays final, at the same relief, whatever is saved afterward,** even an extension. Once a season is closed, its rain and the rest of its result don't change either, unless that village is extended.
-- No backup is used until the season is closed, or at all if the village's own gauge settles it.
+- No backup is used before the season is closed, and none is ever used if the village's own gauge settles it.
 
 **Gaps and visits** (src/gaps.stet and src/visits.stet)
-- **A gap that `GAPS` leaves out can't change the relief.** Two rainfalls that fit the record, and agree on every day of the listed gaps, earn the same. It only lists lines of the record, and none for a final result.
+- **A gap that `GAPS` leaves out can't change the relief.** Two rainfalls that fit the record, and agree on every day of the listed gaps, earn the same. `GAPS` only lists lines of the record, and none for a final result.
 - **`VISITS` lists every silent gauge that a village needs, and no other,** going by the gaps that `GAPS` would list. Each has its true last day, and names just the villages that need it.
 
 **Extensions** (src/extensions.stet)
-- `EXTEND` is refused exactly when the village has no terms, the date breaks the rules above, or it would undo a final result. Otherwise that date decides which readings count and when the season closes. A repeat or a refusal changes nothing.
+- Unless the disk fails, `EXTEND` is refused exactly when the village has no terms, the date breaks the rules above, or it would undo a final result. Otherwise that date decides which readings count and when the season closes. A repeat or a refusal changes nothing.
 - No village's cutoff is ever more than 60 days after the one that it agreed.
 - Extending one village changes no other's cutoff, readings or result, whatever gauges they share.
 
@@ -183,17 +183,19 @@ These hold for any terms and any readings, in any order and whatever the clock d
 **Access and keys** (src/main.stet, src/collector.stet and src/key_secrecy.stet)
 - A datagram is only saved or answered if it has the signature of the gauge that it names. To be saved, it has to be signed with the key that the gauge has at that moment.
 - A command only runs after a staff token has been accepted on its connection.
-- To someone who doesn't have a gauge's key, the saved data gives the same answers and refusals whatever that key is. Only checking a signature and a repeated `GAUGE` use it.
+- A gauge's key is only used to check a signature or a repeated `GAUGE`. Someone who doesn't have the key gets the same answers and refusals from the saved data, whatever the key is.
 
 **The log** (src/refusal_log.stet and src/collector.stet)
-- A datagram only reaches the log through one limit. That writes a line for a gauge and an error word exactly when it has written none for them in the last 60 seconds, by the times that it's given. The store's own lines, and the report of a panic, aren't covered.
+- A datagram only reaches the log through one limit. It lets a line through exactly when it has let none through for that gauge and error word in the last 60 seconds. That it's given the right time is only tested. The store's own lines, and the report of a panic, aren't covered.
 
 ### Where the proofs stop
-- They begin with a parsed request or reading and today's date, and end before the reply is written as text.
+- **They're about the record, which may not be what fell in the village.** An amount that a backup supplied or shared out counts as known, so a result that rests on one is final even if the village's own late readings would give another.
+- Every signed reading is believed, even from a faulty gauge, or from a member of staff who has replaced its key.
+- A reset is missed if the readings on each side have the same boot number, and no saved reading shows it. A late reading that would show it is refused as `conflict`, and the total stands.
+- They take today's date as given, and leave out parsing, the text of replies, and the code that hands each staff request to the proved functions (src/commands.stet).
 - They cover the calls that return. A panic would end one request with no reply, and only tests look for those.
 - They take the store, sha256 and the library's token check on trust, and assume that only this program has written to `DATA`.
 - Results aren't saved, but are worked out each time. So no proof stops a later version from judging a final result differently. Tests only notice that for the one season in src/old_data.
-- A reset can't be seen if the boot number stayed the same and no saved reading shows the total falling.
 - The proof about keys says nothing of timing or the log. It covers a list of calls, and only a script checks that the list is complete.
 
 ### What's only tested
@@ -204,6 +206,7 @@ These hold for any terms and any readings, in any order and whatever the clock d
 - That `EXTEND` is only answered `OK` once it's on disk, and that `TERMS` shows it. An extended village is compared with one that agreed that cutoff, in 200 random seasons.
 - Today's date in Kenya, and that `RESULT`, `RESULTS`, `RAIN` and `GAPS` first close a season that's past its cutoff, even while readings arrive or the disk is full.
 - That a correct signature or token is accepted, and that `GAUGE` and `REKEY` save the key that was given.
+- That each command acts on the season and village that it names, and that the pages of `RESULTS` list every village once.
 - Parsing, the text of replies, that the log names who made each change, and that no key is logged.
 - That every refused reading goes to the log's limit, under its own gauge and word, that the waits ignore changes to the clock, and that a flood doesn't make the store add more lines about a failing disk.
 - A season that the version before `backup-min` saved, closed or not, gives the same terms, result and rain as it did.
