@@ -1666,3 +1666,49 @@ test "whatever fails, a closed season is reopened exactly if its extension was s
     expect summary_of("kitui") == "{if is_saved { "open" } else { "undecided" }} best 0% worst 100%"
   })
 }
+
+// ## Readings from a wrong clock
+
+test "a reading that's dated days ahead is refused for good, so rainy days don't count as dry" {
+  with_server(() => {
+    set_date("2026-03-13")
+    agree_terms("kitui", maize("school"))
+    report_usual("school", through: 12)
+    since = checkpoint()
+    expect report("school", "2026-03-16 1 800") == "ERR conflict 2026-03-16"
+    expect since.log_lines() == ["refused the reading of school for 2026-03-16: conflict"]
+
+    for day in 13..=19 {
+      set_date("2026-03-{day + 1}")
+      report_day("school", day, usual_total(day))
+    }
+
+    expect summary_of("kitui") == "final relief 0%"
+  })
+}
+
+test "only a reading that's dated today in Kenya is early" {
+  with_server(() => {
+    add_gauge("school")
+    set_date("2026-03-13")
+    move_clock(12h - 1m)
+    since = checkpoint()
+    expect report("school", "2026-03-13 1 850") == "ERR early 2026-03-13"
+    expect report("school", "2026-03-14 1 900") == "ERR conflict 2026-03-14"
+    first_date = time.Date.parse("2099-01-01") else panic("that's a date")
+    for n in 0..100 {
+      date = time.Date.from_day_number(first_date.day_number() + n)
+      expect report("school", "{date} 1 900") == "ERR conflict {date}"
+    }
+
+    expect since.log_lines() == [
+      "refused the reading of school for 2026-03-13: early",
+      "refused the reading of school for 2026-03-14: conflict",
+    ]
+
+    set_date("2026-03-14")
+    move_clock(-12h)
+    expect report("school", "2026-03-13 1 850") == "OK 2026-03-13"
+    expect report("school", "2026-03-14 1 900") == "ERR early 2026-03-14"
+  })
+}
