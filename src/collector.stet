@@ -112,6 +112,11 @@ fn save(gauge: GaugeName, reading: Reading, datagram: [u8]) -> Text? {
     State.add_reading(_, gauge, reading) returned _ and saved_state.Database.change returned _
   }
 
+  // A gauge is never told to resend a reading whose day hasn't begun, since it would get in later.
+  claim if result is some(reply) and not reply.starts_with("ERR conflict") {
+    any readings.day_at(_) returned today { reading.day <= today }
+  }
+
   date = time.Date.from_day_number(reading.day)
   was_added = database.change(rules.no_caller(), (state, tx) => {
     if check_signature(state, datagram) is none { return false }

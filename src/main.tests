@@ -1712,3 +1712,23 @@ test "only a reading that's dated today in Kenya is early" {
     expect report("school", "2026-03-14 1 900") == "ERR early 2026-03-14"
   })
 }
+
+type DaysAhead = Int where 0 <= it <= 1_000
+type MinuteOfDay = Int where 0 <= it < 1_439
+
+test "whatever the time and the disk, nobody is told to resend a reading whose day hasn't begun" (
+  days: DaysAhead,
+  minute: MinuteOfDay,
+) {
+  with_server(() => {
+    add_gauge("a")
+    set_disk_fault(each(:ok, :full, :error), optional: true)
+    _ = report("a", "2026-03-01 1 0")  // The store finds out about its disk.
+
+    set_date("2026-05-02")
+    move_clock(1m * minute - 12h)
+    tomorrow = time.Date.parse("2026-05-03") else panic("that's a date")
+    date = time.Date.from_day_number(tomorrow.day_number() + days)
+    expect report("a", "{date} 1 0") == "ERR conflict {date}"
+  })
+}
