@@ -20,6 +20,7 @@
 14. An extension that got `OK` is never lost, even in a crash.
 15. A village that was never extended reads as before, even if it shares its gauges with one that was.
 16. A village's cutoff only moves later, and never to more than 60 days after the one that was agreed.
+17. A gauge is never told to resend a reading whose day hasn't begun.
 
 ## Other rules
 - Every member of staff may use every command. The log says who added a gauge, replaced a key, agreed terms or extended a cutoff. That line is written just before the change is saved, so if a crash or a disk failure follows it, the change may not have been made. Repeating an extension isn't logged.

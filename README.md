@@ -9,7 +9,7 @@ Build it with `stet build`, and then:
 
 `STAFF_TOKENS` is a list of `name:token` pairs with commas between them. Make real tokens and gauge keys with `openssl rand -hex 16`. Staff's connections aren't encrypted and `DATA` holds the gauges' keys, so keep both private. Only `--gauges` needs to face the internet.
 
-**Keep the server's clock right.** It's believed, so while it's set ahead, reading a season whose cutoff seems past closes that season, and readings that arrive don't count for it. Setting the clock back undoes neither, and `EXTEND` only helps within its limits.
+**Keep the server's clock right.** It's believed, so while it's set ahead, reading a season whose cutoff seems past closes that season, and readings that arrive don't count for it. Setting the clock back undoes neither, and `EXTEND` only helps within its limits. While it's a day or more behind, good readings get `ERR conflict`, and the gauges drop them.
 
 Once any terms have `backup-min`, a version from before that field won't start on `DATA`. Nor will a version from before `EXTEND`, once any village has been extended.
 
@@ -55,9 +55,11 @@ At each midnight in Kenya, a gauge notes its running total. It sends that as one
 |-|-|
 | `OK DATE` | The reading is on disk. |
 | `ERR down DATE` | It may not have been saved, so send it again. |
-| `ERR early DATE` | That day hasn't ended by the server's clock, so send it again in a few minutes. If it's still early, check the gauge's clock. |
-| `ERR conflict DATE` | It contradicts readings that are already saved, which stand. |
+| `ERR early DATE` | That's today in Kenya by the server's clock, so send it again in a few minutes. If it's still early, check the gauge's clock. |
+| `ERR conflict DATE` | It contradicts readings that are already saved, which stand, or it's dated later than today. |
 | `ERR bad` | It's malformed. |
+
+A refusal isn't saved, so a misdated reading that arrives after its date is believed, even if it was refused before.
 
 The log gets at most one refused reading a minute for each gauge and error word, so it doesn't list them all.
 
@@ -177,7 +179,8 @@ These hold for any terms and any readings, in any order and whatever the clock d
 
 **The saved data** (src/state.stet and src/collector.stet)
 - No command or reading changes or removes a saved reading or terms, removes a gauge, or removes or shortens an extension. Only a village's own extension reopens its season. That's also checked on every write.
-- A well-formed, signed reading is only refused as `early` if its day hasn't ended, and as `conflict` if it contradicts saved ones. One that's accepted leaves every known total standing.
+- A well-formed, signed reading is only refused as `early` if it's dated today, and as `conflict` if it's dated later or contradicts saved ones. One that's accepted leaves every known total standing.
+- If a well-formed reading's day hasn't begun, the only reply that it can get is `ERR conflict`, even when the disk has failed.
 - A gauge is only told `OK` after its reading has been added, and the store has reported the write as on disk.
 
 **Access and keys** (src/main.stet, src/collector.stet and src/key_secrecy.stet)

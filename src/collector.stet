@@ -118,11 +118,15 @@ fn save(gauge: GaugeName, reading: Reading, datagram: [u8]) -> Text? {
   }
 
   date = time.Date.from_day_number(reading.day)
-  was_added = database.change(rules.no_caller(), (state, tx) => {
-    if check_signature(state, datagram) is none { return false }
-    state.add_reading(gauge, reading, readings.day_at(tx.now))
-    true
-  }) catch e {
+  was_added = {
+    // This doesn't wait for the store, which would make a misdated reading `down` if it failed.
+    readings.check_has_ended(reading.day, readings.day_at(Clock.now()))
+    database.change(rules.no_caller(), (state, tx) => {
+      if check_signature(state, datagram) is none { return false }
+      state.add_reading(gauge, reading, readings.day_at(tx.now))
+      true
+    })
+  } catch e {
     match e {
       Rejection(reason) => {
         refusal_log.write(gauge, date, reason.name)

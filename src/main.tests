@@ -224,7 +224,7 @@ test "a day can't be reported until it has ended" {
     add_gauge("a")
     expect report("a", "2026-04-30 1 0") == "OK 2026-04-30"
     expect report("a", "2026-05-01 1 0") == "ERR early 2026-05-01"
-    expect report("a", "9999-12-31 1 0") == "ERR early 9999-12-31"
+    expect report("a", "9999-12-31 1 0") == "ERR conflict 9999-12-31"
     move_clock(12h)
     expect report("a", "2026-05-01 1 0") == "OK 2026-05-01"
   })
@@ -371,7 +371,8 @@ test "a flood of refused readings adds one line to the log for each gauge and wo
     first_date = time.Date.parse("2099-01-01") else panic("that's a date")
     for n in 0..100 {
       date = time.Date.from_day_number(first_date.day_number() + n)
-      expect report("r", "{date} 1 6") == "ERR early {date}"
+      expect report("r", "{date} 1 6") == "ERR conflict {date}"
+      expect report("r", "2026-05-01 1 {n}") == "ERR early 2026-05-01"
     }
 
     expect report("s", "2026-03-01 1 6") == "ERR conflict 2026-03-01"
@@ -379,7 +380,7 @@ test "a flood of refused readings adds one line to the log for each gauge and wo
     expect checkpoint().at - since.at < 60_000
     expect since.log_lines() == [
       "refused the reading of r for 2026-03-01: conflict",
-      "refused the reading of r for 2099-01-01: early",
+      "refused the reading of r for 2026-05-01: early",
       "refused the reading of s for 2026-03-01: conflict",
     ]
   })
@@ -440,6 +441,7 @@ table Sent  | reading: Str      | date: Str {
   changed   | "2026-03-01 1 6"  | "2026-03-01"
   fresh     | "2026-03-02 1 9"  | "2026-03-02"
   rival     | "2026-03-02 1 8"  | "2026-03-02"
+  today     | "2026-05-01 1 9"  | "2026-05-01"
   tomorrow  | "2026-05-02 1 9"  | "2026-05-02"
   far_ahead | "9999-12-31 1 9"  | "9999-12-31"
   malformed | "2026-03-03 1 -1" | "2026-03-03"
@@ -1707,7 +1709,7 @@ test "only a reading that's dated today in Kenya is early" {
     ]
 
     set_date("2026-03-14")
-    move_clock(-12h)
+    move_clock(1ms - 12h)  // The clock only moves by whole milliseconds, so it may fall just short.
     expect report("school", "2026-03-13 1 850") == "OK 2026-03-13"
     expect report("school", "2026-03-14 1 900") == "ERR early 2026-03-14"
   })

@@ -1,5 +1,6 @@
 // A gauge's readings, and what two of them say about the rain in between.
 import time
+import ./rejection { Rejection }
 
 // Days are numbered from 1970, and each runs from midnight to midnight in Kenya.
 pub type Day = time.DayNumber
@@ -60,3 +61,10 @@ pub fn fits_between(earlier: Reading, late: Reading, later: Reading) -> Bool {
 
 // Returns the day that it is in Kenya, which is three hours ahead of UTC all year.
 pub fn day_at(now: Moment) -> Day { time.date(now + 3h).day_number() }
+
+// A gauge reports at its own midnight, which may come a little before the server's. A later date
+// means that its clock is wrong, and sending it again would only get it believed on that date.
+pub fn check_has_ended(day: Day, today: Day) {
+  if day > today { fail Rejection.conflict }
+  if day == today { fail Rejection.early }
+}

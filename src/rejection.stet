@@ -4,6 +4,6 @@ pub type Rejection =
   | bad       // An argument is missing, malformed or out of range.
   | missing   // There's no such gauge, or the village has no terms for that season.
   | exists    // Something else is already saved under that name.
-  | early     // The reading's day hasn't ended yet.
-  | conflict  // The reading disagrees with saved ones, or the extension with a final result.
+  | early     // The reading is dated today, which hasn't ended yet.
+  | conflict  // A reading disagrees with saved ones or the clock, or an extension with a result.
   | busy      // The server is stopping, or has too much to do.

@@ -103,16 +103,16 @@ pub fn State.add_reading(edit self, gauge: GaugeName, reading: Reading, today: D
 
   claim if (old self).is_valid() { @is_valid() and @builds_on(old self) }
   claim if (old self).is_valid() {
-    if reading.day >= today {
+    if reading.day == today {
       fails :early
-    } else if (old self).contradicts(gauge, reading) {
+    } else if reading.day > today or (old self).contradicts(gauge, reading) {
       fails :conflict
     } else {
       succeeds
     }
   }
 
-  if reading.day >= today { fail Rejection.early }
+  readings.check_has_ended(reading.day, today)
   if @readings.get((gauge, reading.day)) is some(saved) {
     if saved.reading != reading { fail Rejection.conflict }
     return
