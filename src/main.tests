@@ -961,9 +961,11 @@ test "backup-min is kept, and can't be added, changed or left out afterward" {
 // days. `clinic` saw only 0.2 mm, on March 3, and `market` saw 30 mm on every fifth day.
 const old_data = embed "old_data/"
 
-fn with_old_data(scenario: fn()) {
-  paths = old_data.map(((name, _)) => "data/{name}")
-  with_data(List.filled_by(paths.size, at => (paths[at][..], old_data[at].1[..])), scenario)
+fn with_old_data(scenario: fn()) { with_folder(old_data, scenario) }
+
+fn with_folder(folder: [(Str, [u8])], scenario: fn()) {
+  paths = folder.map(((name, _)) => "data/{name}")
+  with_data(List.filled_by(paths.size, at => (paths[at][..], folder[at].1[..])), scenario)
 }
 
 // All that staff can read of that season, as that version gave it.
@@ -1732,5 +1734,55 @@ test "whatever the time and the disk, nobody is told to resend a reading whose d
     tomorrow = time.Date.parse("2026-05-03") else panic("that's a date")
     date = time.Date.from_day_number(tomorrow.day_number() + days)
     expect report("a", "{date} 1 0") == "ERR conflict {date}"
+  })
+}
+
+// ## The latest cutoff
+
+fn maize_until(cutoff: Str) -> Text { maize("school").replace("2026-03-31", cutoff) }
+
+test "a cutoff is at most 180 days after the latest possible season, and EXTEND adds its own 60" {
+  with_server(() => {
+    set_date("2026-03-25")
+    add_gauge("school")
+    for cutoff in ["2062-03-31", "2027-03-31", "2026-09-16", "9999-12-31"] {
+      expect ask("AGREE long kitui {maize_until(cutoff)}") == "ERR bad"
+    }
+
+    expect ask("TERMS long kitui") == "ERR missing"
+    expect ask("AGREE long kitui {maize_until("2026-09-15")}") == "OK"
+    expect extend("kitui", "11-15") == "ERR bad"
+    expect extend("kitui", "11-14") == "OK"
+  })
+}
+
+// The DATA folder of the last version that took any cutoff. Like `old_data`, it's never to be
+// written again. `kitui` has the terms `maize_until("2062-03-31")`.
+const old_far_cutoff = embed "old_far_cutoff/"
+
+test "terms that an earlier version saved with a later cutoff stand, and can be repeated" {
+  with_folder(old_far_cutoff, () => {
+    terms = maize_until("2062-03-31")
+    expect ask("AGREE long kitui {terms}") == "OK"
+    expect ask("AGREE long kitui {maize("school")}") == "ERR exists"
+    expect ask("AGREE long mwingi {terms}") == "ERR bad"
+    expect ask("AGREE long kitui {maize_until("2063-03-31")}") == "ERR bad"
+    expect ask("AGREE long mwingi {maize("school")}") == "OK"
+
+    // This is what that version gave.
+    expect ask("TERMS long kitui") == "OK {terms.replace("20/2", "20.0/2")}"
+    expect list("RESULT long kitui") == [
+      "open best 0% worst 80%",
+      "start 2026-03-01",
+      "spell sprouting 0..7",
+      "spell flowering 0..7",
+    ]
+    expect list("RAIN long kitui") == [
+      "2026-03-01 25.0 school",
+      "2026-03-02 5.0 school",
+      "2026-03-03..2026-03-12 50.0 school",
+      "2026-03-13..2026-03-17 25.0 school",
+      "2026-03-18..2026-03-19 10.0 school",
+    ]
   })
 }

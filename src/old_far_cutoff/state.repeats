@@ -1,0 +1,1 @@
+ΪE³όψdg‚μτ±ϋMβ4δ[}ΤύκδWιzV°ύ=,Π
