@@ -49,6 +49,14 @@ pub State is saved_state.Stored {
     kept_terms = tx.keeps_rule("terms are never changed or removed", terms_are_fixed)
     proved require kept_terms
 
+    // Terms that are older than this rule stand, so it's not part of the type.
+    cutoffs_are_near = after.policies.all_changes(before.policies, (_, _, terms) => {
+      if terms is some(agreed) { agreed.cutoff <= agreed.last_day() + 180 } else { true }
+    })
+
+    kept_cutoffs = tx.keeps_rule("a new cutoff is within 180 days of its season", cutoffs_are_near)
+    proved require kept_cutoffs
+
     closings_stay = after.closings.all_changes(before.closings, (id, was, now) => {
       was is none or (now is none and after.extensions.get(id) != before.extensions.get(id))
     })

@@ -315,3 +315,12 @@ test "what a result rests on can be added to, but not changed or removed" {
   expect not is_allowed(state => state.extensions.remove(id))
   expect not is_allowed(state => state.extensions.put(id, Extension { cutoff: 34 }))
 }
+
+test "no change can add terms whose cutoff is over 180 days after their season" {
+  (cutoff, expected) = each((17 + 180, true), (17 + 181, false))
+  was_allowed = is_allowed(state => {
+    state.policies.insert(("long", "mwingi"), Terms { ..state.terms_of(id), cutoff })
+  })
+
+  expect was_allowed == expected
+}
