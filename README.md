@@ -13,10 +13,12 @@ Build it with `stet build`, and then:
 
 Once any terms have `backup-min`, a version from before that field won't start on `DATA`. Nor will a version from before `EXTEND`, once any village has been extended.
 
-Then try this in bash. The gauge sees the planting rain on March 1, and only 1.5 mm in an outage of eight days. That could have saved either stage of the crop, but not both.
+Then try this in bash, with GNU's `date`. Day 1 was 20 days ago. The gauge sees the planting rain on that day, and only 1.5 mm in an outage of eight days. That could have saved either stage of the crop, but not both.
 
 ```bash
 key=ffeeddccbbaa99887766554433221100
+eve=$(date -ud "21 days ago" +%F)
+day() { date -ud "$eve $1 days" +%F; }
 exec 3<>/dev/tcp/127.0.0.1/7000 4<>/dev/udp/127.0.0.1/7001
 ask() { echo "$*" >&3; timeout 0.5 cat <&3; }
 report() {
@@ -26,20 +28,20 @@ report() {
 
 ask AUTH 0123456789abcdef0123456789abcdef
 ask GAUGE school $key
-ask AGREE long-2026 kitui gauges=school sowing=2026-03-01..2026-03-03 start=20/2 no-start=100 \
-  wet=1 stages=sprouting:4:3:30,flowering:4:3:50 cutoff=2099-12-31
-report school 2026-02-28 1 0
-report school 2026-03-01 1 250
-ask VISITS long-2026 2       # school last=2026-03-01 cutoff=2099-12-31 own=kitui
-report school 2026-03-09 1 265
-ask RESULT long-2026 kitui   # open best 30% worst 80%
-report school 2026-03-05 1 265
-ask RESULT long-2026 kitui   # open best 50% worst 80%
-ask GAPS long-2026 kitui     # spell sprouting 2026-03-02..2026-03-05
-ask EXTEND long-2026 kitui 2100-01-15
-ask TERMS long-2026 kitui    # … cutoff=2099-12-31 extended=2100-01-15
-report school 2026-03-02 1 265
-ask RESULT long-2026 kitui   # final relief 80%
+ask AGREE long kitui gauges=school sowing=$(day 1)..$(day 3) start=20/2 no-start=100 \
+  wet=1 stages=sprouting:4:3:30,flowering:4:3:50 cutoff=$(day 30)
+report school $(day 0) 1 0
+report school $(day 1) 1 250
+ask VISITS long 2       # school last=<day 1> cutoff=<day 30> own=kitui
+report school $(day 9) 1 265
+ask RESULT long kitui   # open best 30% worst 80%
+report school $(day 5) 1 265
+ask RESULT long kitui   # open best 50% worst 80%
+ask GAPS long kitui     # spell sprouting <day 2>..<day 5>
+ask EXTEND long kitui $(day 45)
+ask TERMS long kitui    # … cutoff=<day 30> extended=<day 45>
+report school $(day 2) 1 265
+ask RESULT long kitui   # final relief 80%
 ```
 
 ## Gauges

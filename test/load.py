@@ -12,7 +12,11 @@ HOST, PORT = "127.0.0.1", int(os.environ["PORT"])
 TOKEN = "0123456789abcdef0123456789abcdef"
 VILLAGES = 250
 WAITING_VILLAGES = 2000
-FIRST_DAY = date(2020, 3, 1)
+
+# Every season ended about a month ago, on day 120 or 121, and the cutoff keeps it open.
+FIRST_DAY = date.today() - timedelta(150)
+CUTOFF = date.today() + timedelta(30)
+LARGEST_FROM = 120 - 1619
 
 
 def start_server():
@@ -51,6 +55,10 @@ def day(number):
     return FIRST_DAY + timedelta(number)
 
 
+def largest_day(number):
+    return day(LARGEST_FROM + number)
+
+
 def report(gauge, totals):
     """Sends the total for each numbered day, in bursts, until each is acknowledged."""
     waiting = {str(day(number)): total for number, total in totals.items()}
@@ -81,7 +89,7 @@ def load_villages(staff):
         staff.add_gauge(name)
         terms = (
             f"gauges={name} sowing={day(0)}..{day(45)} start=20/3 no-start=100 wet=2.5 "
-            "stages=sprouting:20:10:30,growing:30:30:0,flowering:25:8:70 cutoff=9999-12-31"
+            f"stages=sprouting:20:10:30,growing:30:30:0,flowering:25:8:70 cutoff={CUTOFF}"
         )
         assert staff.ask(f"AGREE long {name} {terms}") == "OK"
         last_rain = 50 if number % 2 else 120
@@ -111,10 +119,10 @@ def check_largest_terms(staff):
     }
     for gauge, totals in gauges.items():
         staff.add_gauge(gauge)
-        report(gauge, totals)
+        report(gauge, {LARGEST_FROM + n: total for n, total in totals.items()})
         terms = (
-            f"gauges={gauge},{','.join(backups)} sowing={day(0)}..{day(179)} start=5/3 "
-            f"no-start=100 wet=2.5 stages={stages} cutoff=9999-12-31"
+            f"gauges={gauge},{','.join(backups)} sowing={largest_day(0)}..{largest_day(179)} "
+            f"start=5/3 no-start=100 wet=2.5 stages={stages} cutoff={CUTOFF}"
         )
         assert staff.ask(f"AGREE largest {gauge} {terms}") == "OK"
         assert len(timed(gauge, staff.list, f"RESULT largest {gauge}")) == 10
@@ -122,14 +130,14 @@ def check_largest_terms(staff):
         assert timed(f"{gauge} gaps", staff.list, f"GAPS largest {gauge}")
 
     visits = timed("largest visits", staff.list, "VISITS largest 1")
-    assert visits[0] == "silent last=never cutoff=9999-12-31 own=silent"
+    assert visits[0] == f"silent last=never cutoff={CUTOFF} own=silent"
 
     # This season is past its cutoff, so every backup is tried.
-    terms = terms.replace("9999-12-31", str(day(1620)))
+    terms = terms.replace(str(CUTOFF), str(largest_day(1620)))
     assert staff.ask(f"AGREE largest closed {terms}") == "OK"
     result = timed("closed", staff.list, "RESULT largest closed")
     assert result[0] == "undecided best 0% worst 100%"
-    whole = f"{day(0)}..{day(1619)}"
+    whole = f"{largest_day(0)}..{largest_day(1619)}"
     assert staff.list("GAPS largest closed") == [f"start {whole}"] + [
         f"spell s{n} {whole}" for n in range(8)
     ]
@@ -141,8 +149,8 @@ def check_largest_extension(staff):
     stages = ",".join(f"s{n}:180:90:12" for n in range(8))
     gauges = ",".join(["short-gaps"] + [f"backup{n}" for n in range(8)])
     terms = (
-        f"gauges={gauges} sowing={day(0)}..{day(179)} start=5/3 no-start=100 wet=2.5 "
-        f"stages={stages} cutoff={today - timedelta(10)}"
+        f"gauges={gauges} sowing={largest_day(0)}..{largest_day(179)} start=5/3 no-start=100 "
+        f"wet=2.5 stages={stages} cutoff={today - timedelta(10)}"
     )
     assert staff.ask(f"AGREE largest late {terms}") == "OK"
     assert staff.list("RESULT largest late")[0] == "undecided best 0% worst 100%"
@@ -162,7 +170,7 @@ def load_waiting_villages():
         gauges = ",".join(names[number - back] for back in range(9))
         terms = (
             f"gauges={gauges} sowing={day(0)}..{day(45)} start=20/3 no-start=100 wet=2.5 "
-            "stages=sprouting:20:10:30,growing:30:30:0,flowering:26:8:70 cutoff=9999-12-31"
+            f"stages=sprouting:20:10:30,growing:30:30:0,flowering:26:8:70 cutoff={CUTOFF}"
         )
         assert staff.ask(f"AGREE waiting {names[number]} {terms}") == "OK"
 
@@ -198,7 +206,7 @@ def check_visits(staff, names):
 
     for number, (name, line) in enumerate(zip(names, listing.result(), strict=True)):
         backup = ",".join(sorted(names[(number + on) % len(names)] for on in range(1, 9)))
-        assert line == f"{name} last={day(110)} cutoff=9999-12-31 own={name} backup={backup}"
+        assert line == f"{name} last={day(110)} cutoff={CUTOFF} own={name} backup={backup}"
 
 
 def timed(label, step, *arguments):
