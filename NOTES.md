@@ -21,6 +21,7 @@
 15. A village that was never extended reads as before, even if it shares its gauges with one that was.
 16. A village's cutoff only moves later, and never to more than 60 days after the one that was agreed.
 17. A gauge is never told to resend a reading whose day hasn't begun.
+18. New terms never have a cutoff more than 180 days after their latest possible season.
 
 ## Other rules
 - Every member of staff may use every command. The log says who added a gauge, replaced a key, agreed terms or extended a cutoff. That line is written just before the change is saved, so if a crash or a disk failure follows it, the change may not have been made. Repeating an extension isn't logged.
@@ -29,6 +30,7 @@
 - Once `REKEY` has returned `OK`, nothing more is saved under the old key, even a reading that had already arrived.
 - The connection is closed after a wrong token, an unknown command, a line of over 4,096 bytes, or five idle minutes.
 - Terms can only name gauges that have been added. They may be agreed at any time, even after their cutoff, and are then judged on the readings that had arrived by it.
+- Terms whose cutoff is too late are `ERR bad`, even if they name an unknown gauge or the village has other terms. A late cutoff that's already saved can't be corrected.
 - Only the start of the season and its dry spells are judged, and not a stage's total rain.
 - The server doesn't settle an `undecided` season. It keeps its best and worst cases, and the lender has to extend it or settle it.
 - A season is closed when `RESULT`, `RESULTS`, `RAIN` or `GAPS` first reads it after its cutoff, by the server's clock. Only an extension reopens it, and setting the clock back doesn't. `VISITS` saves nothing, and closes no season.

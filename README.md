@@ -92,7 +92,7 @@ All of these but the last are needed, in this order.
 | `no-start=100` | The relief, as a percentage of the loan, if it never starts. |
 | `wet=2.5` | A day with less than 2.5 mm is dry. |
 | `stages=sprouting:20:10:30,…` | Up to 8 stages, which follow one another from the day after the start. This one lasts 20 days (180 at most), and earns 30% if 10 of its own days in a row are dry. The stages' shares add up, and may total 100% at most. |
-| `cutoff=2026-07-31` | The last day on which a reading can arrive and count, unless it's extended. It must be after the end of the latest possible season. |
+| `cutoff=2026-07-31` | The last day on which a reading can arrive and count, unless it's extended. It must be 1 to 180 days after the last day of the latest possible season, though terms that were saved with a later one stand. |
 | `backup-min=25` | A backup only shares out an amount if its own rain over those days is at least 25% of it. It's a whole number from 1 to 100. |
 
 **Use `backup-min` in any terms that name a backup,** since it can't be added later. Without it, 0.2 mm at a backup can put an outage's 120 mm on one day, and make the rest a final dry spell. Even with it, a backup's pattern is an agreed stand-in, and may not be what fell in the village.
@@ -181,6 +181,7 @@ These hold for any terms and any readings, in any order and whatever the clock d
 
 **The saved data** (src/state.stet and src/collector.stet)
 - No command or reading changes or removes a saved reading or terms, removes a gauge, or removes or shortens an extension. Only a village's own extension reopens its season. That's also checked on every write.
+- No new terms have a cutoff more than 180 days after their latest possible season, and repeating saved terms is never refused. The limit is also checked on every write.
 - A well-formed, signed reading is only refused as `early` if it's dated today, and as `conflict` if it's dated later or contradicts saved ones. One that's accepted leaves every known total standing.
 - If a well-formed reading's day hasn't begun, the only reply that it can get is `ERR conflict`, even when the disk has failed.
 - A gauge is only told `OK` after its reading has been added, and the store has reported the write as on disk.
@@ -200,7 +201,7 @@ These hold for any terms and any readings, in any order and whatever the clock d
 - They take today's date as given, and leave out parsing, the text of replies, and the code that hands each staff request to the proved functions (src/commands.stet).
 - They cover the calls that return. A panic would end one request with no reply, and only tests look for those.
 - They take the store, sha256 and the library's token check on trust, and assume that only this program has written to `DATA`.
-- Results aren't saved, but are worked out each time. So no proof stops a later version from judging a final result differently. Tests only notice that for the one season in src/old_data.
+- Results aren't saved, but are worked out each time. So no proof stops a later version from judging a final result differently. Tests only notice that for the seasons in src/old_data and src/old_far_cutoff.
 - The proof about keys says nothing of timing or the log. It covers a list of calls, and only a script checks that the list is complete.
 
 ### What's only tested
@@ -214,5 +215,5 @@ These hold for any terms and any readings, in any order and whatever the clock d
 - That each command acts on the season and village that it names, and that the pages of `RESULTS` list every village once.
 - Parsing, the text of replies, that the log names who made each change, and that no key is logged.
 - That every refused reading goes to the log's limit, under its own gauge and word, that the waits ignore changes to the clock, and that a flood doesn't make the store add more lines about a failing disk.
-- A season that the version before `backup-min` saved, closed or not, gives the same terms, result and rain as it did.
+- A season that the version before `backup-min` saved, closed or not, gives the same terms, result and rain as it did. So does one that was saved with a cutoff in 2062.
 - What was acknowledged survives a crash or a power failure.

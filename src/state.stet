@@ -222,15 +222,23 @@ pub fn State.last_day_of(self, gauge: GaugeName) -> Day? {
 
 // ## Terms
 
+// Terms can't be corrected, so a typing slip in the cutoff could hold up relief for years.
+const max_days_to_cutoff = 180
+
 // Agreeing the same terms again changes nothing, so a retry is safe.
 pub fn State.agree(edit self, id: PolicyId, agreed: Terms) {
   claim if succeeds { @policies.row(id) == agreed }
-
-  if not agreed.gauges().all(gauge => @gauges.has(gauge)) { fail Rejection.missing }
-  match @policies.get(id) {
-    some(saved) => if saved != agreed { fail Rejection.exists }
-    none => @policies.insert(id, agreed)
+  claim if old @policies.row(id) == agreed {
+    succeeds
+  } else {
+    (fails :bad) == (agreed.cutoff > agreed.last_day() + 180)
   }
+
+  if @policies.get(id) == agreed { return }
+  if agreed.cutoff - agreed.last_day() > max_days_to_cutoff { fail Rejection.bad }
+  if not agreed.gauges().all(gauge => @gauges.has(gauge)) { fail Rejection.missing }
+  if @policies.has(id) { fail Rejection.exists }
+  @policies.insert(id, agreed)
 }
 
 pub fn State.terms_of(self, id: PolicyId) -> Terms { @policies.get(id) else fail Rejection.missing }
