@@ -13,6 +13,11 @@ with scenarios
 
 const token = "0123456789abcdef0123456789abcdef"
 
+table Staff | token: Str {
+  wanjiru   | token
+  otieno    | "fedcba9876543210fedcba9876543210"
+}
+
 fn with_server(scenario: fn()) { with_data([], scenario) }
 
 fn with_data(files: [(Str, [u8])], scenario: fn()) {
@@ -23,7 +28,7 @@ fn with_data(files: [(Str, [u8])], scenario: fn()) {
       "127.0.0.1:8090",
       "--gauges",
       "127.0.0.1:8091",
-      "STAFF_TOKENS=wanjiru:{token}",
+      "STAFF_TOKENS=wanjiru:{token},otieno:{Staff.otieno.token}",
     ],
     files: files,
     () => {
@@ -40,8 +45,8 @@ fn set_date(text: Str) {
 }
 
 // Sends a request on a new connection, and returns the reply, which is empty if there wasn't one.
-fn ask(request: Str, connection: Str = "staff") -> Text {
-  _ = write_bytes(connection, "AUTH {token}\n", 10s)
+fn ask(request: Str, connection: Str = "staff", by: Staff = :wanjiru) -> Text {
+  _ = write_bytes(connection, "AUTH {by.token}\n", 10s)
   reply = write_bytes(connection, "{request}\n", 10s).bytes().utf8_lossy()
   scenarios.close(connection)
   reply.trim_end()
@@ -114,6 +119,23 @@ test "the log says who added a gauge, replaced a key or agreed terms" {
     for deed in ["added the gauge", "replaced the key", "agreed terms"] {
       expect since.log_lines().any(line => line.contains("wanjiru") and line.contains(deed))
     }
+  })
+}
+
+test "a repeated GAUGE or AGREE isn't logged, but every REKEY is" {
+  with_server(() => {
+    since = checkpoint()
+    for who in Staff.all {
+      expect ask("GAUGE school {key_of("school")}", by: who) == "OK"
+      expect ask("AGREE long kitui {maize("school")}", by: who) == "OK"
+    }
+
+    expect ask("REKEY school {key_of("school")}", by: :otieno) == "OK"
+    expect since.log_lines() == [
+      `"wanjiru" added the gauge school`,
+      `"wanjiru" agreed terms for kitui in long`,
+      `"otieno" replaced the key of the gauge school`,
+    ]
   })
 }
 
