@@ -139,6 +139,58 @@ test "a repeated GAUGE or AGREE isn't logged, but every REKEY is" {
   })
 }
 
+// A write, and the line that it earns if it changes anything.
+table Write   | deed: Str {
+  add_a       | "added the gauge a"
+  add_b       | "added the gauge b"
+  rekey       | "replaced the key of the gauge a"
+  agree_on_a  | "agreed terms for kitui in long"
+  agree_on_b  | "agreed terms for kitui in long"
+  extend      | "extended kitui in long to 2026-06-10"
+  extend_more | "extended kitui in long to 2026-06-20"
+}
+
+fn Write.request(self) -> Text {
+  match self {
+    :add_a => "GAUGE a {key_of("a")}"
+    :add_b => "GAUGE b {key_of("b")}"
+    :rekey => "REKEY a {key_of("a")}"
+    :agree_on_a => "AGREE long kitui {beans("a")}"
+    :agree_on_b => "AGREE long kitui {beans("b")}"
+    :extend => "EXTEND long kitui 2026-06-10"
+    :extend_more => "EXTEND long kitui 2026-06-20"
+  }
+}
+
+type Writes = List<(Staff, Write)> where it.size <= 15
+
+test "whoever sends what, the log names just those who changed something or replaced a key" (
+  writes: Writes,
+) {
+  with_server(() => {
+    var done = Set<Write>()
+    for (who, write) in writes + writes.reversed() {
+      since = checkpoint()
+      reply = ask(write.request(), by: who)
+      is_deed = reply == "OK" and (write is :rekey or done.add(write))
+      expected: List<Text> = if is_deed { ["\"{who.name}\" {write.deed}"] } else { [] }
+      expect since.log_lines() == expected
+    }
+  })
+}
+
+test "when two people send the same write at once, both get OK and one is logged" {
+  with_server(() => {
+    add_gauge("a")
+    write: Write = each(:add_b, :agree_on_a)
+    since = checkpoint()
+    replies =
+      simulate(only: [], () => tasks.map(Staff.all, who => ask(write.request(), who.name, by: who)))
+    expect replies == ["OK", "OK"]
+    expect since.log_lines().count(line => line.contains(write.deed)) == 1
+  })
+}
+
 test "the log says who agreed terms that were saved during a shutdown" {
   with_server(() => {
     add_gauge("a")
