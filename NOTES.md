@@ -24,7 +24,7 @@
 18. New terms never have a cutoff more than 180 days after their latest possible season.
 
 ## Other rules
-- Every member of staff may use every command. The log says who added a gauge, replaced a key, agreed terms or extended a cutoff. That line is written just before the change is saved, so if a crash or a disk failure follows it, the change may not have been made. Repeating an extension isn't logged.
+- Every member of staff may use every command. The log says who added a gauge, replaced a key, agreed terms or extended a cutoff. That line is written just before the change is saved, so if a crash or a disk failure follows it, the change may not have been made. A repeated `GAUGE`, `AGREE` or `EXTEND` changes nothing and isn't logged, but every `REKEY` that gets `OK` is, even with the same key.
 - For each gauge and error word, the first reading that gets it is logged, with the gauge and the date, and then no other for 60 seconds. That includes `bad`, whose line says `no date` if none could be read. Setting the clock doesn't change the waits, and a restart forgets them.
 - A write that fails is logged with its cause, under the gauge or the member of staff that asked for it. The store's own three lines about each such write are left out, for staff's writes too, so the log doesn't say when the store has recovered. Its other reports on the disk begin with `store:` and come at its own pace, which on a full disk is about 20 a minute, however many datagrams arrive.
 - Once `REKEY` has returned `OK`, nothing more is saved under the old key, even a reading that had already arrived.

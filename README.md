@@ -213,7 +213,7 @@ These hold for any terms and any readings, in any order and whatever the clock d
 - Today's date in Kenya, and that `RESULT`, `RESULTS`, `RAIN` and `GAPS` first close a season that's past its cutoff, even while readings arrive or the disk is full.
 - That a correct signature or token is accepted, and that `GAUGE` and `REKEY` save the key that was given.
 - That each command acts on the season and village that it names, and that the pages of `RESULTS` list every village once.
-- Parsing, the text of replies, that the log names who made each change, and that no key is logged.
+- Parsing, the text of replies, that the log names who made each change and nobody who only repeated one, and that no key is logged.
 - That every refused reading goes to the log's limit, under its own gauge and word, that the waits ignore changes to the clock, and that a flood doesn't make the store add more lines about a failing disk.
 - A season that the version before `backup-min` saved, closed or not, gives the same terms, result and rain as it did. So does one that was saved with a cutoff in 2062.
 - What was acknowledged survives a crash or a power failure.

@@ -21,8 +21,7 @@ pub fn run(request: Request, user: Str) -> Text {
   match request {
     :add_gauge(gauge, key) => {
       database.change(rules.no_caller(), (state, _) => {
-        state.add_gauge(gauge, key)
-        Log.line("{user} added the gauge {gauge}")
+        if state.add_gauge(gauge, key) { Log.line("{user} added the gauge {gauge}") }
       })
 
       "OK"
@@ -37,8 +36,7 @@ pub fn run(request: Request, user: Str) -> Text {
     }
     :agree(id, agreed) => {
       database.change(rules.no_caller(), (state, _) => {
-        state.agree(id, agreed)
-        Log.line("{user} agreed terms for {id.1} in {id.0}")
+        if state.agree(id, agreed) { Log.line("{user} agreed terms for {id.1} in {id.0}") }
       })
 
       "OK"

@@ -34,13 +34,13 @@ fn answer_to(take state: State, call: Call) -> Answer {
   {
     match call {
       // allow(lost-edit): only the answer is compared.
-      :add_gauge(name, key) => state.add_gauge(name, key)
+      :add_gauge(name, key) => return :truth(state.add_gauge(name, key))
       :replace_key(name, key) => state.replace_key(name, key)
       :is_signed_by(name, body, signature) =>
         return :truth(state.is_signed_by(name, body, signature))
       :add_reading(name, reading, today) => state.add_reading(name, reading, today)
       :last_day_of(name) => return :day(state.last_day_of(name))
-      :agree(id, agreed) => state.agree(id, agreed)
+      :agree(id, agreed) => return :truth(state.agree(id, agreed))
       :terms_of(id) => return :terms(state.terms_of(id))
       :policies_in(season, after, limit) => return :ids(state.policies_in(season, after, limit))
       :all_policies_in(season) => return :ids(state.all_policies_in(season))

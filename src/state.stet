@@ -81,12 +81,15 @@ pub State is saved_state.Stored {
 
 // ## Gauges
 
-// Adding a gauge again with the same key changes nothing, so a retry is safe.
-pub fn State.add_gauge(edit self, name: GaugeName, key: GaugeKey) {
-  match @gauges.get(name) {
-    some(gauge) => if not gauge.has_key(key) { fail Rejection.exists }
-    none => @gauges.insert(name, Gauge(key))
+// Returns false if the gauge already has this key. That changes nothing, so a retry is safe.
+pub fn State.add_gauge(edit self, name: GaugeName, key: GaugeKey) -> Bool {
+  if @gauges.get(name) is some(gauge) {
+    if not gauge.has_key(key) { fail Rejection.exists }
+    return false
   }
+
+  @gauges.insert(name, Gauge(key))
+  true
 }
 
 pub fn State.replace_key(edit self, name: GaugeName, key: GaugeKey) {
@@ -225,8 +228,8 @@ pub fn State.last_day_of(self, gauge: GaugeName) -> Day? {
 // Terms can't be corrected, so a typing slip in the cutoff could hold up relief for years.
 const max_days_to_cutoff = 180
 
-// Agreeing the same terms again changes nothing, so a retry is safe.
-pub fn State.agree(edit self, id: PolicyId, agreed: Terms) {
+// Returns false if the village already has these terms. That changes nothing, so a retry is safe.
+pub fn State.agree(edit self, id: PolicyId, agreed: Terms) -> Bool {
   claim if succeeds { @policies.row(id) == agreed }
   claim if old @policies.row(id) == agreed {
     succeeds
@@ -234,11 +237,12 @@ pub fn State.agree(edit self, id: PolicyId, agreed: Terms) {
     (fails :bad) == (agreed.cutoff > agreed.last_day() + 180)
   }
 
-  if @policies.get(id) == agreed { return }
+  if @policies.get(id) == agreed { return false }
   if agreed.cutoff - agreed.last_day() > max_days_to_cutoff { fail Rejection.bad }
   if not agreed.gauges().all(gauge => @gauges.has(gauge)) { fail Rejection.missing }
   if @policies.has(id) { fail Rejection.exists }
   @policies.insert(id, agreed)
+  true
 }
 
 pub fn State.terms_of(self, id: PolicyId) -> Terms { @policies.get(id) else fail Rejection.missing }

@@ -15,8 +15,8 @@ const fields = "gauges=own,near,far sowing=1970-01-05..1970-01-08 start=2/2 no-s
 fn state_with_terms() -> State {
   agreed = terms_text.parse(fields.words().list()) else panic("they're valid")
   var state = State {}
-  for gauge in agreed.gauges() { state.add_gauge(gauge, key) }
-  state.agree(id, agreed)
+  for gauge in agreed.gauges() { expect state.add_gauge(gauge, key) }
+  expect state.agree(id, agreed)
   state
 }
 
@@ -187,8 +187,8 @@ test "with any terms, faulty gauges and a clock that jumps, what's possible only
   for _ in 0..200 {
     agreed = any_terms(edit rng, backup_min)
     var state = State {}
-    for gauge in agreed.gauges() { state.add_gauge(gauge, key) }
-    state.agree(id, agreed)
+    for gauge in agreed.gauges() { expect state.add_gauge(gauge, key) }
+    expect state.agree(id, agreed)
 
     sent = unreliable_readings(edit rng, agreed.gauges())
     closes_at = rng.below(2 * sent.size)
@@ -239,7 +239,7 @@ test "an extension counts the readings that arrive by it, and the season closes 
 // What the village would read before closing, if it had agreed this cutoff in the first place.
 fn as_if_agreed(take state: State, cutoff: Day) -> results.Assessment {
   twin: PolicyId = ("long", "twin")
-  state.agree(twin, Terms { ..state.terms_of(id), cutoff })
+  expect state.agree(twin, Terms { ..state.terms_of(id), cutoff })
   results.assess(state.evidence(twin))
 }
 
@@ -249,8 +249,8 @@ test "an extension reads as if its date had been agreed, unless that would undo 
   for _ in 0..200 {
     agreed = any_terms(edit rng, none)
     var state = State {}, cutoff = agreed.cutoff
-    for gauge in agreed.gauges() { state.add_gauge(gauge, key) }
-    state.agree(id, agreed)
+    for gauge in agreed.gauges() { expect state.add_gauge(gauge, key) }
+    expect state.agree(id, agreed)
 
     var previous = results.assess(state.evidence(id))
     for (gauge, each) in unreliable_readings(edit rng, agreed.gauges()) {
