@@ -1860,3 +1860,84 @@ test "terms that an earlier version saved with a later cutoff stand, and can be 
     ]
   })
 }
+
+// ## Damaged readings
+//
+// Stet's runtime counts each read that meets damage as a panic, and reports it in the real log. So
+// `sim.allow_panics` is the most reports that a test may cause.
+
+// Day 0 is November 1, so day 60 is December 31.
+fn winter(day: Int) -> time.Date {
+  first = time.Date.parse("2026-11-01") else panic("that's a date")
+  time.Date.from_day_number(first.day_number() + day)
+}
+
+fn winter_terms(gauges: Str) -> Text {
+  "gauges={gauges} sowing=2026-11-01..2026-11-30 start=20.0/2 no-start=100 wet=2.5 "
+    + "stages=a:30:3:30 cutoff=2027-01-09"
+}
+
+// Gauges `a`, `b` and `c` report days 0 to 59, and then today is January 12.
+fn play_winter() {
+  set_date("2026-12-31")
+  for gauge in ["a", "b", "c"] {
+    add_gauge(gauge)
+    for day in 0..60 {
+      expect report(gauge, "{winter(day)} 1 {day}") == "OK {winter(day)}"
+    }
+  }
+
+  set_date("2027-01-12")
+  wait(1m)  // The store's daily upkeep moves the readings into a file of their own.
+}
+
+// Flips a bit this far through that file, while the server is stopped. Halfway are `b`'s last days.
+fn damage_readings(percent: Int = 50) {
+  send_sigterm()
+  paths = scenarios.main_host().edit_disk(disk => disk.files.keys())
+  [path] = paths.filter(path => path.ends_with(".table"))[..] else panic("there's one such file")
+  var bytes = scenarios.read_file_bytes(path) else panic("it was listed")
+  bytes[bytes.size * percent / 100] ^= 1
+  scenarios.write_file(path, bytes)
+  start([])
+}
+
+test "a reading that needs damaged data is down, and is logged once a minute" {
+  sim.allow_panics(1)
+  with_server(() => {
+    play_winter()
+    damage_readings()
+    since = checkpoint()
+    for minutes in 1..=2 {
+      for _ in 0..100 {
+        expect report("b", "2026-12-31 1 400") == "ERR down 2026-12-31"
+      }
+
+      expect report("a", "2026-12-31 1 400") == "OK 2026-12-31"
+      expect report("b", "2026-11-01 1 0") == "OK 2026-11-01"
+
+      lines = own_log_lines(since)
+      expect lines.size == minutes
+      expect lines.all(line => line.contains("b for 2026-12-31: down") and line.contains("damaged"))
+      wait(1m)
+    }
+  })
+}
+
+test "an extension that needs damaged data is down, and its connection stays open" {
+  sim.allow_panics(2)
+  with_server(() => {
+    play_winter()
+    damage_readings()
+    for gauge in ["a", "b"] { agree_terms(gauge, winter_terms(gauge)) }
+    for (request, reply) in [
+      ("AUTH {token}", "OK"),
+      ("RESULT long b", "ERR down"),
+      ("EXTEND long b 2027-01-20", "ERR down"),
+      ("TERMS long b", "OK {winter_terms("b")}"),
+      ("RESULT long a", "OK 2\nfinal relief 100%\nstart none"),
+    ] {
+      expect write_bytes("staff", "{request}\n", 1s).bytes() == "{reply}\n"
+    }
+  })
+}

@@ -19,12 +19,13 @@ CUTOFF = date.today() + timedelta(30)
 LARGEST_FROM = 120 - 1619
 
 
-def start_server():
+def start_server(log=None):
     address = f"{HOST}:{PORT}"
     server = subprocess.Popen(
         [os.environ["PROGRAM"], "--listen", address, "--gauges", address],
         env={**os.environ, "STAFF_TOKENS": f"test:{TOKEN}", "DATA": "data"},
         stdout=subprocess.PIPE,
+        stderr=log,
     )
     assert server.stdout.readline().startswith(b"listening")
     return server
@@ -59,6 +60,12 @@ def largest_day(number):
     return day(LARGEST_FROM + number)
 
 
+def datagram(gauge, when, total):
+    body = f"{gauge} {when} 1 {total}"
+    signature = hmac.new(key_of(gauge).encode(), body.encode(), "sha256").hexdigest()
+    return f"{body} {signature}".encode()
+
+
 def report(gauge, totals):
     """Sends the total for each numbered day, in bursts, until each is acknowledged."""
     waiting = {str(day(number)): total for number, total in totals.items()}
@@ -70,9 +77,7 @@ def report(gauge, totals):
             assert time.monotonic() < deadline
             burst = list(waiting.items())[:100]
             for when, total in burst:
-                body = f"{gauge} {when} 1 {total}"
-                signature = hmac.new(key_of(gauge).encode(), body.encode(), "sha256").hexdigest()
-                link.send(f"{body} {signature}".encode())
+                link.send(datagram(gauge, when, total))
             try:
                 for _ in burst:
                     word, when = link.recv(512).decode().split()
@@ -216,18 +221,19 @@ def timed(label, step, *arguments):
     return result
 
 
-server = start_server()
-try:
-    timed("loading", load_villages, Staff())
-    waiting = timed("loading more", load_waiting_villages)
-    server.kill()
-    server.wait()
+if __name__ == "__main__":
     server = start_server()
-    timed("listing", check_villages, Staff())
-    timed("visits", check_visits, Staff(), waiting)
-    check_largest_terms(Staff())
-    check_largest_extension(Staff())
-    server.terminate()
-    assert server.wait(30) == 0
-finally:
-    server.kill()
+    try:
+        timed("loading", load_villages, Staff())
+        waiting = timed("loading more", load_waiting_villages)
+        server.kill()
+        server.wait()
+        server = start_server()
+        timed("listing", check_villages, Staff())
+        timed("visits", check_visits, Staff(), waiting)
+        check_largest_terms(Staff())
+        check_largest_extension(Staff())
+        server.terminate()
+        assert server.wait(30) == 0
+    finally:
+        server.kill()
