@@ -5,13 +5,12 @@ import error
 import net
 import tasks
 import time
-import server/rules
 import server/saved_state
 import ./names { GaugeName }
 import ./readings { Boot, Rain, Reading }
 import ./refusal_log { RefusalLog, Waits }
 import ./rejection { Rejection }
-import ./state { database, State }
+import ./state { change, database, State }
 
 const max_datagram_size = 512
 
@@ -121,7 +120,7 @@ fn save(gauge: GaugeName, reading: Reading, datagram: [u8]) -> Text? {
   was_added = {
     // This doesn't wait for the store, which would make a misdated reading `down` if it failed.
     readings.check_has_ended(reading.day, readings.day_at(Clock.now()))
-    database.change(rules.no_caller(), (state, tx) => {
+    change((state, tx) => {
       if check_signature(state, datagram) is none { return false }
       state.add_reading(gauge, reading, readings.day_at(tx.now))
       true

@@ -1,7 +1,6 @@
 // Carries out staff's requests. A write returns only once it's on disk.
 import cores
 import time
-import server/rules
 import server/store
 import ./gaps
 import ./names { PolicyId }
@@ -10,7 +9,7 @@ import ./readings
 import ./rejection { Rejection }
 import ./report
 import ./results { Assessment, Evidence }
-import ./state { database }
+import ./state { change, database }
 import ./visits
 
 const villages_per_page = 100
@@ -20,14 +19,14 @@ const villages_per_page = 100
 pub fn run(request: Request, user: Str) -> Text {
   match request {
     :add_gauge(gauge, key) => {
-      database.change(rules.no_caller(), (state, _) => {
+      change((state, _) => {
         if state.add_gauge(gauge, key) { Log.line("{user} added the gauge {gauge}") }
       })
 
       "OK"
     }
     :replace_key(gauge, key) => {
-      database.change(rules.no_caller(), (state, _) => {
+      change((state, _) => {
         state.replace_key(gauge, key)
         Log.line("{user} replaced the key of the gauge {gauge}")
       })
@@ -35,14 +34,14 @@ pub fn run(request: Request, user: Str) -> Text {
       "OK"
     }
     :agree(id, agreed) => {
-      database.change(rules.no_caller(), (state, _) => {
+      change((state, _) => {
         if state.agree(id, agreed) { Log.line("{user} agreed terms for {id.1} in {id.0}") }
       })
 
       "OK"
     }
     :extend(id, date) => {
-      database.change(rules.no_caller(), (state, tx) => {
+      change((state, tx) => {
         if state.extend(id, date, readings.day_at(tx.now)) {
           Log.line("{user} extended {id.1} in {id.0} to {time.Date.from_day_number(date)}")
         }
@@ -87,7 +86,7 @@ pub fn run(request: Request, user: Str) -> Text {
 fn close_if_due(ids: [PolicyId]) {
   today = readings.day_at(Clock.now())
   if not ids.any(id => database.state().is_due_to_close(id, today)) { return }
-  database.change(rules.no_caller(), (state, tx) => {
+  change((state, tx) => {
     tx.allow_when_full()
     state.close_if_due(ids, today)
   })

@@ -27,8 +27,11 @@ claim never uses Gauge.has_signed except [collector.check_signature]
 claim never uses State.add_reading except [collector.save]
 claim never uses collector.save except [collector.answer]
 claim never uses commands.run except [talk.handle_connection]
-claim never uses saved_state.Database.change except [collector.save, commands.run]
+claim never uses state.change except [collector.save, commands.run]
 claim never uses saved_state.Database.state except [collector.answer, commands.run]
+
+// **Damage.** No write can skip the function that outlives a read of damaged data.
+claim never uses saved_state.Database.change except [state.change]
 
 data Options is cli.Cli {
   listen: net.Address,  // where staff connect, by TCP

@@ -1,6 +1,9 @@
 // The stored data, and the rules that every change to it has to follow.
 part evidence, extensions, finality, key_secrecy, proofs/evidence, saved_facts
 
+import error
+import tasks
+import server/rules
 import server/saved_state
 import server/store
 import ./gauge_keys { Gauge, GaugeKey }
@@ -76,6 +79,20 @@ pub State is saved_state.Stored {
     if not tx.skips_proof {
       proved require if before.is_valid() { after.is_valid() and after.builds_on(before) }
     }
+  }
+}
+
+// Returns once the edits are on disk. A change that reads a damaged row doesn't fail, but stops the
+// task that asked for it, so each gets a task of its own and its caller lives to reply.
+pub fn change<T: Copy + Owned>(make_edits: saved_state.Edit<State, T, Rejection>) -> T {
+  tasks.isolated(
+    () => database.change(rules.no_caller(), make_edits)
+  ) catch tasks.StopReport(stop) {
+    if stop.code == tasks.damaged_row_code {
+      fail error.failed("a saved row is damaged", :damaged, :store)
+    }
+
+    fail error.outcome_unknown("the change was stopped", :stopped, :store)
   }
 }
 
