@@ -2,6 +2,7 @@
 
 ## Open questions about the spec
 - **Should `EXTEND` ever reopen a result that a backup made final?** The ticket says that backups wait for the new date, and makes no exception. But the village's own late readings could then change a relief that may have been paid, against rule 4. So that one case is `ERR conflict`, and the result stands. Allowing it would mean giving up rule 4.
+- **May the log have a report of a panic when damage is first met?** The owner asked for none. But Stet's runtime prints one, of about 30 lines, for any read that meets a damaged row. A program can't filter it, and can't know of the damage without reading. So rules 11 and 19 fall short by the reports that are listed under Other rules. The only way found to drop them is to close standard error, which would hide real crashes too.
 
 ## Rules that must always hold
 1. A silent gauge never counts as a dry day.
@@ -22,11 +23,15 @@
 16. A village's cutoff only moves later, and never to more than 60 days after the one that was agreed.
 17. A gauge is never told to resend a reading whose day hasn't begun.
 18. New terms never have a cutoff more than 180 days after their latest possible season.
+19. Damaged data never gives a wrong answer, no answer, or more log lines than rule 11 allows.
 
 ## Other rules
 - Every member of staff may use every command. The log says who added a gauge, replaced a key, agreed terms or extended a cutoff. That line is written just before the change is saved, so if a crash or a disk failure follows it, the change may not have been made. A repeated `GAUGE`, `AGREE` or `EXTEND` changes nothing and isn't logged, but every `REKEY` that gets `OK` is, even with the same key.
 - For each gauge and error word, the first reading that gets it is logged, with the gauge and the date, and then no other for 60 seconds. That includes `bad`, whose line says `no date` if none could be read. Setting the clock doesn't change the waits, and a restart forgets them.
 - A write that fails is logged with its cause, under the gauge or the member of staff that asked for it. The store's own three lines about each such write are left out, for staff's writes too, so the log doesn't say when the store has recovered. Its other reports on the disk begin with `store:` and come at its own pace, which on a full disk is about 20 a minute, however many datagrams arrive.
+- A gauge and date whose reading needed damaged data stay `ERR down` until a restart, and cause one report of a panic however often it's sent. If the gauge has more such dates, then after each one is found all of its readings are `ERR down` for 60 seconds, even sound ones. So a gauge causes at most two reports in the first minute, and one a minute after that. Each staff request that meets damage causes one.
+- Once the store has tried to merge a damaged file, it logs that failure every few seconds, however many datagrams arrive.
+- `RESULT`, `RESULTS`, `RAIN` and `GAPS` close a season that's past its cutoff even if damage then makes them `ERR down`.
 - Once `REKEY` has returned `OK`, nothing more is saved under the old key, even a reading that had already arrived.
 - The connection is closed after a wrong token, an unknown command, a line of over 4,096 bytes, or five idle minutes.
 - Terms can only name gauges that have been added. They may be agreed at any time, even after their cutoff, and are then judged on the readings that had arrived by it.

@@ -13,7 +13,8 @@ Build it with `stet build`, and then:
 
 Once any terms have `backup-min`, a version from before that field won't start on `DATA`. Nor will a version from before `EXTEND`, once any village has been extended.
 
-Then try this in bash, with GNU's `date`. Day 1 was 20 days ago. The gauge sees the planting rain on that day, and only 1.5 mm in an outage of eight days. That could have saved either stage of the crop, but not both.
+### An example
+Try this in bash, with GNU's `date`. Day 1 was 20 days ago. The gauge sees the planting rain on that day, and only 1.5 mm in an outage of eight days. That could have saved either stage of the crop, but not both.
 
 ```bash
 key=ffeeddccbbaa99887766554433221100
@@ -44,6 +45,15 @@ report school $(day 2) 1 265
 ask RESULT long kitui   # final relief 80%
 ```
 
+### If the saved data is damaged
+The server may still start. A reading or a request that needs the damaged part gets `ERR down`, as does a whole page of `RESULTS` or list of `VISITS` if one of its villages does. The log has a line like `store: 10138195903.table is damaged`, and a report of a panic with the code `damaged_row`. Act that day, since the store warns that it will in time stop saving any readings.
+
+1. Stop the server, and keep a copy of all of `DATA`.
+2. Copy the file of that name from a backup into `DATA/store`. Don't just delete it.
+3. Start the server. The gauges resend what got `ERR down`. If a cutoff passed meanwhile, `EXTEND` those villages before anyone reads them.
+
+So back up `DATA` often, by copying it while the server is stopped. The server can't mend the file itself. If no backup has it, the only cure is a whole older backup, which loses all that was saved since, and so may change results that were final.
+
 ## Gauges
 At each midnight in Kenya, a gauge notes its running total. It sends that as one datagram, and sends it again until it gets `OK`, `ERR conflict` or `ERR bad`. Readings may arrive in any order.
 
@@ -66,7 +76,7 @@ A refusal isn't saved, so a misdated reading that arrives after its date is beli
 The log gets at most one refused reading a minute for each gauge and error word, so it doesn't list them all.
 
 ## Staff
-A request is one line over TCP, and the first must be `AUTH token`. The reply is `OK`, or `ERR` and a word, and a listing is `OK n` followed by n lines. The words are `denied` (a wrong token), `down` (a disk failure) and those in src/rejection.stet. Any request is safe to send again. Names have up to 64 of `a-z`, `0-9` and `-`.
+A request is one line over TCP, and the first must be `AUTH token`. The reply is `OK`, or `ERR` and a word, and a listing is `OK n` followed by n lines. The words are `denied` (a wrong token), `down` (a disk failure or damaged data) and those in src/rejection.stet. Any request is safe to send again. Names have up to 64 of `a-z`, `0-9` and `-`.
 
 | Request | What it does |
 |-|-|
@@ -199,7 +209,7 @@ These hold for any terms and any readings, in any order and whatever the clock d
 - Every signed reading is believed, even from a faulty gauge, or from a member of staff who has replaced its key.
 - A reset is missed if the readings on each side have the same boot number, and no saved reading shows it. A late reading that would show it is refused as `conflict`, and the total stands.
 - They take today's date as given, and leave out parsing, the text of replies, and the code that hands each staff request to the proved functions (src/commands.stet).
-- They cover the calls that return. A panic would end one request with no reply, and only tests look for those.
+- They cover the calls that return. A panic would end one request, with `ERR down` in a write and otherwise perhaps with no reply, and only tests look for those.
 - They take the store, sha256 and the library's token check on trust, and assume that only this program has written to `DATA`.
 - Results aren't saved, but are worked out each time. So no proof stops a later version from judging a final result differently. Tests only notice that for the seasons in src/old_data and src/old_far_cutoff.
 - The proof about keys says nothing of timing or the log. It covers a list of calls, and only a script checks that the list is complete.
@@ -216,4 +226,5 @@ These hold for any terms and any readings, in any order and whatever the clock d
 - Parsing, the text of replies, that the log names who made each change and nobody who only repeated one, and that no key is logged.
 - That every refused reading goes to the log's limit, under its own gauge and word, that the waits ignore changes to the clock, and that a flood doesn't make the store add more lines about a failing disk.
 - A season that the version before `backup-min` saved, closed or not, gives the same terms, result and rain as it did. So does one that was saved with a cutoff in 2062.
+- With a bit flipped in the saved readings, each request gets its right answer or `ERR down`, resending a reading adds no more reports of a panic, and putting the file back cures it.
 - What was acknowledged survives a crash or a power failure.

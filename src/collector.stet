@@ -3,9 +3,11 @@
 import codec
 import error
 import net
+import semaphore
 import tasks
 import time
 import server/saved_state
+import ./damage { Damage, Findings, Turn }
 import ./names { GaugeName }
 import ./readings { Boot, Rain, Reading }
 import ./refusal_log { RefusalLog, Waits }
@@ -18,7 +20,7 @@ data Datagram { sender: net.Peer, bytes: List<u8> }
 
 // Gives each datagram a task of its own, so that one sync of the disk can save many readings.
 pub fn serve(socket: net.Socket) {
-  with RefusalLog = Waits() {
+  with RefusalLog = Waits(), Damage = Findings(), Turn = semaphore.Semaphore(1) {
     tasks.workers<Datagram>(
       limits: tasks.request_limits,
       () => next_datagram(socket),
@@ -120,6 +122,7 @@ fn save(gauge: GaugeName, reading: Reading, datagram: [u8]) -> Text? {
   was_added = {
     // This doesn't wait for the store, which would make a misdated reading `down` if it failed.
     readings.check_has_ended(reading.day, readings.day_at(Clock.now()))
+    damage.check(gauge, reading)
     change((state, tx) => {
       if check_signature(state, datagram) is none { return false }
       state.add_reading(gauge, reading, readings.day_at(tx.now))

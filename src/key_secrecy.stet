@@ -9,6 +9,7 @@ pub type Call =
   | replace_key(GaugeName, GaugeKey)
   | is_signed_by(GaugeName, body: Text, signature: List<u8>)
   | add_reading(GaugeName, Reading, today: Day)
+  | fit_of(GaugeName, Reading)
   | last_day_of(GaugeName)
   | agree(PolicyId, Terms)
   | terms_of(PolicyId)
@@ -25,6 +26,7 @@ type Answer =
   | done
   | refused(Rejection)
   | truth(Bool)
+  | fit(Fit)
   | day(Day?)
   | terms(Terms)
   | ids(List<PolicyId>)
@@ -39,6 +41,7 @@ fn answer_to(take state: State, call: Call) -> Answer {
       :is_signed_by(name, body, signature) =>
         return :truth(state.is_signed_by(name, body, signature))
       :add_reading(name, reading, today) => state.add_reading(name, reading, today)
+      :fit_of(name, reading) => return :fit(state.fit_of(name, reading))
       :last_day_of(name) => return :day(state.last_day_of(name))
       :agree(id, agreed) => return :truth(state.agree(id, agreed))
       :terms_of(id) => return :terms(state.terms_of(id))
@@ -82,7 +85,7 @@ pub fn key_changes_no_answer(
   state.gauges.put(name, Gauge(other_key))
   second = answer_to(copy state, call)
   prove if original.is_valid() { state.is_valid() and state.builds_on(original) }
-  prove if call is :add_reading(sender, reading, _) {
+  prove if call is :add_reading(sender, reading, _) | :fit_of(sender, reading) {
     state.contradicts(sender, reading) == original.contradicts(sender, reading)
   }
 

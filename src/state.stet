@@ -141,14 +141,10 @@ pub fn State.add_reading(edit self, gauge: GaugeName, reading: Reading, today: D
   }
 
   readings.check_has_ended(reading.day, today)
-  if @readings.get((gauge, reading.day)) is some(saved) {
-    if saved.reading != reading { fail Rejection.conflict }
-    return
-  }
-
-  if @reading_before(gauge, reading.day) is some(earlier)
-      and @reading_after(gauge, reading.day) is some(later) {
-    if not readings.fits_between(earlier, reading, later) { fail Rejection.conflict }
+  match @fit_of(gauge, reading) {
+    :repeats => return
+    :contradicts => fail Rejection.conflict
+    :fits => {}
   }
 
   @last_reading += 1
@@ -157,6 +153,25 @@ pub fn State.add_reading(edit self, gauge: GaugeName, reading: Reading, today: D
     received: today,
     number: @last_reading,
   })
+}
+
+// How a reading stands to the ones that are saved.
+pub type Fit = fits | repeats | contradicts
+
+pub fn State.fit_of(self, gauge: GaugeName, reading: Reading) -> Fit {
+  claim (result is :repeats) == (@readings.row((gauge, reading.day))?.reading == reading)
+  claim if @is_valid() { (result is :contradicts) == @contradicts(gauge, reading) }
+
+  if @readings.get((gauge, reading.day)) is some(saved) {
+    return if saved.reading == reading { :repeats } else { :contradicts }
+  }
+
+  if @reading_before(gauge, reading.day) is some(earlier)
+      and @reading_after(gauge, reading.day) is some(later) {
+    if not readings.fits_between(earlier, reading, later) { return :contradicts }
+  }
+
+  :fits
 }
 
 fn State.reading_before(self, gauge: GaugeName, day: Day) -> Reading? {

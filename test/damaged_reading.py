@@ -4,6 +4,7 @@
 It takes about this many readings for the real store to move them into a file of their own.
 """
 import itertools
+import re
 import shutil
 import socket
 from concurrent.futures import ThreadPoolExecutor
@@ -101,5 +102,13 @@ try:
     # Stet's runtime reports each read that meets the damage, so only the first may be tried.
     assert LOG.read_text().count("Panic") == len(down)
     check_staff(down[0], GAUGES[0])
+
+    # This is README.md's cure.
+    stop(server)
+    [name] = re.findall(r"store: (\S+) is damaged", LOG.read_text())
+    shutil.copy(f"sound/store/{name}", "data/store")
+    server = start_server(LOG.open("w"))
+    assert not find_down_gauges()
+    assert Staff().list(f"RESULT long {down[0]}")[0] == "undecided best 0% worst 100%"
 finally:
     server.kill()
