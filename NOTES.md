@@ -1,7 +1,6 @@
 # Notes
 
 ## Open questions about the spec
-- **Should `EXTEND` ever reopen a result that a backup made final?** The ticket says that backups wait for the new date, and makes no exception. But the village's own late readings could then change a relief that may have been paid, against rule 4. So that one case is `ERR conflict`, and the result stands. Allowing it would mean giving up rule 4.
 - **May the log have a report of a panic when damage is first met?** The owner asked for none. But Stet's runtime prints one, of about 30 lines, for any read that meets a damaged row. A program can't filter it, and can't know of the damage without reading. So rules 11 and 19 fall short by the reports that are listed under Other rules. The only way found to drop them is to close standard error, which would hide real crashes too.
 
 ## Rules that must always hold
@@ -26,7 +25,8 @@
 19. Damaged data never gives a wrong answer, no answer, or more log lines than rule 11 allows.
 
 ## Other rules
-- Every member of staff may use every command. The log says who added a gauge, replaced a key, agreed terms or extended a cutoff. That line is written just before the change is saved, so if a crash or a disk failure follows it, the change may not have been made. A repeated `GAUGE`, `AGREE` or `EXTEND` changes nothing and isn't logged, but every `REKEY` that gets `OK` is, even with the same key.
+- Staff are trusted. Each may use every command, though after `REKEY` they could sign a gauge's readings, and they may agree terms once the rain is known.
+- The log says who added a gauge, replaced a key, agreed terms or extended a cutoff. That line is written just before the change is saved, so if a crash or a disk failure follows it, the change may not have been made. A repeated `GAUGE`, `AGREE` or `EXTEND` changes nothing and isn't logged, but every `REKEY` that gets `OK` is, even with the same key.
 - For each gauge and error word, the first reading that gets it is logged, with the gauge and the date, and then no other for 60 seconds. That includes `bad`, whose line says `no date` if none could be read. Setting the clock doesn't change the waits, and a restart forgets them.
 - A write that fails is logged with its cause, under the gauge or the member of staff that asked for it. The store's own three lines about each such write are left out, for staff's writes too, so the log doesn't say when the store has recovered. Its other reports on the disk begin with `store:` and come at its own pace, which on a full disk is about 20 a minute, however many datagrams arrive.
 - A gauge and date whose reading needed damaged data stay `ERR down` until a restart, and cause one report of a panic however often it's sent. If the gauge has more such dates, then after each one is found all of its readings are `ERR down` for 60 seconds, even sound ones. So a gauge causes at most two reports in the first minute, and one a minute after that. Each staff request that meets damage causes one.
@@ -39,19 +39,21 @@
 - Only the start of the season and its dry spells are judged, and not a stage's total rain.
 - The server doesn't settle an `undecided` season. It keeps its best and worst cases, and the lender has to extend it or settle it.
 - A season is closed when `RESULT`, `RESULTS`, `RAIN` or `GAPS` first reads it after its cutoff, by the server's clock. Only an extension reopens it, and setting the clock back doesn't. `VISITS` saves nothing, and closes no season.
-- A closed season that's final can only be extended if the village's own gauge, with the readings that would then count, already settles it at the same relief. It's then reopened, so its rain, start and spells may change, but not its relief.
+- A closed season that's final can only be extended if the village's own gauge, with the readings that would then count, already settles it at the same relief. Otherwise `EXTEND` is `ERR conflict`, by rule 4. If it's allowed, the season is reopened, so its rain, start and spells may change, but not its relief.
 - `EXTEND` closes no season. One that nobody has read since its cutoff has given no result from its backups, so it can be extended even if they would have settled it.
 - The server's clock is believed. If it's set ahead, reading a season can close it early. A reading that arrives then gets `OK`, but never counts for a season whose cutoff seemed past, even if it's sent again once the clock is right, unless the season is extended to the day on which it seemed to arrive.
-- A signed reading is believed, so a blocked funnel looks like a drought. Staff can stop a gauge by replacing its key, but can't withdraw what it has sent.
+- A signed reading is believed, so a blocked funnel looks like a drought, even at a backup. Staff can stop a gauge by replacing its key, but can't withdraw what it has sent.
+- Gauges have no limit on their pace, so one captured datagram that's replayed fast enough can crowd out the rest.
 - Replies to gauges aren't signed, so someone on the network can drop a reading and forge its `OK`, which leaves a gap.
 - A late reading that shows a reset inside a known total is refused as a conflict, and the total stands, since a final result may rest on it. So the order in which such readings arrive can change the result.
 - A reading that arrives after a season's cutoff is still saved, and counts for other terms whose cutoff is later. Unless that season is extended, it adds no amount to it, but no total is counted across a reset that it shows.
 - A total that crosses the season's edge only limits the rain inside, since any of it may have fallen outside. `RAIN` lists it whole.
 - Backups are used only after the cutoff, since until then the village's own gauge may still send what it missed.
 - A backup's total that reaches outside the gap is ignored unless it's zero, even if that leaves the season `undecided`.
-- A backup shares out a total only if it measured all of that total's days, and saw some rain. A tenth of a millimeter that's left over goes to the day with the largest remainder, and in a tie to the earlier one.
+- A backup shares out a total only if it measured all of that total's days, even those outside the season, and saw some rain. So one reading from a mended gauge can leave `undecided` a season that its backup would have settled. A tenth of a millimeter that's left over goes to the day with the largest remainder, and in a tie to the earlier one.
 - If the terms have `backup-min`, a backup's own rain over an amount's days also has to be at least that percentage of the amount, compared exactly. That goes for the village's own total, an earlier backup's total and a share. Otherwise the amount stays as it was for the next backup, and the one that was passed over still supplies unknown days and shares out other amounts.
-- Under terms without `backup-min`, any rain at all is enough, so 0.1 mm at a backup can put a large total on one day.
+- `backup-min` doesn't guard unknown days. A backup supplies them even if it disagrees with the village's gauge on other days.
+- Terms needn't have `backup-min`, even if they name a backup. Without it, any rain at all is enough, so 0.1 mm at a backup can put a large total on one day.
 - A later backup may share out a share again, and `shared-by` then names only that one.
 - `none` counts as a possible start, but has no days of its own that are added up. So a gap in the sowing window only holds up the start if it's added up for a date that's possible.
 - A gap may be listed although filling it alone wouldn't settle the result.

@@ -7,7 +7,7 @@ Build it with `stet build`, and then:
     STAFF_TOKENS=wanjiru:0123456789abcdef0123456789abcdef DATA=data \
       tmp/main --listen 127.0.0.1:7000 --gauges 127.0.0.1:7001
 
-`STAFF_TOKENS` is a list of `name:token` pairs with commas between them. Make real tokens and gauge keys with `openssl rand -hex 16`. Staff's connections aren't encrypted and `DATA` holds the gauges' keys, so keep both private. Only `--gauges` needs to face the internet.
+`STAFF_TOKENS` is a list of `name:token` pairs with commas between them. Make real tokens and gauge keys with `openssl rand -hex 16`. Staff's connections aren't encrypted and `DATA` holds the gauges' keys, so keep both private. Only `--gauges` needs to face the internet. Nothing limits the pace of datagrams, so a heavy flood of them can crowd out the gauges.
 
 **Keep the server's clock right.** It's believed, so while it's set ahead, reading a season whose cutoff seems past closes that season, and readings that arrive don't count for it. Setting the clock back undoes neither, and `EXTEND` only helps within its limits. While it's a day or more behind, good readings get `ERR conflict`, and the gauges drop them.
 
