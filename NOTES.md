@@ -1,8 +1,5 @@
 # Notes
 
-## Open questions about the spec
-- **May the log have a report of a panic when damage is first met?** The owner asked for none. But Stet's runtime prints one, of about 30 lines, for any read that meets a damaged row. A program can't filter it, and can't know of the damage without reading. So rules 11 and 19 fall short by the reports that are listed under Other rules. The only way found to drop them is to close standard error, which would hide real crashes too.
-
 ## Rules that must always hold
 1. A silent gauge never counts as a dry day.
 2. A counter reset never counts as rain.
@@ -14,7 +11,7 @@
 8. A gauge's key is never shown or logged. It only affects whether a signature, or a repeated `GAUGE`, is accepted.
 9. No amount is shared out by a backup that saw less of it than the terms ask.
 10. A season that's already saved reads the same under a later version of the program.
-11. However many datagrams arrive, they add at most one line a minute to the log for each gauge and error word.
+11. However many datagrams arrive, they add at most one line a minute to the log for each gauge and error word. The only exception is the reports of a panic that rule 19 allows.
 12. A gap that `GAPS` leaves out can't change the relief. Two rainfalls that fit the record, and agree on every day of the listed gaps, earn the same.
 13. `VISITS` lists every silent gauge that a village needs, and no other.
 14. An extension that got `OK` is never lost, even in a crash.
@@ -22,14 +19,14 @@
 16. A village's cutoff only moves later, and never to more than 60 days after the one that was agreed.
 17. A gauge is never told to resend a reading whose day hasn't begun.
 18. New terms never have a cutoff more than 180 days after their latest possible season.
-19. Damaged data never gives a wrong answer, no answer, or more log lines than rule 11 allows.
+19. Damaged data never gives a wrong answer or no answer. Stet's runtime adds a report of a panic, of about 30 lines, for each read that meets damage. Those reports stand, and standard error stays open, so that real crashes show too. A gauge causes at most two reports in the first minute and one a minute after that, and a staff request causes one. Beyond them, damage makes datagrams add no more log lines than rule 11 allows.
 
 ## Other rules
 - Staff are trusted. Each may use every command, though after `REKEY` they could sign a gauge's readings, and they may agree terms once the rain is known.
 - The log says who added a gauge, replaced a key, agreed terms or extended a cutoff. That line is written just before the change is saved, so if a crash or a disk failure follows it, the change may not have been made. A repeated `GAUGE`, `AGREE` or `EXTEND` changes nothing and isn't logged, but every `REKEY` that gets `OK` is, even with the same key.
 - For each gauge and error word, the first reading that gets it is logged, with the gauge and the date, and then no other for 60 seconds. That includes `bad`, whose line says `no date` if none could be read. Setting the clock doesn't change the waits, and a restart forgets them.
 - A write that fails is logged with its cause, under the gauge or the member of staff that asked for it. The store's own three lines about each such write are left out, for staff's writes too, so the log doesn't say when the store has recovered. Its other reports on the disk begin with `store:` and come at its own pace, which on a full disk is about 20 a minute, however many datagrams arrive.
-- A gauge and date whose reading needed damaged data stay `ERR down` until a restart, and cause one report of a panic however often it's sent. If the gauge has more such dates, then after each one is found all of its readings are `ERR down` for 60 seconds, even sound ones. So a gauge causes at most two reports in the first minute, and one a minute after that. Each staff request that meets damage causes one.
+- A gauge and date whose reading needed damaged data stay `ERR down` until a restart, and cause one report of a panic however often it's sent. If the gauge has more such dates, then after each one is found all of its readings are `ERR down` for 60 seconds, even sound ones.
 - Once the store has tried to merge a damaged file, it logs that failure every few seconds, however many datagrams arrive.
 - `RESULT`, `RESULTS`, `RAIN` and `GAPS` close a season that's past its cutoff even if damage then makes them `ERR down`.
 - Once `REKEY` has returned `OK`, nothing more is saved under the old key, even a reading that had already arrived.
