@@ -1,6 +1,4 @@
 // These tests run the real main on a simulated network, disk and clock.
-import codec
-import sha256
 import sim
 import tasks
 import time
@@ -8,67 +6,12 @@ import server/scenarios {
   checkpoint, move_clock, power_loss, send_sigterm, set_disk_fault, start, wait, udp_connect_to,
   write_bytes,
 }
+import ./scenes/harness {
+  add_gauge, ask, key_of, list, own_log_lines, report, send_datagram, set_date, signed, Staff,
+  summary_of, token, with_data, with_server,
+}
 
 with scenarios
-
-const token = "0123456789abcdef0123456789abcdef"
-
-table Staff | token: Str {
-  wanjiru   | token
-  otieno    | "fedcba9876543210fedcba9876543210"
-}
-
-fn with_server(scenario: fn()) { with_data([], scenario) }
-
-fn with_data(files: [(Str, [u8])], scenario: fn()) {
-  scenarios.run(
-    main,
-    settings: [
-      "--listen",
-      "127.0.0.1:8090",
-      "--gauges",
-      "127.0.0.1:8091",
-      "STAFF_TOKENS=wanjiru:{token},otieno:{Staff.otieno.token}",
-    ],
-    files: files,
-    () => {
-      set_date("2026-05-01")
-      scenario()
-    },
-  )
-}
-
-// Sets the server's clock to noon in Kenya.
-fn set_date(text: Str) {
-  date = time.Date.parse(text) else panic("that's a date")
-  move_clock(date.start_of_day() + 9h - Clock.now())
-}
-
-// Sends a request on a new connection, and returns the reply, which is empty if there wasn't one.
-fn ask(request: Str, connection: Str = "staff", by: Staff = :wanjiru) -> Text {
-  _ = write_bytes(connection, "AUTH {by.token}\n", 10s)
-  reply = write_bytes(connection, "{request}\n", 10s).bytes().utf8_lossy()
-  scenarios.close(connection)
-  reply.trim_end()
-}
-
-fn key_of(gauge: Str) -> Text { gauge.pad_end(32, '#') }
-
-fn add_gauge(gauge: Str) { expect ask("GAUGE {gauge} {key_of(gauge)}") == "OK" }
-
-fn signed(body: Str, key: Str) -> Text { "{body} {codec.hex(sha256.hmac(key, body).to_send())}" }
-
-// Returns the reply, which is empty if there wasn't one.
-fn send_datagram(datagram: [u8], sender: Str = "gauge") -> Text {
-  udp_connect_to(sender, 8091)
-  reply = write_bytes(sender, datagram, 10s).bytes().utf8_lossy()
-  scenarios.close(sender)
-  reply.trim_end()
-}
-
-fn report(gauge: Str, reading: Str, sender: Str = "gauge") -> Text {
-  send_datagram(signed("{gauge} {reading}", key_of(gauge)), sender)
-}
 
 // ## Staff
 
@@ -415,11 +358,6 @@ test "no reply or log line has a key, even when it's refused" {
 
 // ## Refused readings in the log
 
-// Leaves out the store's reports on the disk, which come at its own pace.
-fn own_log_lines(since: scenarios.Checkpoint) -> List<Text> {
-  since.log_lines().filter(line => not line.starts_with("store: "))
-}
-
 // Sends the reading 10,000 times, from 100 senders at once.
 fn flood(gauge: Str, reading: Str, reply: Str) {
   datagram = signed("{gauge} {reading}", key_of(gauge))
@@ -645,14 +583,6 @@ fn report_all(gauge: Str, readings: [Text]) {
   for reading in readings { expect report(gauge, "2026-{reading}").starts_with("OK") }
 }
 
-// Returns the lines of a listing.
-fn list(request: Str) -> List<Text> {
-  reply = ask(request)
-  lines = reply.lines()
-  expect lines[0] == "OK {lines.size - 1}"
-  lines[1..].map(line => "{line}")
-}
-
 test "the rain is listed as it's known, with silence and resets unknown" {
   with_server(() => {
     agree("kitui", "a")
@@ -746,8 +676,6 @@ const outage: List<Text> = [
 // Gauges that saw that stage dry, and wet.
 const dry_days: List<Text> = ["03-01 1 0", "03-05 1 0"]
 const wet_days: List<Text> = ["03-01 1 0", "03-02 1 0", "03-03 1 50", "03-05 1 50", "03-10 1 50"]
-
-fn summary_of(village: Str) -> Text { list("RESULT long {village}")[0] }
 
 test "backups are turned to after the cutoff, in order, and only until the result is final" {
   with_server(() => {
