@@ -10,6 +10,7 @@ import ./scenes/harness {
   add_gauge, ask, key_of, list, own_log_lines, report, send_datagram, set_date, signed, Staff,
   summary_of, token, with_data, with_server,
 }
+import ./scenes/seasons { agree, eight_day_stages, four_day_stages, twenty_day_stage }
 
 with scenarios
 
@@ -57,7 +58,7 @@ test "the connection is closed after five idle minutes" {
 test "the log says who added a gauge, replaced a key or agreed terms" {
   with_server(() => {
     since = checkpoint()
-    agree("kitui", "a")
+    agree("kitui", four_day_stages("a"))
     expect ask("REKEY a {key_of("new")}") == "OK"
     for deed in ["added the gauge", "replaced the key", "agreed terms"] {
       expect since.log_lines().any(line => line.contains("wanjiru") and line.contains(deed))
@@ -70,7 +71,7 @@ test "a repeated GAUGE or AGREE isn't logged, but every REKEY is" {
     since = checkpoint()
     for who in Staff.all {
       expect ask("GAUGE school {key_of("school")}", by: who) == "OK"
-      expect ask("AGREE long kitui {maize("school")}", by: who) == "OK"
+      expect ask("AGREE long kitui {eight_day_stages("school")}", by: who) == "OK"
     }
 
     expect ask("REKEY school {key_of("school")}", by: :otieno) == "OK"
@@ -98,8 +99,8 @@ fn Write.request(self) -> Text {
     :add_a => "GAUGE a {key_of("a")}"
     :add_b => "GAUGE b {key_of("b")}"
     :rekey => "REKEY a {key_of("a")}"
-    :agree_on_a => "AGREE long kitui {beans("a")}"
-    :agree_on_b => "AGREE long kitui {beans("b")}"
+    :agree_on_a => "AGREE long kitui {four_day_stages("a")}"
+    :agree_on_b => "AGREE long kitui {four_day_stages("b")}"
     :extend => "EXTEND long kitui 2026-06-10"
     :extend_more => "EXTEND long kitui 2026-06-20"
   }
@@ -139,25 +140,29 @@ test "the log says who agreed terms that were saved during a shutdown" {
     add_gauge("a")
     since = checkpoint()
     set_disk_fault(:slow(5s))
-    _ = write_bytes("leaving", "AUTH {token}\nAGREE long kitui {beans("a")}\n", 100ms)
+    _ = write_bytes("leaving", "AUTH {token}\nAGREE long kitui {four_day_stages("a")}\n", 100ms)
     send_sigterm()
 
     set_disk_fault(:ok)
     start([])
-    expect ask("TERMS long kitui") == "OK {beans("a")}"
+    expect ask("TERMS long kitui") == "OK {four_day_stages("a")}"
     expect since.log_lines().any(line => line.contains("wanjiru") and line.contains("agreed terms"))
   })
 }
 
 test "whatever fails, the log says who made each change that was saved" {
   with_server(() => {
-    agree("tulia", "a,b")
+    agree("tulia", four_day_stages("a,b"))
 
     // The rival request is refused exactly if the first was saved.
     (request, rival, deed) = each(
       ("GAUGE c {key_of("c")}", "GAUGE c {key_of("rival")}", "added the gauge"),
       ("REKEY a {key_of("new")}", "GAUGE a {key_of("a")}", "replaced the key"),
-      ("AGREE long kitui {beans("a")}", "AGREE long kitui {beans("b")}", "agreed terms"),
+      (
+        "AGREE long kitui {four_day_stages("a")}",
+        "AGREE long kitui {four_day_stages("b")}",
+        "agreed terms",
+      ),
       ("EXTEND long tulia 2026-06-10", "EXTEND long tulia 2026-06-09", "extended"),
     )
     since = checkpoint()
@@ -169,15 +174,15 @@ test "whatever fails, the log says who made each change that was saved" {
 
 test "a refused change isn't logged as made, and a disk failure is logged with its sender" {
   with_server(() => {
-    agree("kitui", "a")
+    agree("kitui", four_day_stages("a"))
     since = checkpoint()
     expect ask("GAUGE a {key_of("new")}") == "ERR exists"
     expect ask("REKEY b {key_of("new")}") == "ERR missing"
-    expect ask("AGREE long mutomo {beans("b")}") == "ERR missing"
+    expect ask("AGREE long mutomo {four_day_stages("b")}") == "ERR missing"
     expect not since.was_logged("wanjiru")
 
     set_disk_fault(:full)
-    expect ask("AGREE long mutomo {beans("a")}") == "ERR down"
+    expect ask("AGREE long mutomo {four_day_stages("a")}") == "ERR down"
     expect since.log_lines().any(line => line.contains("can't") and line.contains("wanjiru"))
   })
 }
@@ -338,7 +343,7 @@ test "whatever fails, a reading that was acknowledged is kept" {
 test "no reply or log line has a key, even when it's refused" {
   with_server(() => {
     since = checkpoint()
-    agree("kitui", "hidden")
+    agree("kitui", four_day_stages("hidden"))
     replies = [
       ask("GAUGE hidden {key_of("guess")}"),
       ask("REKEY nobody {key_of("hidden")}"),
@@ -529,39 +534,28 @@ test "whatever arrives, the log has just the first refusal in a minute for each 
 
 // ## Terms
 
-// The season starts on March 1, 2 or 3, and the last day that can matter is March 11.
-fn beans(gauges: Str) -> Text {
-  "gauges={gauges} sowing=2026-03-01..2026-03-03 start=20.0/2 no-start=100 wet=1.0 "
-    + "stages=sprouting:4:3:30,flowering:4:3:50 cutoff=2026-05-31"
-}
-
-fn agree(village: Str, gauges: Str) {
-  for gauge in gauges.split(',') { add_gauge(gauge) }
-  expect ask("AGREE long {village} {beans(gauges)}") == "OK"
-}
-
 test "terms need known gauges, and can't be changed once they're agreed" {
   with_server(() => {
     add_gauge("a")
-    expect ask("AGREE long kitui {beans("a,b")}") == "ERR missing"
+    expect ask("AGREE long kitui {four_day_stages("a,b")}") == "ERR missing"
     expect ask("TERMS long kitui") == "ERR missing"
     expect ask("AGREE long") == "ERR bad"
 
-    for _ in 0..2 { agree("kitui", "a,b") }
+    for _ in 0..2 { agree("kitui", four_day_stages("a,b")) }
     power_loss()
     start([])
-    expect ask("AGREE long kitui {beans("b,a")}") == "ERR exists"
-    expect ask("AGREE short kitui {beans("b,a")}") == "OK"
-    expect ask("TERMS long kitui") == "OK {beans("a,b")}"
+    expect ask("AGREE long kitui {four_day_stages("b,a")}") == "ERR exists"
+    expect ask("AGREE short kitui {four_day_stages("b,a")}") == "OK"
+    expect ask("TERMS long kitui") == "OK {four_day_stages("a,b")}"
   })
 }
 
 test "whatever fails, terms that were acknowledged are kept" {
   with_server(() => {
     for gauge in ["a", "b"] { add_gauge(gauge) }
-    reply = simulate(() => ask("AGREE long kitui {beans("a,b")}"))
+    reply = simulate(() => ask("AGREE long kitui {four_day_stages("a,b")}"))
     saved = ask("TERMS long kitui")
-    expect saved == "OK {beans("a,b")}" or (saved == "ERR missing" and reply != "OK")
+    expect saved == "OK {four_day_stages("a,b")}" or (saved == "ERR missing" and reply != "OK")
   })
 }
 
@@ -569,10 +563,13 @@ test "when two people agree different terms at once, the ones that were acknowle
   with_server(() => {
     gauges: List<Text> = ["a", "b"]
     for gauge in gauges { add_gauge(gauge) }
-    replies =
-      simulate(only: [], () => tasks.map(gauges, own => ask("AGREE long kitui {beans(own)}", own)))
+    replies = simulate(
+      only: [],
+      () => tasks.map(gauges, own => ask("AGREE long kitui {four_day_stages(own)}", own)),
+    )
     expect replies.sorted() == ["ERR exists", "OK"]
-    expect ask("TERMS long kitui") == "OK {beans(if replies[0] == "OK" { "a" } else { "b" })}"
+    expect ask("TERMS long kitui")
+      == "OK {four_day_stages(if replies[0] == "OK" { "a" } else { "b" })}"
   })
 }
 
@@ -585,7 +582,7 @@ fn report_all(gauge: Str, readings: [Text]) {
 
 test "the rain is listed as it's known, with silence and resets unknown" {
   with_server(() => {
-    agree("kitui", "a")
+    agree("kitui", four_day_stages("a"))
     expect list("RAIN long kitui") == ["2026-03-01..2026-03-11 unknown"]
 
     report_all("a", ["03-07 2 900", "02-28 1 100", "03-01 1 225", "03-05 1 525", "03-08 2 900"])
@@ -602,7 +599,7 @@ test "the rain is listed as it's known, with silence and resets unknown" {
 
 test "a total that crosses the season's edge is listed whole" {
   with_server(() => {
-    agree("kitui", "a")
+    agree("kitui", four_day_stages("a"))
     report_all("a", ["01-01 1 0", "02-20 1 5", "03-02 1 55", "03-20 1 155", "03-21 1 156"])
     expect list("RAIN long kitui")
       == ["2026-02-21..2026-03-02 5.0 a", "2026-03-03..2026-03-20 10.0 a"]
@@ -613,7 +610,7 @@ test "a total that crosses the season's edge is listed whole" {
 
 test "a result narrows as readings arrive, and is final while gaps remain" {
   with_server(() => {
-    agree("kitui", "a")
+    agree("kitui", four_day_stages("a"))
     expect list("RESULT long kitui") == [
       "open best 0% worst 100%",
       "start 2026-03-01..2026-03-03 or none",
@@ -639,7 +636,7 @@ test "a result narrows as readings arrive, and is final while gaps remain" {
 
 test "silence isn't a failed start, but a total that's too small is" {
   with_server(() => {
-    agree("kitui", "a")
+    agree("kitui", four_day_stages("a"))
     report_all("a", ["02-28 1 0", "03-01 1 0", "03-02 1 0"])
     expect list("RESULT long kitui")[..2] == ["open best 0% worst 100%", "start 2026-03-03 or none"]
 
@@ -650,7 +647,7 @@ test "silence isn't a failed start, but a total that's too small is" {
 
 test "a reset doesn't start the season" {
   with_server(() => {
-    agree("kitui", "a")
+    agree("kitui", four_day_stages("a"))
     report_all("a", ["02-28 1 0", "03-01 2 5000", "03-02 2 5000", "03-03 2 5000"])
     expect list("RESULT long kitui")[..2] == ["open best 0% worst 100%", "start 2026-03-01 or none"]
   })
@@ -658,8 +655,8 @@ test "a reset doesn't start the season" {
 
 test "villages that share a gauge are each judged by their own terms" {
   with_server(() => {
-    agree("kitui", "a")
-    expect ask("AGREE long mutomo {beans("a").replace("20.0/2", "20.1/2")}") == "OK"
+    agree("kitui", four_day_stages("a"))
+    expect ask("AGREE long mutomo {four_day_stages("a").replace("20.0/2", "20.1/2")}") == "OK"
     report_all("a", ["02-28 1 0", "03-01 1 200", "03-11 1 200"])
     expect list("RESULT long kitui")[0] == "final relief 80%"
     expect list("RESULT long mutomo")[0] == "final relief 100%"
@@ -679,7 +676,7 @@ const wet_days: List<Text> = ["03-01 1 0", "03-02 1 0", "03-03 1 50", "03-05 1 5
 
 test "backups are turned to after the cutoff, in order, and only until the result is final" {
   with_server(() => {
-    agree("kitui", "a,silent,b,c")
+    agree("kitui", four_day_stages("a,silent,b,c"))
     report_all("a", outage)
     report_all("b", dry_days)
     report_all("c", wet_days)
@@ -701,7 +698,7 @@ test "backups are turned to after the cutoff, in order, and only until the resul
 
 test "a backup shares out a total, even one that crosses the season's edge" {
   with_server(() => {
-    agree("kitui", "a,b")
+    agree("kitui", four_day_stages("a,b"))
     report_all("a", ["02-26 1 0", "03-03 1 400"])
     report_all("b", ["02-26 1 0", "02-27 1 30", "02-28 1 30", "03-03 1 40"])
     set_date("2026-06-01")
@@ -717,7 +714,7 @@ test "a backup shares out a total, even one that crosses the season's edge" {
 
 test "a reading counts on the day of the cutoff, and not after it" {
   with_server(() => {
-    agree("kitui", "a")
+    agree("kitui", four_day_stages("a"))
     report_all("a", ["02-28 1 0"])
     (date, expected) =
       each(("2026-05-31", "final relief 100%"), ("2026-06-01", "undecided best 0% worst 100%"))
@@ -730,14 +727,14 @@ test "a reading counts on the day of the cutoff, and not after it" {
 
 test "a reading that's too late for one season counts for another, even one agreed afterward" {
   with_server(() => {
-    agree("kitui", "a")
+    agree("kitui", four_day_stages("a"))
     report_all("a", ["02-28 1 0"])
     set_date("2026-06-01")
     report_all("a", ["03-03 1 0"])
 
     set_date("2026-07-01")
-    expect ask("AGREE long ikutha {beans("a")}") == "OK"
-    expect ask("AGREE long mutomo {beans("a").replace("05-31", "06-01")}") == "OK"
+    expect ask("AGREE long ikutha {four_day_stages("a")}") == "OK"
+    expect ask("AGREE long mutomo {four_day_stages("a").replace("05-31", "06-01")}") == "OK"
     expect list("RESULTS long") == [
       "ikutha undecided best 0% worst 100%",
       "kitui undecided best 0% worst 100%",
@@ -748,7 +745,7 @@ test "a reading that's too late for one season counts for another, even one agre
 
 test "a result that rests on a backup survives late readings, a restart and a clock set back" {
   with_server(() => {
-    agree("kitui", "a,b")
+    agree("kitui", four_day_stages("a,b"))
     report_all("a", outage)
     report_all("b", dry_days)
     set_date("2026-06-01")
@@ -764,7 +761,7 @@ test "a result that rests on a backup survives late readings, a restart and a cl
 
 test "a reset that only a reading after the cutoff shows isn't counted as a dry spell" {
   with_server(() => {
-    agree("kitui", "a")
+    agree("kitui", four_day_stages("a"))
     report_all("a", ["02-28 1 100"])
 
     // The clock passes the cutoff and is set back, and nobody reads the season in between.
@@ -781,7 +778,7 @@ test "a reset that only a reading after the cutoff shows isn't counted as a dry 
 
 test "whatever fails as a season closes, a result that was read as final stays so" {
   with_server(() => {
-    agree("kitui", "a,b")
+    agree("kitui", four_day_stages("a,b"))
     report_all("a", ["02-28 1 0"])
     report_all("b", ["02-28 1 0", "03-03 1 0"])
     set_date("2026-06-01")
@@ -795,7 +792,7 @@ test "whatever fails as a season closes, a result that was read as final stays s
 
 test "a season that can't be closed gives no result until it can" {
   with_server(() => {
-    agree("kitui", "a,b")
+    agree("kitui", four_day_stages("a,b"))
     report_all("a", outage)
     report_all("b", dry_days)
     set_date("2026-06-01")
@@ -811,7 +808,7 @@ test "a season that can't be closed gives no result until it can" {
 
 test "the cutoff ends at midnight in Kenya" {
   with_server(() => {
-    agree("kitui", "a")
+    agree("kitui", four_day_stages("a"))
     report_all("a", ["02-28 1 0"])
     set_date("2026-05-31")
     move_clock(12h - 1m)
@@ -824,7 +821,7 @@ test "the cutoff ends at midnight in Kenya" {
 
 test "when readings and reads race at the cutoff, everyone who sees it closed sees the same" {
   with_server(() => {
-    agree("kitui", "a,b")
+    agree("kitui", four_day_stages("a,b"))
     report_all("a", ["02-28 1 0"])
     report_all("b", ["02-28 1 0", "03-03 1 0"])
     set_date("2026-05-31")
@@ -843,12 +840,6 @@ test "when readings and reads race at the cutoff, everyone who sees it closed se
 
 // ## How much rain a backup needs
 
-// The season starts on March 1, and its one stage lasts from March 2 to 21.
-fn sprouting(gauges: Str) -> Text {
-  "gauges={gauges} sowing=2026-03-01..2026-03-01 start=20.0/1 no-start=100 wet=2.5 "
-    + "stages=sprouting:20:10:60 cutoff=2026-04-30"
-}
-
 // Reports each day from March 1 to 21. `rain` has the tenths of a millimeter on each rainy one.
 fn report_march(gauge: Str, rain: [(Int, Int)]) {
   for day in 1..=21 {
@@ -861,8 +852,8 @@ fn report_march(gauge: Str, rain: [(Int, Int)]) {
 // an outage of 20 days. `market` saw 30 mm on every fifth day, and `mute` never reported.
 fn play_outage(terms: Str, clinic_saw: Int = 2) {
   set_date("2026-03-22")
-  for gauge in ["own", "clinic", "market", "mute"] { add_gauge(gauge) }
-  expect ask("AGREE long kitui {terms}") == "OK"
+  agree("kitui", terms)
+  add_gauge("market")  // It reports even if the terms don't name it.
   report_all("own", ["02-28 1 0", "03-01 1 250", "03-21 1 1450"])
   report_march("clinic", [(3, clinic_saw)])
   report_march("market", [(6, 300), (11, 300), (16, 300), (21, 300)])
@@ -871,14 +862,14 @@ fn play_outage(terms: Str, clinic_saw: Int = 2) {
 
 test "without backup-min, a backup's drizzle shares out a large total" {
   with_server(() => {
-    play_outage(sprouting("own,clinic,market"))
+    play_outage(twenty_day_stage("own,clinic,market"))
     expect_shared_by_clinic("kitui")
   })
 }
 
 test "a backup that saw too little is passed over for the next" {
   with_server(() => {
-    play_outage("{sprouting("own,clinic,market")} backup-min=25")
+    play_outage("{twenty_day_stage("own,clinic,market")} backup-min=25")
     expect list("RESULT long kitui") == ["final relief 0%", "start 2026-03-01", "spell sprouting 4"]
     rain = list("RAIN long kitui")
     expect rain.has("2026-03-06 30.0 own shared-by market")
@@ -888,7 +879,7 @@ test "a backup that saw too little is passed over for the next" {
 
 test "if no backup saw enough, the total stays whole, even if it's an earlier backup's" {
   with_server(() => {
-    play_outage("{sprouting(each("own,clinic", "mute,own,clinic"))} backup-min=25")
+    play_outage("{twenty_day_stage(each("own,clinic", "mute,own,clinic"))} backup-min=25")
     expect list("RESULT long kitui")
       == ["undecided best 0% worst 60%", "start 2026-03-01", "spell sprouting 0..19"]
     expect list("RAIN long kitui") == ["2026-03-01 25.0 own", "2026-03-02..2026-03-21 120.0 own"]
@@ -898,7 +889,7 @@ test "if no backup saw enough, the total stays whole, even if it's an earlier ba
 test "a backup that saw exactly the percentage is used, and not one that saw 0.1 mm less" {
   with_server(() => {
     (clinic_saw, expected) = each((300, "final relief 60%"), (299, "undecided best 0% worst 60%"))
-    play_outage("{sprouting("own,clinic")} backup-min=25", clinic_saw)
+    play_outage("{twenty_day_stage("own,clinic")} backup-min=25", clinic_saw)
     expect list("RESULT long kitui")[..2] == [expected, "start 2026-03-01"]
   })
 }
@@ -906,8 +897,7 @@ test "a backup that saw exactly the percentage is used, and not one that saw 0.1
 test "a backup that's passed over still supplies an unknown day" {
   with_server(() => {
     set_date("2026-03-22")
-    for gauge in ["own", "clinic"] { add_gauge(gauge) }
-    expect ask("AGREE long kitui {sprouting("own,clinic")} backup-min=25") == "OK"
+    agree("kitui", "{twenty_day_stage("own,clinic")} backup-min=25")
     report_all("own", ["03-01 1 250", "03-21 1 1450"])
     report_all("clinic", ["02-28 1 0"])
     report_march("clinic", [(1, 220), (3, 2)])
@@ -921,7 +911,7 @@ test "a backup that's passed over still supplies an unknown day" {
 test "backup-min has to be a whole percentage, given once, as the last field" {
   with_server(() => {
     add_gauge("own")
-    terms = sprouting("own")
+    terms = twenty_day_stage("own")
     for value in ["0", "101", "2.5", "", "+25", "25%", "25 backup-min=25", "25 more"] {
       expect ask("AGREE long kitui {terms} backup-min={value}") == "ERR bad"
     }
@@ -934,10 +924,9 @@ test "backup-min has to be a whole percentage, given once, as the last field" {
 
 test "backup-min is kept, and can't be added, changed or left out afterward" {
   with_server(() => {
-    for gauge in ["own", "clinic", "market"] { add_gauge(gauge) }
-    terms = sprouting("own,clinic,market")
-    expect ask("AGREE long kitui {terms} backup-min=25") == "OK"
-    expect ask("AGREE long mutomo {terms}") == "OK"
+    terms = twenty_day_stage("own,clinic,market")
+    agree("kitui", "{terms} backup-min=25")
+    agree("mutomo", terms)
     if each(false, true) {
       power_loss()
       start([])
@@ -958,9 +947,9 @@ test "backup-min is kept, and can't be added, changed or left out afterward" {
 // space. Never write it again with a later version, nor change what these tests expect of it: the
 // lender may have paid on such a result. For a new layout, add another folder.
 //
-// The villages `closed` and `unread` both have the terms `sprouting("own,clinic,market")`, and only
-// the first was read after the cutoff. `own` measured 25 mm on March 1, and 120 mm in the next 20
-// days. `clinic` saw only 0.2 mm, on March 3, and `market` saw 30 mm on every fifth day.
+// The villages `closed` and `unread` both have the terms `twenty_day_stage("own,clinic,market")`,
+// and only the first was read after the cutoff. `own` measured 25 mm on March 1, and 120 mm in the
+// next 20 days. `clinic` saw only 0.2 mm, on March 3, and `market` saw 30 mm on every fifth day.
 const old_data = embed "old_data/"
 
 fn with_old_data(scenario: fn()) { with_folder(old_data, scenario) }
@@ -972,7 +961,7 @@ fn with_folder(folder: [(Str, [u8])], scenario: fn()) {
 
 // All that staff can read of that season, as that version gave it.
 fn expect_shared_by_clinic(village: Str) {
-  expect ask("TERMS long {village}") == "OK {sprouting("own,clinic,market")}"
+  expect ask("TERMS long {village}") == "OK {twenty_day_stage("own,clinic,market")}"
   expect list("RESULT long {village}")
     == ["final relief 60%", "start 2026-03-01", "spell sprouting 18"]
   expect list("RESULTS long").has("{village} final relief 60%")
@@ -993,8 +982,8 @@ test "a season that an earlier version saved reads as it did, whether or not it 
     expect_shared_by_clinic(village)
 
     // It's the same once this version has written to the folder.
-    expect ask("AGREE long {village} {sprouting("own,clinic,market")}") == "OK"
-    expect ask("AGREE long {village} {sprouting("own,clinic,market")} backup-min=25")
+    expect ask("AGREE long {village} {twenty_day_stage("own,clinic,market")}") == "OK"
+    expect ask("AGREE long {village} {twenty_day_stage("own,clinic,market")} backup-min=25")
       == "ERR exists"
     expect report("own", "2026-03-11 1 1000") == "OK 2026-03-11"
     send_sigterm()
@@ -1036,7 +1025,7 @@ test "whatever happens, a final relief and a closed season's rain stay as staff 
   events: Events,
 ) {
   with_server(() => {
-    agree("kitui", "a,b")
+    agree("kitui", four_day_stages("a,b"))
     var is_late = false, final: Text? = none, closed: List<Text>? = none
     for event in events + [:read, :set_clock(true), :read] {
       match event {
@@ -1073,9 +1062,9 @@ fn send_and_check(gauge: Str, date: Date, count: Count) {
 test "a season's villages are listed by name, each with its result" {
   with_server(() => {
     expect list("RESULTS long").is_empty()
-    agree("mutomo", "a,b")
-    agree("kitui", "a")
-    expect ask("AGREE long-2 ikutha {beans("a")}") == "OK"
+    agree("mutomo", four_day_stages("a,b"))
+    agree("kitui", four_day_stages("a"))
+    expect ask("AGREE long-2 ikutha {four_day_stages("a")}") == "OK"
     report_all("a", outage)
     report_all("b", wet_days)
 
@@ -1087,18 +1076,6 @@ test "a season's villages are listed by name, each with its result" {
 }
 
 // ## The gaps that hold up a result
-
-// The season starts on March 1, 2 or 3, and the last day that can matter is March 19.
-fn maize(gauges: Str) -> Text {
-  "gauges={gauges} sowing=2026-03-01..2026-03-03 start=20/2 no-start=100 wet=2.5 "
-    + "stages=sprouting:8:3:30,flowering:8:3:50 cutoff=2026-03-31"
-}
-
-// Adds the gauges that the terms name, and agrees them.
-fn agree_terms(village: Str, terms: Str, season: Str = "long") {
-  for gauge in terms.cut(' ').0.trim_prefix("gauges=").split(',') { add_gauge(gauge) }
-  expect ask("AGREE {season} {village} {terms}") == "OK"
-}
 
 // Days are those of March, so February 28 is day 0.
 fn report_day(gauge: Str, day: Int, total: Int, boot: Int = 1) {
@@ -1120,7 +1097,7 @@ fn report_usual(gauge: Str, through: Int = 19, missing: [Int] = []) {
 // Today is March 25, and `school` has had three outages.
 fn play_three_outages(gauges: Str) {
   set_date("2026-03-25")
-  agree_terms("kitui", maize(gauges))
+  agree("kitui", eight_day_stages(gauges))
   report_usual("school", missing: [3, 10, 13, 14, 15, 16])
 }
 
@@ -1145,7 +1122,7 @@ test "a gap has a line for the start, and for each stage that has a share" {
   with_server(() => {
     (share, lines) = each((50, 3), (0, 2))
     set_date("2026-03-25")
-    agree_terms("kitui", maize("school").replace("flowering:8:3:50", "flowering:8:3:{share}"))
+    agree("kitui", eight_day_stages("school").replace("flowering:8:3:50", "flowering:8:3:{share}"))
     report_usual("school", missing: List.filled_by(11, at => at + 1))
     expected: List<Text> = [
       "start 2026-03-01..2026-03-12",
@@ -1160,7 +1137,7 @@ test "a day that a reset hides is only listed if it can complete a spell" {
   with_server(() => {
     (on_march_7, expected) = each((0, "OK 1\nspell sprouting 2026-03-06"), (50, "OK 0"))
     set_date("2026-03-25")
-    agree_terms("kitui", maize("school"))
+    agree("kitui", eight_day_stages("school"))
     report_usual("school", through: 4)
     report_day("school", 5, usual_total(4))
     report_day("school", 6, 0, boot: 2)
@@ -1189,7 +1166,7 @@ test "after the cutoff, GAPS closes the season and lists what the backups left" 
 
 test "a gap that crosses the season's edge is listed whole" {
   with_server(() => {
-    agree("kitui", "a")
+    agree("kitui", four_day_stages("a"))
     report_all("a", ["02-20 1 0", "03-01 1 250", "03-02 1 250", "03-03 1 250", "03-20 1 350"])
     expect list("GAPS long kitui") == [
       "start 2026-02-21..2026-03-01",
@@ -1201,7 +1178,7 @@ test "a gap that crosses the season's edge is listed whole" {
 
 test "GAPS needs a season and a village that has terms for it" {
   with_server(() => {
-    agree("kitui", "a")
+    agree("kitui", four_day_stages("a"))
     for request in ["GAPS long", "GAPS long kitui more"] { expect ask(request) == "ERR bad" }
     expect ask("GAPS long nowhere") == "ERR missing"
   })
@@ -1212,10 +1189,10 @@ test "GAPS needs a season and a village that has terms for it" {
 // Today is March 10, and only `clinic` is up to date.
 fn play_three_villages() {
   set_date("2026-03-10")
-  agree_terms("kitui", maize("school,clinic"))
-  agree_terms("mwingi", maize("clinic,school,market"))
-  agree_terms("tulia", maize("farm,market").replace("03-31", "03-25"))
-  agree_terms("kitui", maize("spare"), season: "long-2")
+  agree("kitui", eight_day_stages("school,clinic"))
+  agree("mwingi", eight_day_stages("clinic,school,market"))
+  agree("tulia", eight_day_stages("farm,market", cutoff: "2026-03-25"))
+  agree("kitui", eight_day_stages("spare"), season: "long-2")
   report_usual("school", through: 5)
   report_usual("farm", through: 7)
   report_usual("clinic", through: 9)
@@ -1276,12 +1253,12 @@ test "a gauge is only needed for a gap that ends after its last day, and VISITS 
 test "visits are ordered by own, cutoff, last day and name, counting only villages in need" {
   with_server(() => {
     set_date("2026-03-25")
-    agree_terms("tulia", maize("e,d,c,b,a"))
-    agree_terms("kitui", maize("e,f").replace("03-31", "03-30"))
-    agree_terms("mwingi", maize("z"))
+    agree("tulia", eight_day_stages("e,d,c,b,a"))
+    agree("kitui", eight_day_stages("e,f", cutoff: "2026-03-30"))
+    agree("mwingi", eight_day_stages("z"))
 
     // This village's only holdup ends on March 4, so it doesn't need `a`.
-    agree_terms("ikutha", maize("y,a").replace("03-31", "03-26"))
+    agree("ikutha", eight_day_stages("y,a", cutoff: "2026-03-26"))
     report_usual("y", through: 1)
     for day in 4..=19 { report_day("y", day, usual_total(day - 2)) }
     for (gauge, through) in [("a", 5), ("b", 4), ("f", 6)] { report_usual(gauge, through) }
@@ -1302,7 +1279,7 @@ test "visits are ordered by own, cutoff, last day and name, counting only villag
 test "a gauge falls silent at midnight in Kenya, and not if the clock is behind its last day" {
   with_server(() => {
     set_date("2026-03-10")
-    agree_terms("kitui", maize("school"))
+    agree("kitui", eight_day_stages("school"))
     report_usual("school", through: 9)
     move_clock(12h - 1m)
     expect ask("VISITS long 1") == "OK 0"
@@ -1315,7 +1292,7 @@ test "a gauge falls silent at midnight in Kenya, and not if the clock is behind 
 
 test "VISITS needs a season that has terms, and from 1 to 365 days" {
   with_server(() => {
-    agree("kitui", "a")
+    agree("kitui", four_day_stages("a"))
     for days in ["", "0", "366", "2.5", "-1", "+2", "2 more"] {
       expect ask("VISITS long {days}") == "ERR bad"
     }
@@ -1336,8 +1313,8 @@ test "VISITS answers while nothing can be saved" {
 test "a list that's made while a reading arrives is the one from before it or from after it" {
   with_server(() => {
     set_date("2026-03-10")
-    agree_terms("kitui", maize("school"))
-    agree_terms("mwingi", maize("school"))
+    agree("kitui", eight_day_stages("school"))
+    agree("mwingi", eight_day_stages("school"))
     report_usual("school", through: 1)
     replies = simulate(only: [], () => tasks.map(["gauge", "x", "y"], who => {
       if who == "gauge" { report("school", "2026-03-02 1 300") } else { ask("VISITS long 2", who) }
@@ -1356,7 +1333,7 @@ test "a list that's made while a reading arrives is the one from before it or fr
 // Today is March 25, and `school` has missed March 13 to 16.
 fn play_one_outage(gauges: Str) {
   set_date("2026-03-25")
-  agree_terms("kitui", maize(gauges))
+  agree("kitui", eight_day_stages(gauges))
   report_usual("school", missing: [13, 14, 15, 16])
 }
 
@@ -1405,7 +1382,7 @@ test "backups wait until the extension has passed" {
 test "a gauge's visit goes by the earliest cutoff of the villages that still need it" {
   with_server(() => {
     play_one_outage("school,mute")
-    agree_terms("mwingi", maize("school,mute"))
+    agree("mwingi", eight_day_stages("school,mute"))
     expect extend("kitui", "04-10") == "OK"
     expect list("VISITS long 2") == ["mute last=never cutoff=2026-03-31 backup=kitui,mwingi"]
     set_date("2026-04-01")
@@ -1444,8 +1421,8 @@ test "a date is past for EXTEND at midnight in Kenya" {
 test "an extension is logged once and kept, and the terms stay as they were agreed" {
   with_server(() => {
     set_date("2026-03-25")
-    terms = maize("school") + each("", " backup-min=25")
-    agree_terms("kitui", terms)
+    terms = eight_day_stages("school") + each("", " backup-min=25")
+    agree("kitui", terms)
     agreed = ask("TERMS long kitui")
     since = checkpoint()
     for _ in 0..2 { expect extend("kitui", "04-10") == "OK" }
@@ -1467,23 +1444,23 @@ test "an extension is logged once and kept, and the terms stay as they were agre
 
 test "when two people extend a village at once, the later date stands" {
   with_server(() => {
-    agree("kitui", "a")
+    agree("kitui", four_day_stages("a"))
     replies = simulate(only: [], () => {
       tasks.map(["06-10", "06-20"], date => ask("EXTEND long kitui 2026-{date}", date))
     })
 
     expect replies == ["OK", "OK"] or replies == ["ERR bad", "OK"]
-    expect ask("TERMS long kitui") == "OK {beans("a")} extended=2026-06-20"
+    expect ask("TERMS long kitui") == "OK {four_day_stages("a")} extended=2026-06-20"
   })
 }
 
 test "whatever fails, an extension that was acknowledged is kept, even to someone who repeated it" {
   with_server(() => {
-    agree("kitui", "a")
+    agree("kitui", four_day_stages("a"))
     replies = simulate(() => tasks.map(["x", "y"], who => ask("EXTEND long kitui 2026-06-10", who)))
     saved = ask("TERMS long kitui")
-    expect saved == "OK {beans("a")} extended=2026-06-10"
-      or (saved == "OK {beans("a")}" and not replies.has("OK"))
+    expect saved == "OK {four_day_stages("a")} extended=2026-06-10"
+      or (saved == "OK {four_day_stages("a")}" and not replies.has("OK"))
   })
 }
 
@@ -1492,7 +1469,7 @@ test "whatever fails, an extension that was acknowledged is kept, even to someon
 test "an extension counts readings that came too late, but not for a village with the same gauge" {
   with_server(() => {
     play_one_outage("school")
-    agree_terms("mwingi", maize("school"))
+    agree("mwingi", eight_day_stages("school"))
     undecided: List<Text> = [
       "kitui undecided best 0% worst 50%",
       "mwingi undecided best 0% worst 50%",
@@ -1646,7 +1623,7 @@ test "when an extension races with the reads that would close a season, a final 
 // This season has few readings, so that many more orders can be tried.
 test "an extension that races with a read is refused exactly if the backup's result was given" {
   with_server(() => {
-    agree("kitui", "a,b")
+    agree("kitui", four_day_stages("a,b"))
     report_all("b", ["02-28 1 0", "03-03 1 0"])
     set_date("2026-06-01")
     replies = simulate(only: [], () => tasks.map(["extender", "reader"], who => {
@@ -1661,7 +1638,7 @@ test "an extension that races with a read is refused exactly if the backup's res
 
 test "whatever fails, a closed season is reopened exactly if its extension was saved" {
   with_server(() => {
-    agree("kitui", "a")
+    agree("kitui", four_day_stages("a"))
     set_date("2026-06-01")
     expect summary_of("kitui") == "undecided best 0% worst 100%"
     reply = simulate(() => extend("kitui", "06-10"))
@@ -1678,7 +1655,7 @@ test "whatever fails, a closed season is reopened exactly if its extension was s
 test "a reading that's dated days ahead is refused for good, so rainy days don't count as dry" {
   with_server(() => {
     set_date("2026-03-13")
-    agree_terms("kitui", maize("school"))
+    agree("kitui", eight_day_stages("school"))
     report_usual("school", through: 12)
     since = checkpoint()
     expect report("school", "2026-03-16 1 800") == "ERR conflict 2026-03-16"
@@ -1741,35 +1718,33 @@ test "whatever the time and the disk, nobody is told to resend a reading whose d
 
 // ## The latest cutoff
 
-fn maize_until(cutoff: Str) -> Text { maize("school").replace("2026-03-31", cutoff) }
-
 test "a cutoff is at most 180 days after the latest possible season, and EXTEND adds its own 60" {
   with_server(() => {
     set_date("2026-03-25")
     add_gauge("school")
     for cutoff in ["2062-03-31", "2027-03-31", "2026-09-16", "9999-12-31"] {
-      expect ask("AGREE long kitui {maize_until(cutoff)}") == "ERR bad"
+      expect ask("AGREE long kitui {eight_day_stages("school", cutoff: cutoff)}") == "ERR bad"
     }
 
     expect ask("TERMS long kitui") == "ERR missing"
-    expect ask("AGREE long kitui {maize_until("2026-09-15")}") == "OK"
+    expect ask("AGREE long kitui {eight_day_stages("school", cutoff: "2026-09-15")}") == "OK"
     expect extend("kitui", "11-15") == "ERR bad"
     expect extend("kitui", "11-14") == "OK"
   })
 }
 
 // The DATA folder of the last version that took any cutoff. Like `old_data`, it's never to be
-// written again. `kitui` has the terms `maize_until("2062-03-31")`.
+// written again. `kitui` has the terms `eight_day_stages("school", cutoff: "2062-03-31")`.
 const old_far_cutoff = embed "old_far_cutoff/"
 
 test "terms that an earlier version saved with a later cutoff stand, and can be repeated" {
   with_folder(old_far_cutoff, () => {
-    terms = maize_until("2062-03-31")
+    terms = eight_day_stages("school", cutoff: "2062-03-31")
     expect ask("AGREE long kitui {terms}") == "OK"
-    expect ask("AGREE long kitui {maize("school")}") == "ERR exists"
+    expect ask("AGREE long kitui {eight_day_stages("school")}") == "ERR exists"
     expect ask("AGREE long mwingi {terms}") == "ERR bad"
-    expect ask("AGREE long kitui {maize_until("2063-03-31")}") == "ERR bad"
-    expect ask("AGREE long mwingi {maize("school")}") == "OK"
+    expect ask("AGREE long kitui {eight_day_stages("school", cutoff: "2063-03-31")}") == "ERR bad"
+    expect ask("AGREE long mwingi {eight_day_stages("school")}") == "OK"
 
     // This is what that version gave.
     expect ask("TERMS long kitui") == "OK {terms.replace("20/2", "20.0/2")}"
@@ -1857,7 +1832,7 @@ test "an extension that needs damaged data is down, and its connection stays ope
   with_server(() => {
     play_winter()
     damage_readings()
-    for gauge in ["a", "b"] { agree_terms(gauge, winter_terms(gauge)) }
+    for gauge in ["a", "b"] { agree(gauge, winter_terms(gauge)) }
     for (request, reply) in [
       ("AUTH {token}", "OK"),
       ("RESULT long b", "ERR down"),
@@ -1879,8 +1854,8 @@ test "wherever the damage is, every request gets its right answer or ERR down" {
   with_server(() => {
     play_winter()
     for gauge in ["a", "b", "c"] {
-      agree_terms(gauge, winter_terms(gauge))
-      agree_terms(gauge, winter_terms(gauge).replace("01-09", "02-01"), season: "open-{gauge}")
+      agree(gauge, winter_terms(gauge))
+      agree(gauge, winter_terms(gauge).replace("01-09", "02-01"), season: "open-{gauge}")
     }
 
     reads_of = ["a", "b", "c"].map(gauge => {
