@@ -7,10 +7,13 @@ import server/scenarios {
   write_bytes,
 }
 import ./scenes/harness {
-  add_gauge, ask, key_of, list, own_log_lines, report, send_datagram, set_date, signed, Staff,
-  summary_of, token, with_data, with_server,
+  add_gauge, ask, days_after, key_of, list, own_log_lines, report, send_datagram, set_date, signed,
+  Staff, summary_of, token, with_data, with_server,
 }
-import ./scenes/seasons { agree, eight_day_stages, four_day_stages, twenty_day_stage }
+import ./scenes/seasons {
+  agree, dry_sprouting, eight_day_stages, four_day_stages, report_days, report_reset_in_sprouting,
+  Totals, twenty_day_stage, usual, usual_total, wet_sprouting,
+}
 
 with scenarios
 
@@ -385,9 +388,8 @@ test "a flood of refused readings adds one line to the log for each gauge and wo
 
     since = checkpoint()
     flood("r", "2026-03-01 1 6", "ERR conflict 2026-03-01")
-    first_date = time.Date.parse("2099-01-01") else panic("that's a date")
     for n in 0..100 {
-      date = time.Date.from_day_number(first_date.day_number() + n)
+      date = days_after("2099-01-01", n)
       expect report("r", "{date} 1 6") == "ERR conflict {date}"
       expect report("r", "2026-05-01 1 {n}") == "ERR early 2026-05-01"
     }
@@ -575,17 +577,14 @@ test "when two people agree different terms at once, the ones that were acknowle
 
 // ## Rain
 
-// Each reading is "MONTH-DAY BOOT TOTAL".
-fn report_all(gauge: Str, readings: [Text]) {
-  for reading in readings { expect report(gauge, "2026-{reading}").starts_with("OK") }
-}
-
 test "the rain is listed as it's known, with silence and resets unknown" {
   with_server(() => {
     agree("kitui", four_day_stages("a"))
     expect list("RAIN long kitui") == ["2026-03-01..2026-03-11 unknown"]
 
-    report_all("a", ["03-07 2 900", "02-28 1 100", "03-01 1 225", "03-05 1 525", "03-08 2 900"])
+    report_days("a", [(7, 900)], boot: 2)
+    report_days("a", [(0, 100), (1, 225), (5, 525)])
+    report_days("a", [(8, 900)], boot: 2)
     expect list("RAIN long kitui") == [
       "2026-03-01 12.5 a",
       "2026-03-02..2026-03-05 30.0 a",
@@ -600,7 +599,9 @@ test "the rain is listed as it's known, with silence and resets unknown" {
 test "a total that crosses the season's edge is listed whole" {
   with_server(() => {
     agree("kitui", four_day_stages("a"))
-    report_all("a", ["01-01 1 0", "02-20 1 5", "03-02 1 55", "03-20 1 155", "03-21 1 156"])
+
+    // These begin with January 1 and February 20.
+    report_days("a", [(-58, 0), (-8, 5), (2, 55), (20, 155), (21, 156)])
     expect list("RAIN long kitui")
       == ["2026-02-21..2026-03-02 5.0 a", "2026-03-03..2026-03-20 10.0 a"]
   })
@@ -619,7 +620,7 @@ test "a result narrows as readings arrive, and is final while gaps remain" {
     ]
 
     // After the planting rain, there's enough for one wet day in the next eight.
-    report_all("a", ["02-28 1 0", "03-01 1 250", "03-09 1 269"])
+    report_days("a", [(0, 0), (1, 250), (9, 269)])
     expect list("RESULT long kitui") == [
       "open best 30% worst 80%",
       "start 2026-03-01",
@@ -628,7 +629,7 @@ test "a result narrows as readings arrive, and is final while gaps remain" {
     ]
 
     // Now 1.9 mm fell on March 7 and 8, so one of them was wet, and it doesn't matter which.
-    report_all("a", ["03-06 1 250", "03-08 1 269"])
+    report_days("a", [(6, 250), (8, 269)])
     expect list("RESULT long kitui")
       == ["final relief 30%", "start 2026-03-01", "spell sprouting 4", "spell flowering 2"]
   })
@@ -637,10 +638,10 @@ test "a result narrows as readings arrive, and is final while gaps remain" {
 test "silence isn't a failed start, but a total that's too small is" {
   with_server(() => {
     agree("kitui", four_day_stages("a"))
-    report_all("a", ["02-28 1 0", "03-01 1 0", "03-02 1 0"])
+    report_days("a", [(0, 0), (1, 0), (2, 0)])
     expect list("RESULT long kitui")[..2] == ["open best 0% worst 100%", "start 2026-03-03 or none"]
 
-    report_all("a", ["04-01 1 199"])
+    report_days("a", [(32, 199)])  // That's April 1.
     expect list("RESULT long kitui") == ["final relief 100%", "start none"]
   })
 }
@@ -648,7 +649,8 @@ test "silence isn't a failed start, but a total that's too small is" {
 test "a reset doesn't start the season" {
   with_server(() => {
     agree("kitui", four_day_stages("a"))
-    report_all("a", ["02-28 1 0", "03-01 2 5000", "03-02 2 5000", "03-03 2 5000"])
+    report_days("a", [(0, 0)])
+    report_days("a", [(1, 5000), (2, 5000), (3, 5000)], boot: 2)
     expect list("RESULT long kitui")[..2] == ["open best 0% worst 100%", "start 2026-03-01 or none"]
   })
 }
@@ -657,7 +659,7 @@ test "villages that share a gauge are each judged by their own terms" {
   with_server(() => {
     agree("kitui", four_day_stages("a"))
     expect ask("AGREE long mutomo {four_day_stages("a").replace("20.0/2", "20.1/2")}") == "OK"
-    report_all("a", ["02-28 1 0", "03-01 1 200", "03-11 1 200"])
+    report_days("a", [(0, 0), (1, 200), (11, 200)])
     expect list("RESULT long kitui")[0] == "final relief 80%"
     expect list("RESULT long mutomo")[0] == "final relief 100%"
   })
@@ -665,21 +667,12 @@ test "villages that share a gauge are each judged by their own terms" {
 
 // ## Backups
 
-// The season starts on March 1, and then a reset hides the whole first stage.
-const outage: List<Text> = [
-  "02-28 1 0", "03-01 1 250", "03-05 2 0", "03-07 2 0", "03-08 2 900", "03-09 2 900",
-]
-
-// Gauges that saw that stage dry, and wet.
-const dry_days: List<Text> = ["03-01 1 0", "03-05 1 0"]
-const wet_days: List<Text> = ["03-01 1 0", "03-02 1 0", "03-03 1 50", "03-05 1 50", "03-10 1 50"]
-
 test "backups are turned to after the cutoff, in order, and only until the result is final" {
   with_server(() => {
     agree("kitui", four_day_stages("a,silent,b,c"))
-    report_all("a", outage)
-    report_all("b", dry_days)
-    report_all("c", wet_days)
+    report_reset_in_sprouting("a")
+    report_days("b", dry_sprouting)
+    report_days("c", wet_sprouting)
 
     set_date("2026-05-31")
     expect summary_of("kitui") == "open best 0% worst 30%"
@@ -699,8 +692,8 @@ test "backups are turned to after the cutoff, in order, and only until the resul
 test "a backup shares out a total, even one that crosses the season's edge" {
   with_server(() => {
     agree("kitui", four_day_stages("a,b"))
-    report_all("a", ["02-26 1 0", "03-03 1 400"])
-    report_all("b", ["02-26 1 0", "02-27 1 30", "02-28 1 30", "03-03 1 40"])
+    report_days("a", [(-2, 0), (3, 400)])
+    report_days("b", [(-2, 0), (-1, 30), (0, 30), (3, 40)])
     set_date("2026-06-01")
     expect list("RAIN long kitui") == [
       "2026-02-27 30.0 a shared-by b",
@@ -715,11 +708,11 @@ test "a backup shares out a total, even one that crosses the season's edge" {
 test "a reading counts on the day of the cutoff, and not after it" {
   with_server(() => {
     agree("kitui", four_day_stages("a"))
-    report_all("a", ["02-28 1 0"])
+    report_days("a", [(0, 0)])
     (date, expected) =
       each(("2026-05-31", "final relief 100%"), ("2026-06-01", "undecided best 0% worst 100%"))
     set_date(date)
-    report_all("a", ["03-03 1 0"])
+    report_days("a", [(3, 0)])
     set_date("2026-06-02")
     expect summary_of("kitui") == expected
   })
@@ -728,9 +721,9 @@ test "a reading counts on the day of the cutoff, and not after it" {
 test "a reading that's too late for one season counts for another, even one agreed afterward" {
   with_server(() => {
     agree("kitui", four_day_stages("a"))
-    report_all("a", ["02-28 1 0"])
+    report_days("a", [(0, 0)])
     set_date("2026-06-01")
-    report_all("a", ["03-03 1 0"])
+    report_days("a", [(3, 0)])
 
     set_date("2026-07-01")
     expect ask("AGREE long ikutha {four_day_stages("a")}") == "OK"
@@ -746,15 +739,15 @@ test "a reading that's too late for one season counts for another, even one agre
 test "a result that rests on a backup survives late readings, a restart and a clock set back" {
   with_server(() => {
     agree("kitui", four_day_stages("a,b"))
-    report_all("a", outage)
-    report_all("b", dry_days)
+    report_reset_in_sprouting("a")
+    report_days("b", dry_sprouting)
     set_date("2026-06-01")
     expect summary_of("kitui") == "final relief 30%"
 
     power_loss()
     start([])
     set_date(each("2026-05-01", "2026-06-02"))
-    report_all("a", ["03-02 1 250", "03-03 1 300"])
+    report_days("a", [(2, 250), (3, 300)])
     expect summary_of("kitui") == "final relief 30%"
   })
 }
@@ -762,16 +755,16 @@ test "a result that rests on a backup survives late readings, a restart and a cl
 test "a reset that only a reading after the cutoff shows isn't counted as a dry spell" {
   with_server(() => {
     agree("kitui", four_day_stages("a"))
-    report_all("a", ["02-28 1 100"])
+    report_days("a", [(0, 100)])
 
     // The clock passes the cutoff and is set back, and nobody reads the season in between.
     set_date("2026-06-01")
-    report_all("a", ["03-02 1 0"])
+    report_days("a", [(2, 0)])
     set_date("2026-05-01")
-    report_all("a", ["03-03 1 100"])
+    report_days("a", [(3, 100)])
     expect summary_of("kitui") == "open best 0% worst 100%"
 
-    report_all("a", ["03-01 1 400"])
+    report_days("a", [(1, 400)])
     expect summary_of("kitui") == "open best 0% worst 80%"
   })
 }
@@ -779,13 +772,13 @@ test "a reset that only a reading after the cutoff shows isn't counted as a dry 
 test "whatever fails as a season closes, a result that was read as final stays so" {
   with_server(() => {
     agree("kitui", four_day_stages("a,b"))
-    report_all("a", ["02-28 1 0"])
-    report_all("b", ["02-28 1 0", "03-03 1 0"])
+    report_days("a", [(0, 0)])
+    report_days("b", [(0, 0), (3, 0)])
     set_date("2026-06-01")
     first = simulate(() => ask("RESULT long kitui"))
 
     set_date("2026-05-01")
-    report_all("a", ["03-01 1 900"])
+    report_days("a", [(1, 900)])
     if first.contains("final") { expect ask("RESULT long kitui") == first }
   })
 }
@@ -793,8 +786,8 @@ test "whatever fails as a season closes, a result that was read as final stays s
 test "a season that can't be closed gives no result until it can" {
   with_server(() => {
     agree("kitui", four_day_stages("a,b"))
-    report_all("a", outage)
-    report_all("b", dry_days)
+    report_reset_in_sprouting("a")
+    report_days("b", dry_sprouting)
     set_date("2026-06-01")
     set_disk_fault(:full)
     expect ask(each("RESULT long kitui", "RAIN long kitui", "GAPS long kitui", "RESULTS long"))
@@ -809,12 +802,12 @@ test "a season that can't be closed gives no result until it can" {
 test "the cutoff ends at midnight in Kenya" {
   with_server(() => {
     agree("kitui", four_day_stages("a"))
-    report_all("a", ["02-28 1 0"])
+    report_days("a", [(0, 0)])
     set_date("2026-05-31")
     move_clock(12h - 1m)
     expect summary_of("kitui") == "open best 0% worst 100%"
     move_clock(1m)
-    report_all("a", ["03-03 1 0"])
+    report_days("a", [(3, 0)])
     expect summary_of("kitui") == "undecided best 0% worst 100%"
   })
 }
@@ -822,8 +815,8 @@ test "the cutoff ends at midnight in Kenya" {
 test "when readings and reads race at the cutoff, everyone who sees it closed sees the same" {
   with_server(() => {
     agree("kitui", four_day_stages("a,b"))
-    report_all("a", ["02-28 1 0"])
-    report_all("b", ["02-28 1 0", "03-03 1 0"])
+    report_days("a", [(0, 0)])
+    report_days("b", [(0, 0), (3, 0)])
     set_date("2026-05-31")
     move_clock(12h - 1s)
     replies = simulate(only: [], () => tasks.map(["gauge", "x", "y"], who => {
@@ -840,36 +833,37 @@ test "when readings and reads race at the cutoff, everyone who sees it closed se
 
 // ## How much rain a backup needs
 
-// Reports each day from March 1 to 21. `rain` has the tenths of a millimeter on each rainy one.
-fn report_march(gauge: Str, rain: [(Int, Int)]) {
-  for day in 1..=21 {
-    total = rain.sum(((rainy, amount)) => if rainy <= day { amount } else { 0 })
-    report_all(gauge, ["03-{day.zero_pad(2)} 1 {total}"])
-  }
+// The totals for March 1 to 21. `rain` has the tenths of a millimeter on each rainy day.
+fn totals_from(rain: [(Int, Int)]) -> Totals {
+  List.filled_by(
+    21,
+    at => (at + 1, rain.sum(((day, amount)) => if day <= at + 1 { amount } else { 0 })),
+  )
 }
 
 // Agrees the terms for kitui, and passes the cutoff. `own` measured 25 mm on March 1, and 120 mm in
-// an outage of 20 days. `market` saw 30 mm on every fifth day, and `mute` never reported.
-fn play_outage(terms: Str, clinic_saw: Int = 2) {
+// an outage of 20 days. `clinic` saw rain only on March 3, and `market` saw 30 mm on every fifth
+// day.
+fn play_drizzle_at_clinic(terms: Str, clinic_saw: Int = 2) {
   set_date("2026-03-22")
   agree("kitui", terms)
   add_gauge("market")  // It reports even if the terms don't name it.
-  report_all("own", ["02-28 1 0", "03-01 1 250", "03-21 1 1450"])
-  report_march("clinic", [(3, clinic_saw)])
-  report_march("market", [(6, 300), (11, 300), (16, 300), (21, 300)])
+  report_days("own", [(0, 0), (1, 250), (21, 1450)])
+  report_days("clinic", totals_from([(3, clinic_saw)]))
+  report_days("market", totals_from([(6, 300), (11, 300), (16, 300), (21, 300)]))
   set_date("2026-05-01")
 }
 
 test "without backup-min, a backup's drizzle shares out a large total" {
   with_server(() => {
-    play_outage(twenty_day_stage("own,clinic,market"))
+    play_drizzle_at_clinic(twenty_day_stage("own,clinic,market"))
     expect_shared_by_clinic("kitui")
   })
 }
 
 test "a backup that saw too little is passed over for the next" {
   with_server(() => {
-    play_outage("{twenty_day_stage("own,clinic,market")} backup-min=25")
+    play_drizzle_at_clinic("{twenty_day_stage("own,clinic,market")} backup-min=25")
     expect list("RESULT long kitui") == ["final relief 0%", "start 2026-03-01", "spell sprouting 4"]
     rain = list("RAIN long kitui")
     expect rain.has("2026-03-06 30.0 own shared-by market")
@@ -879,7 +873,9 @@ test "a backup that saw too little is passed over for the next" {
 
 test "if no backup saw enough, the total stays whole, even if it's an earlier backup's" {
   with_server(() => {
-    play_outage("{twenty_day_stage(each("own,clinic", "mute,own,clinic"))} backup-min=25")
+    play_drizzle_at_clinic(
+      "{twenty_day_stage(each("own,clinic", "mute,own,clinic"))} backup-min=25"
+    )
     expect list("RESULT long kitui")
       == ["undecided best 0% worst 60%", "start 2026-03-01", "spell sprouting 0..19"]
     expect list("RAIN long kitui") == ["2026-03-01 25.0 own", "2026-03-02..2026-03-21 120.0 own"]
@@ -889,7 +885,7 @@ test "if no backup saw enough, the total stays whole, even if it's an earlier ba
 test "a backup that saw exactly the percentage is used, and not one that saw 0.1 mm less" {
   with_server(() => {
     (clinic_saw, expected) = each((300, "final relief 60%"), (299, "undecided best 0% worst 60%"))
-    play_outage("{twenty_day_stage("own,clinic")} backup-min=25", clinic_saw)
+    play_drizzle_at_clinic("{twenty_day_stage("own,clinic")} backup-min=25", clinic_saw)
     expect list("RESULT long kitui")[..2] == [expected, "start 2026-03-01"]
   })
 }
@@ -898,9 +894,9 @@ test "a backup that's passed over still supplies an unknown day" {
   with_server(() => {
     set_date("2026-03-22")
     agree("kitui", "{twenty_day_stage("own,clinic")} backup-min=25")
-    report_all("own", ["03-01 1 250", "03-21 1 1450"])
-    report_all("clinic", ["02-28 1 0"])
-    report_march("clinic", [(1, 220), (3, 2)])
+    report_days("own", [(1, 250), (21, 1450)])
+    report_days("clinic", [(0, 0)])
+    report_days("clinic", totals_from([(1, 220), (3, 2)]))
 
     set_date("2026-05-01")
     expect list("RAIN long kitui") == ["2026-03-01 22.0 clinic", "2026-03-02..2026-03-21 120.0 own"]
@@ -1065,8 +1061,8 @@ test "a season's villages are listed by name, each with its result" {
     agree("mutomo", four_day_stages("a,b"))
     agree("kitui", four_day_stages("a"))
     expect ask("AGREE long-2 ikutha {four_day_stages("a")}") == "OK"
-    report_all("a", outage)
-    report_all("b", wet_days)
+    report_reset_in_sprouting("a")
+    report_days("b", wet_sprouting)
 
     set_date("2026-06-01")
     expect list("RESULTS long") == ["kitui undecided best 0% worst 30%", "mutomo final relief 0%"]
@@ -1077,42 +1073,25 @@ test "a season's villages are listed by name, each with its result" {
 
 // ## The gaps that hold up a result
 
-// Days are those of March, so February 28 is day 0.
-fn report_day(gauge: Str, day: Int, total: Int, boot: Int = 1) {
-  date = if day == 0 { "02-28" } else { "03-{day.zero_pad(2)}" }
-  report_all(gauge, ["{date} {boot} {total}"])
-}
-
-// 25 mm falls on March 1, and 5 mm on each later day.
-fn usual_total(day: Int) -> Int {
-  if day == 0 { 0 } else { 200 + 50 * day }
-}
-
-fn report_usual(gauge: Str, through: Int = 19, missing: [Int] = []) {
-  for day in 0..=through {
-    if not missing.has(day) { report_day(gauge, day, usual_total(day)) }
-  }
-}
-
-// Today is March 25, and `school` has had three outages.
-fn play_three_outages(gauges: Str) {
+// Today is March 25, and `school` has missed March 3, March 10, and March 13 to 16.
+fn play_outages_in_both_stages(gauges: Str) {
   set_date("2026-03-25")
   agree("kitui", eight_day_stages(gauges))
-  report_usual("school", missing: [3, 10, 13, 14, 15, 16])
+  report_days("school", usual(missing: [3, 10, 13, 14, 15, 16]))
 }
 
 test "only the gap that matters is listed, and it narrows until the result is final" {
   with_server(() => {
-    play_three_outages("school")
+    play_outages_in_both_stages("school")
     expect summary_of("kitui") == "open best 0% worst 50%"
     expect list("RAIN long kitui").count(line => line.contains("..")) == 3
     expect list("GAPS long kitui") == ["spell flowering 2026-03-13..2026-03-17"]
 
-    report_day("school", 15, usual_total(15))
+    report_days("school", [(15, usual_total(15))])
     expect list("GAPS long kitui")
       == ["spell flowering 2026-03-13..2026-03-15", "spell flowering 2026-03-16..2026-03-17"]
 
-    report_day("school", 14, usual_total(14))
+    report_days("school", [(14, usual_total(14))])
     expect summary_of("kitui") == "final relief 0%"
     expect ask("GAPS long kitui") == "OK 0"
   })
@@ -1123,7 +1102,7 @@ test "a gap has a line for the start, and for each stage that has a share" {
     (share, lines) = each((50, 3), (0, 2))
     set_date("2026-03-25")
     agree("kitui", eight_day_stages("school").replace("flowering:8:3:50", "flowering:8:3:{share}"))
-    report_usual("school", missing: List.filled_by(11, at => at + 1))
+    report_days("school", usual(missing: List.filled_by(11, at => at + 1)))
     expected: List<Text> = [
       "start 2026-03-01..2026-03-12",
       "spell sprouting 2026-03-01..2026-03-12",
@@ -1138,11 +1117,11 @@ test "a day that a reset hides is only listed if it can complete a spell" {
     (on_march_7, expected) = each((0, "OK 1\nspell sprouting 2026-03-06"), (50, "OK 0"))
     set_date("2026-03-25")
     agree("kitui", eight_day_stages("school"))
-    report_usual("school", through: 4)
-    report_day("school", 5, usual_total(4))
-    report_day("school", 6, 0, boot: 2)
+    report_days("school", usual(through: 4))
+    report_days("school", [(5, usual_total(4))])
+    report_days("school", [(6, 0)], boot: 2)
     for day in 7..=19 {
-      report_day("school", day, on_march_7 + 50 * (day - 7), boot: 2)
+      report_days("school", [(day, on_march_7 + 50 * (day - 7))], boot: 2)
     }
 
     expect ask("GAPS long kitui") == expected
@@ -1151,8 +1130,8 @@ test "a day that a reset hides is only listed if it can complete a spell" {
 
 test "after the cutoff, GAPS closes the season and lists what the backups left" {
   with_server(() => {
-    play_three_outages("school,clinic,mute")
-    report_usual("clinic", missing: [14, 15, 16])
+    play_outages_in_both_stages("school,clinic,mute")
+    report_days("clinic", usual(missing: [14, 15, 16]))
     set_date("2026-03-31")
     expect list("GAPS long kitui") == ["spell flowering 2026-03-13..2026-03-17"]
     set_date("2026-04-01")
@@ -1167,7 +1146,7 @@ test "after the cutoff, GAPS closes the season and lists what the backups left" 
 test "a gap that crosses the season's edge is listed whole" {
   with_server(() => {
     agree("kitui", four_day_stages("a"))
-    report_all("a", ["02-20 1 0", "03-01 1 250", "03-02 1 250", "03-03 1 250", "03-20 1 350"])
+    report_days("a", [(-8, 0), (1, 250), (2, 250), (3, 250), (20, 350)])
     expect list("GAPS long kitui") == [
       "start 2026-02-21..2026-03-01",
       "spell sprouting 2026-03-04..2026-03-20",
@@ -1193,9 +1172,9 @@ fn play_three_villages() {
   agree("mwingi", eight_day_stages("clinic,school,market"))
   agree("tulia", eight_day_stages("farm,market", cutoff: "2026-03-25"))
   agree("kitui", eight_day_stages("spare"), season: "long-2")
-  report_usual("school", through: 5)
-  report_usual("farm", through: 7)
-  report_usual("clinic", through: 9)
+  report_days("school", usual(through: 5))
+  report_days("farm", usual(through: 7))
+  report_days("clinic", usual(through: 9))
 }
 
 const three_visits: List<Text> = [
@@ -1217,22 +1196,22 @@ test "each silent gauge that the season's villages need is listed once" {
 test "a gauge stays on the list until it has measured a day" {
   with_server(() => {
     play_three_villages()
-    report_day("school", 8, 0, boot: 2)
-    report_day("school", 9, 0, boot: 3)
-    report_day("market", 9, 100)
+    report_days("school", [(8, 0)], boot: 2)
+    report_days("school", [(9, 0)], boot: 3)
+    report_days("market", [(9, 100)])
     expect report("market", "2026-03-10 1 100") == "ERR early 2026-03-10"
     expect list("VISITS long 2") == three_visits
 
-    report_day("market", 8, 100)
+    report_days("market", [(8, 100)])
     expect list("VISITS long 2") == three_visits[..2]
   })
 }
 
 test "a gauge is only needed for a gap that ends after its last day, and VISITS closes nothing" {
   with_server(() => {
-    play_three_outages("school,clinic,market")
-    report_usual("clinic", through: 17)
-    report_usual("market", through: 16)
+    play_outages_in_both_stages("school,clinic,market")
+    report_days("clinic", usual(through: 17))
+    report_days("market", usual(through: 16))
     market = "OK 1\nmarket last=2026-03-16 cutoff=2026-03-31 backup=kitui"
     for (date, expected) in [
       ("03-25", market),
@@ -1245,7 +1224,7 @@ test "a gauge is only needed for a gap that ends after its last day, and VISITS 
     }
 
     expect summary_of("kitui") == "open best 0% worst 50%"
-    for day in [14, 15] { report_day("school", day, usual_total(day)) }
+    report_days("school", usual(from: 14, through: 15))
     expect ask("VISITS long 1") == "OK 0"
   })
 }
@@ -1259,9 +1238,12 @@ test "visits are ordered by own, cutoff, last day and name, counting only villag
 
     // This village's only holdup ends on March 4, so it doesn't need `a`.
     agree("ikutha", eight_day_stages("y,a", cutoff: "2026-03-26"))
-    report_usual("y", through: 1)
-    for day in 4..=19 { report_day("y", day, usual_total(day - 2)) }
-    for (gauge, through) in [("a", 5), ("b", 4), ("f", 6)] { report_usual(gauge, through) }
+    report_days("y", usual(through: 1))
+    for day in 4..=19 { report_days("y", [(day, usual_total(day - 2))]) }
+    for (gauge, through) in [("a", 5), ("b", 4), ("f", 6)] {
+      report_days(gauge, usual(through: through))
+    }
+
     expect list("GAPS long ikutha") == ["spell sprouting 2026-03-02..2026-03-04"]
 
     expect list("VISITS long 1") == [
@@ -1280,7 +1262,7 @@ test "a gauge falls silent at midnight in Kenya, and not if the clock is behind 
   with_server(() => {
     set_date("2026-03-10")
     agree("kitui", eight_day_stages("school"))
-    report_usual("school", through: 9)
+    report_days("school", usual(through: 9))
     move_clock(12h - 1m)
     expect ask("VISITS long 1") == "OK 0"
     move_clock(1m)
@@ -1315,7 +1297,7 @@ test "a list that's made while a reading arrives is the one from before it or fr
     set_date("2026-03-10")
     agree("kitui", eight_day_stages("school"))
     agree("mwingi", eight_day_stages("school"))
-    report_usual("school", through: 1)
+    report_days("school", usual(through: 1))
     replies = simulate(only: [], () => tasks.map(["gauge", "x", "y"], who => {
       if who == "gauge" { report("school", "2026-03-02 1 300") } else { ask("VISITS long 2", who) }
     }))
@@ -1331,22 +1313,20 @@ test "a list that's made while a reading arrives is the one from before it or fr
 // ## More time for readings
 
 // Today is March 25, and `school` has missed March 13 to 16.
-fn play_one_outage(gauges: Str) {
+fn play_outage_in_flowering(gauges: Str) {
   set_date("2026-03-25")
   agree("kitui", eight_day_stages(gauges))
-  report_usual("school", missing: [13, 14, 15, 16])
+  report_days("school", usual(missing: [13, 14, 15, 16]))
 }
 
 // These two settle the result at 0%.
-fn report_kept_readings() {
-  for day in [14, 15] { report_day("school", day, usual_total(day)) }
-}
+fn report_kept_readings() { report_days("school", usual(from: 14, through: 15)) }
 
 fn extend(village: Str, date: Str) -> Text { ask("EXTEND long {village} 2026-{date}") }
 
 test "an extended village stays open and on the list of visits, and counts readings by the date" {
   with_server(() => {
-    play_one_outage("school,mute")
+    play_outage_in_flowering("school,mute")
     expect extend("kitui", "04-10") == "OK"
     set_date("2026-04-05")
     expect summary_of("kitui") == "open best 0% worst 50%"
@@ -1364,8 +1344,8 @@ test "an extended village stays open and on the list of visits, and counts readi
 
 test "backups wait until the extension has passed" {
   with_server(() => {
-    play_one_outage("school,clinic")
-    report_usual("clinic")
+    play_outage_in_flowering("school,clinic")
+    report_days("clinic", usual())
     expect extend("kitui", "04-10") == "OK"
     for date in ["2026-04-01", "2026-04-10"] {
       set_date(date)
@@ -1381,7 +1361,7 @@ test "backups wait until the extension has passed" {
 
 test "a gauge's visit goes by the earliest cutoff of the villages that still need it" {
   with_server(() => {
-    play_one_outage("school,mute")
+    play_outage_in_flowering("school,mute")
     agree("mwingi", eight_day_stages("school,mute"))
     expect extend("kitui", "04-10") == "OK"
     expect list("VISITS long 2") == ["mute last=never cutoff=2026-03-31 backup=kitui,mwingi"]
@@ -1392,7 +1372,7 @@ test "a gauge's visit goes by the earliest cutoff of the villages that still nee
 
 test "EXTEND needs terms, and a date that's later, not past, and within 60 days of the agreed one" {
   with_server(() => {
-    play_one_outage("school")
+    play_outage_in_flowering("school")
     set_date("2026-04-05")
     for request in ["EXTEND", "EXTEND long kitui", "EXTEND long kitui 2026-04-10 more"] {
       expect ask(request) == "ERR bad"
@@ -1410,7 +1390,7 @@ test "EXTEND needs terms, and a date that's later, not past, and within 60 days 
 
 test "a date is past for EXTEND at midnight in Kenya" {
   with_server(() => {
-    play_one_outage("school")
+    play_outage_in_flowering("school")
     set_date("2026-04-05")
     (since_noon, expected) = each((12h - 1m, "OK"), (12h, "ERR bad"))
     move_clock(since_noon)
@@ -1468,7 +1448,7 @@ test "whatever fails, an extension that was acknowledged is kept, even to someon
 
 test "an extension counts readings that came too late, but not for a village with the same gauge" {
   with_server(() => {
-    play_one_outage("school")
+    play_outage_in_flowering("school")
     agree("mwingi", eight_day_stages("school"))
     undecided: List<Text> = [
       "kitui undecided best 0% worst 50%",
@@ -1494,8 +1474,8 @@ fn all_about(village: Str) -> List<Text> {
 
 test "an undecided season reopens and closes again, and repeating its extension changes nothing" {
   with_server(() => {
-    play_one_outage("school,clinic")
-    report_usual("clinic", missing: [14, 15, 16])
+    play_outage_in_flowering("school,clinic")
+    report_days("clinic", usual(missing: [14, 15, 16]))
     set_date("2026-04-01")
     expect summary_of("kitui") == "undecided best 0% worst 50%"
     expect list("GAPS long kitui") == ["spell flowering 2026-03-14..2026-03-17"]
@@ -1527,7 +1507,7 @@ test "an undecided season reopens and closes again, and repeating its extension 
 
 test "a reopened village is back on the list of visits" {
   with_server(() => {
-    play_one_outage("school,mute")
+    play_outage_in_flowering("school,mute")
     set_date("2026-04-01")
     expect summary_of("kitui") == "undecided best 0% worst 50%"
     expect extend("kitui", "04-10") == "OK"
@@ -1537,13 +1517,13 @@ test "a reopened village is back on the list of visits" {
 
 // Today is April 1, and `clinic` would settle kitui at 0%, but nobody has read it yet.
 fn play_backup_that_settles() {
-  play_one_outage("school,clinic")
-  report_usual("clinic")
+  play_outage_in_flowering("school,clinic")
+  report_days("clinic", usual())
   set_date("2026-04-01")
 }
 
 // This shows that March 13 to 16 were dry at `school`, which earns 50%.
-fn report_dry_outage() { report_day("school", 16, usual_total(12)) }
+fn report_dry_outage() { report_days("school", [(16, usual_total(12))]) }
 
 test "a result that a backup made final can't be extended, so late readings can't change it" {
   with_server(() => {
@@ -1570,8 +1550,8 @@ test "a season that nobody has read since its cutoff can be extended, whatever i
 
 test "a final result can be extended if the village's own gauge gives the same relief" {
   with_server(() => {
-    play_one_outage("school,clinic")
-    report_usual("clinic")
+    play_outage_in_flowering("school,clinic")
+    report_days("clinic", usual())
     set_date(each("2026-03-31", "2026-04-01"))
     report_kept_readings()
     set_date("2026-04-02")
@@ -1624,7 +1604,7 @@ test "when an extension races with the reads that would close a season, a final 
 test "an extension that races with a read is refused exactly if the backup's result was given" {
   with_server(() => {
     agree("kitui", four_day_stages("a,b"))
-    report_all("b", ["02-28 1 0", "03-03 1 0"])
+    report_days("b", [(0, 0), (3, 0)])
     set_date("2026-06-01")
     replies = simulate(only: [], () => tasks.map(["extender", "reader"], who => {
       ask(if who == "reader" { "RESULTS long" } else { "EXTEND long kitui 2026-06-10" }, who)
@@ -1656,14 +1636,14 @@ test "a reading that's dated days ahead is refused for good, so rainy days don't
   with_server(() => {
     set_date("2026-03-13")
     agree("kitui", eight_day_stages("school"))
-    report_usual("school", through: 12)
+    report_days("school", usual(through: 12))
     since = checkpoint()
     expect report("school", "2026-03-16 1 800") == "ERR conflict 2026-03-16"
     expect since.log_lines() == ["refused the reading of school for 2026-03-16: conflict"]
 
     for day in 13..=19 {
       set_date("2026-03-{day + 1}")
-      report_day("school", day, usual_total(day))
+      report_days("school", [(day, usual_total(day))])
     }
 
     expect summary_of("kitui") == "final relief 0%"
@@ -1678,9 +1658,8 @@ test "only a reading that's dated today in Kenya is early" {
     since = checkpoint()
     expect report("school", "2026-03-13 1 850") == "ERR early 2026-03-13"
     expect report("school", "2026-03-14 1 900") == "ERR conflict 2026-03-14"
-    first_date = time.Date.parse("2099-01-01") else panic("that's a date")
     for n in 0..100 {
-      date = time.Date.from_day_number(first_date.day_number() + n)
+      date = days_after("2099-01-01", n)
       expect report("school", "{date} 1 900") == "ERR conflict {date}"
     }
 
@@ -1710,8 +1689,7 @@ test "whatever the time and the disk, nobody is told to resend a reading whose d
 
     set_date("2026-05-02")
     move_clock(1m * minute - 12h)
-    tomorrow = time.Date.parse("2026-05-03") else panic("that's a date")
-    date = time.Date.from_day_number(tomorrow.day_number() + days)
+    date = days_after("2026-05-03", days)
     expect report("a", "{date} 1 0") == "ERR conflict {date}"
   })
 }
@@ -1770,10 +1748,7 @@ test "terms that an earlier version saved with a later cutoff stand, and can be 
 // `sim.allow_panics` is the most reports that a test may cause.
 
 // Day 0 is November 1, so day 60 is December 31.
-fn winter(day: Int) -> time.Date {
-  first = time.Date.parse("2026-11-01") else panic("that's a date")
-  time.Date.from_day_number(first.day_number() + day)
-}
+fn winter(day: Int) -> time.Date { days_after("2026-11-01", day) }
 
 fn winter_terms(gauges: Str) -> Text {
   "gauges={gauges} sowing=2026-11-01..2026-11-30 start=20.0/2 no-start=100 wet=2.5 "

@@ -33,10 +33,15 @@ pub fn with_data(files: [(Str, [u8])], scenario: fn()) {
   )
 }
 
+fn date_from(text: Str) -> time.Date { time.Date.parse(text) else panic("that's a date") }
+
+pub fn days_after(date: Str, days: Int) -> time.Date {
+  time.Date.from_day_number(date_from(date).day_number() + days)
+}
+
 // Sets the server's clock to noon in Kenya.
-pub fn set_date(text: Str) {
-  date = time.Date.parse(text) else panic("that's a date")
-  move_clock(date.start_of_day() + 9h - Clock.now())
+pub fn set_date(date: Str) {
+  move_clock(date_from(date).start_of_day() + 9h - Clock.now())
 }
 
 // ## Staff

@@ -1,5 +1,5 @@
 // The terms and the rain that several subjects' tests share. The year is 2026.
-import ./harness { add_gauge, ask }
+import ./harness { add_gauge, ask, days_after, report }
 
 // ## Terms
 
@@ -27,3 +27,41 @@ pub fn agree(village: Str, terms: Str, season: Str = "long") {
   for gauge in terms.cut(' ').0.trim_prefix("gauges=").split(',') { add_gauge(gauge) }
   expect ask("AGREE {season} {village} {terms}") == "OK"
 }
+
+// ## Rain
+
+// A gauge's running total at the end of each of some days, in tenths of a millimeter. Days are
+// numbered as in March, so February 28 is day 0 and April 1 is day 32.
+pub type Totals = List<(Int, Int)>
+
+// Sends these readings in order, and expects each to be saved.
+pub fn report_days(gauge: Str, totals: [(Int, Int)], boot: Int = 1) {
+  for (day, total) in totals {
+    date = days_after("2026-02-28", day)
+    expect report(gauge, "{date} {boot} {total}") == "OK {date}"
+  }
+}
+
+// Usually 25 mm falls on March 1, and 5 mm on each later day.
+pub fn usual_total(day: Int) -> Int {
+  if day == 0 { 0 } else { 200 + 50 * day }
+}
+
+pub fn usual(from: Int = 0, through: Int = 19, missing: [Int] = []) -> Totals {
+  var totals: Totals = []
+  for day in from..=through {
+    if not missing.has(day) { totals.push((day, usual_total(day))) }
+  }
+
+  totals
+}
+
+// Under `four_day_stages`, the season starts on March 1, and then a reset hides the first stage.
+pub fn report_reset_in_sprouting(gauge: Str) {
+  report_days(gauge, [(0, 0), (1, 250)])
+  report_days(gauge, [(5, 0), (7, 0), (8, 900), (9, 900)], boot: 2)
+}
+
+// These are for backups that saw that stage dry, and wet.
+pub const dry_sprouting: Totals = [(1, 0), (5, 0)]
+pub const wet_sprouting: Totals = [(1, 0), (2, 0), (3, 50), (5, 50), (10, 50)]
