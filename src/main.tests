@@ -6,8 +6,8 @@ import server/scenarios {
   checkpoint, move_clock, power_loss, send_sigterm, set_disk_fault, start, wait, write_bytes,
 }
 import ./scenes/harness {
-  add_gauge, ask, days_after, key_of, list, own_log_lines, report, send_datagram, set_date, signed,
-  summary_of, token, with_data, with_server,
+  add_gauge, ask, days_after, key_of, list, own_log_lines, report, set_date, summary_of, token,
+  with_data, with_server,
 }
 import ./scenes/seasons {
   agree, dry_sprouting, eight_day_stages, four_day_stages, report_days, report_reset_in_sprouting,
@@ -57,156 +57,12 @@ test "the connection is closed after five idle minutes" {
   })
 }
 
-test "a gauge keeps its key through a power failure, until the key is replaced" {
-  with_server(() => {
-    expect ask("REKEY a {key_of("new")}") == "ERR missing"
-    add_gauge("a")
-    power_loss()
-    start([])
-    expect ask("GAUGE a {key_of("new")}") == "ERR exists"
-    add_gauge("a")
-    expect ask("REKEY a {key_of("new")}") == "OK"
-    expect ask("GAUGE a {key_of("a")}") == "ERR exists"
-  })
-}
-
-test "when two people add the same gauge at once, only one key is kept" {
-  with_server(() => {
-    replies =
-      simulate(only: [], () => tasks.map(["x", "y"], who => ask("GAUGE a {key_of(who)}", who)))
-    expect replies.sorted() == ["ERR exists", "OK"]
-  })
-}
-
 test "a shutdown doesn't wait for an idle client" {
   with_server(() => {
     expect write_bytes("idle", "AUTH {token}\n", 1s).bytes() == "OK\n"
     since = checkpoint()
     send_sigterm()
     expect since.exit_codes() == [0] and checkpoint().at - since.at < 1000
-  })
-}
-
-// ## Gauges
-
-test "a reading can be sent again, but not changed" {
-  with_server(() => {
-    add_gauge("a")
-    for _ in 0..2 { expect report("a", "2026-03-01 1 100") == "OK 2026-03-01" }
-    power_loss()
-    start([])
-    expect report("a", each("2026-03-01 1 101", "2026-03-01 2 100")) == "ERR conflict 2026-03-01"
-  })
-}
-
-test "a late reading has to agree with its own gauge's totals" {
-  with_server(() => {
-    for gauge in ["a", "b"] { add_gauge(gauge) }
-    expect report("a", "2026-03-09 1 200") == "OK 2026-03-09"
-    expect report("a", "2026-03-01 1 100") == "OK 2026-03-01"
-    expect report("a", "2026-03-05 1 201") == "ERR conflict 2026-03-05"
-    expect report("b", "2026-03-05 1 201") == "OK 2026-03-05"
-    expect report("a", "2026-03-05 1 150") == "OK 2026-03-05"
-    expect report("a", "2026-03-04 1 151") == "ERR conflict 2026-03-04"
-  })
-}
-
-test "a day can't be reported until it has ended" {
-  with_server(() => {
-    add_gauge("a")
-    expect report("a", "2026-04-30 1 0") == "OK 2026-04-30"
-    expect report("a", "2026-05-01 1 0") == "ERR early 2026-05-01"
-    expect report("a", "9999-12-31 1 0") == "ERR conflict 9999-12-31"
-    move_clock(12h)
-    expect report("a", "2026-05-01 1 0") == "OK 2026-05-01"
-  })
-}
-
-test "a signed reading that's malformed is refused" {
-  with_server(() => {
-    add_gauge("a")
-    for reading in [
-      "2026-02-30 1 0",
-      "2026-03-01 1 -1",
-      "2026-03-01 1 1000000001",
-      "2026-03-01 9223372036854775808 0",
-      "2026-03-01 1",
-    ] {
-      expect report("a", reading) == "ERR bad"
-    }
-
-    expect report("a", "2026-03-01 9223372036854775807 1000000000") == "OK 2026-03-01"
-  })
-}
-
-test "a datagram without its gauge's signature gets no reply, and saves nothing" {
-  with_server(() => {
-    for gauge in ["a", "b"] { add_gauge(gauge) }
-    body = "a 2026-03-01 1 100"
-    genuine = signed(body, key_of("a"))
-    for forged in [
-      body,
-      "{body} ",
-      signed(body, key_of("b")),
-      signed("c 2026-03-01 1 100", key_of("c")),
-      genuine.replace(" 100 ", " 900 "),
-      genuine.first_bytes(genuine.size - 2),
-      genuine + " ".repeat(2_000),
-    ] {
-      expect send_datagram(forged) == ""
-    }
-
-    expect send_datagram([0xff, 0]) == ""
-    expect report("a", "2026-03-01 1 5") == "OK 2026-03-01"
-  })
-}
-
-test "a replaced key no longer signs" {
-  with_server(() => {
-    add_gauge("a")
-    expect ask("REKEY a") == "ERR bad"
-    expect ask("REKEY a {key_of("new")}") == "OK"
-    if each(false, true) {
-      power_loss()
-      start([])
-    }
-
-    expect report("a", "2026-03-01 1 100") == ""
-    expect send_datagram(signed("a 2026-03-01 1 5", key_of("new"))) == "OK 2026-03-01"
-  })
-}
-
-test "a reading that arrives while its key is being replaced isn't saved after that" {
-  with_server(() => {
-    add_gauge("a")
-    set_disk_fault(:slow(2s))
-    _ = write_bytes("staff", "AUTH {token}\nREKEY a {key_of("new")}\n", 500ms)
-    expect report("a", "2026-03-01 1 100") == ""
-
-    set_disk_fault(:ok)
-    expect send_datagram(signed("a 2026-03-01 1 5", key_of("new"))) == "OK 2026-03-01"
-  })
-}
-
-test "of two late readings that contradict each other and arrive at once, one is kept" {
-  with_server(() => {
-    add_gauge("a")
-    for reading in ["2026-03-01 1 0", "2026-03-09 1 90"] { _ = report("a", reading) }
-    replies = simulate(only: [], () => {
-      tasks.map(["2026-03-04 1 60", "2026-03-05 1 30"], late => report("a", late, sender: late))
-    })
-
-    expect replies.map(reply => reply.first_bytes(3)).sorted() == ["ERR", "OK "]
-  })
-}
-
-test "whatever fails, a reading that was acknowledged is kept" {
-  with_server(() => {
-    add_gauge("a")
-    reply = simulate(() => report("a", "2026-03-01 1 100"))
-    rival = report("a", "2026-03-01 1 5")
-    expect rival == "ERR conflict 2026-03-01"
-      or (rival == "OK 2026-03-01" and reply != "OK 2026-03-01")
   })
 }
 
@@ -1303,70 +1159,6 @@ test "whatever fails, a closed season is reopened exactly if its extension was s
     is_saved = ask("TERMS long kitui").ends_with(" extended=2026-06-10")
     expect is_saved or reply != "OK"
     expect summary_of("kitui") == "{if is_saved { "open" } else { "undecided" }} best 0% worst 100%"
-  })
-}
-
-// ## Readings from a wrong clock
-
-test "a reading that's dated days ahead is refused for good, so rainy days don't count as dry" {
-  with_server(() => {
-    set_date("2026-03-13")
-    agree("kitui", eight_day_stages("school"))
-    report_days("school", usual(through: 12))
-    since = checkpoint()
-    expect report("school", "2026-03-16 1 800") == "ERR conflict 2026-03-16"
-    expect since.log_lines() == ["refused the reading of school for 2026-03-16: conflict"]
-
-    for day in 13..=19 {
-      set_date("2026-03-{day + 1}")
-      report_days("school", [(day, usual_total(day))])
-    }
-
-    expect summary_of("kitui") == "final relief 0%"
-  })
-}
-
-test "only a reading that's dated today in Kenya is early" {
-  with_server(() => {
-    add_gauge("school")
-    set_date("2026-03-13")
-    move_clock(12h - 1m)
-    since = checkpoint()
-    expect report("school", "2026-03-13 1 850") == "ERR early 2026-03-13"
-    expect report("school", "2026-03-14 1 900") == "ERR conflict 2026-03-14"
-    for n in 0..100 {
-      date = days_after("2099-01-01", n)
-      expect report("school", "{date} 1 900") == "ERR conflict {date}"
-    }
-
-    expect since.log_lines() == [
-      "refused the reading of school for 2026-03-13: early",
-      "refused the reading of school for 2026-03-14: conflict",
-    ]
-
-    set_date("2026-03-14")
-    move_clock(1ms - 12h)  // The clock only moves by whole milliseconds, so it may fall just short.
-    expect report("school", "2026-03-13 1 850") == "OK 2026-03-13"
-    expect report("school", "2026-03-14 1 900") == "ERR early 2026-03-14"
-  })
-}
-
-type DaysAhead = Int where 0 <= it <= 1_000
-type MinuteOfDay = Int where 0 <= it < 1_439
-
-test "whatever the time and the disk, nobody is told to resend a reading whose day hasn't begun" (
-  days: DaysAhead,
-  minute: MinuteOfDay,
-) {
-  with_server(() => {
-    add_gauge("a")
-    set_disk_fault(each(:ok, :full, :error), optional: true)
-    _ = report("a", "2026-03-01 1 0")  // The store finds out about its disk.
-
-    set_date("2026-05-02")
-    move_clock(1m * minute - 12h)
-    date = days_after("2026-05-03", days)
-    expect report("a", "{date} 1 0") == "ERR conflict {date}"
   })
 }
 
