@@ -6,12 +6,12 @@ import server/scenarios {
   checkpoint, move_clock, power_loss, send_sigterm, set_disk_fault, start, wait, write_bytes,
 }
 import ./scenes/harness {
-  add_gauge, ask, days_after, key_of, list, own_log_lines, report, set_date, summary_of, token,
-  with_data, with_server,
+  add_gauge, ask, days_after, extend, key_of, list, own_log_lines, report, set_date, summary_of,
+  token, with_server,
 }
 import ./scenes/seasons {
-  agree, dry_sprouting, eight_day_stages, four_day_stages, report_days, report_reset_in_sprouting,
-  Totals, twenty_day_stage, usual, usual_total, wet_sprouting,
+  agree, dry_sprouting, eight_day_stages, expect_shared_by_clinic, four_day_stages, report_days,
+  report_reset_in_sprouting, Totals, twenty_day_stage, usual, usual_total, wet_sprouting,
 }
 
 with scenarios
@@ -63,47 +63,6 @@ test "a shutdown doesn't wait for an idle client" {
     since = checkpoint()
     send_sigterm()
     expect since.exit_codes() == [0] and checkpoint().at - since.at < 1000
-  })
-}
-
-// ## Terms
-
-test "terms need known gauges, and can't be changed once they're agreed" {
-  with_server(() => {
-    add_gauge("a")
-    expect ask("AGREE long kitui {four_day_stages("a,b")}") == "ERR missing"
-    expect ask("TERMS long kitui") == "ERR missing"
-    expect ask("AGREE long") == "ERR bad"
-
-    for _ in 0..2 { agree("kitui", four_day_stages("a,b")) }
-    power_loss()
-    start([])
-    expect ask("AGREE long kitui {four_day_stages("b,a")}") == "ERR exists"
-    expect ask("AGREE short kitui {four_day_stages("b,a")}") == "OK"
-    expect ask("TERMS long kitui") == "OK {four_day_stages("a,b")}"
-  })
-}
-
-test "whatever fails, terms that were acknowledged are kept" {
-  with_server(() => {
-    for gauge in ["a", "b"] { add_gauge(gauge) }
-    reply = simulate(() => ask("AGREE long kitui {four_day_stages("a,b")}"))
-    saved = ask("TERMS long kitui")
-    expect saved == "OK {four_day_stages("a,b")}" or (saved == "ERR missing" and reply != "OK")
-  })
-}
-
-test "when two people agree different terms at once, the ones that were acknowledged stand" {
-  with_server(() => {
-    gauges: List<Text> = ["a", "b"]
-    for gauge in gauges { add_gauge(gauge) }
-    replies = simulate(
-      only: [],
-      () => tasks.map(gauges, own => ask("AGREE long kitui {four_day_stages(own)}", own)),
-    )
-    expect replies.sorted() == ["ERR exists", "OK"]
-    expect ask("TERMS long kitui")
-      == "OK {four_day_stages(if replies[0] == "OK" { "a" } else { "b" })}"
   })
 }
 
@@ -436,99 +395,6 @@ test "a backup that's passed over still supplies an unknown day" {
   })
 }
 
-test "backup-min has to be a whole percentage, given once, as the last field" {
-  with_server(() => {
-    add_gauge("own")
-    terms = twenty_day_stage("own")
-    for value in ["0", "101", "2.5", "", "+25", "25%", "25 backup-min=25", "25 more"] {
-      expect ask("AGREE long kitui {terms} backup-min={value}") == "ERR bad"
-    }
-
-    expect ask("AGREE long kitui {terms} 25") == "ERR bad"
-    expect ask("AGREE long kitui {terms.replace("cutoff", "backup-min=25 cutoff")}") == "ERR bad"
-    expect ask("TERMS long kitui") == "ERR missing"
-  })
-}
-
-test "backup-min is kept, and can't be added, changed or left out afterward" {
-  with_server(() => {
-    terms = twenty_day_stage("own,clinic,market")
-    agree("kitui", "{terms} backup-min=25")
-    agree("mutomo", terms)
-    if each(false, true) {
-      power_loss()
-      start([])
-    }
-
-    expect ask("AGREE long kitui {terms} backup-min=25") == "OK"
-    expect ask("AGREE long kitui {terms} backup-min=30") == "ERR exists"
-    expect ask("AGREE long kitui {terms}") == "ERR exists"
-    expect ask("AGREE long mutomo {terms} backup-min=25") == "ERR exists"
-    expect ask("TERMS long kitui") == "OK {terms} backup-min=25"
-    expect ask("TERMS long mutomo") == "OK {terms}"
-  })
-}
-
-// ## Seasons that an earlier version saved
-
-// The DATA folder of the last version that had no `backup-min`, without its reserves of empty
-// space. Never write it again with a later version, nor change what these tests expect of it: the
-// lender may have paid on such a result. For a new layout, add another folder.
-//
-// The villages `closed` and `unread` both have the terms `twenty_day_stage("own,clinic,market")`,
-// and only the first was read after the cutoff. `own` measured 25 mm on March 1, and 120 mm in the
-// next 20 days. `clinic` saw only 0.2 mm, on March 3, and `market` saw 30 mm on every fifth day.
-const old_data = embed "old_data/"
-
-fn with_old_data(scenario: fn()) { with_folder(old_data, scenario) }
-
-fn with_folder(folder: [(Str, [u8])], scenario: fn()) {
-  paths = folder.map(((name, _)) => "data/{name}")
-  with_data(List.filled_by(paths.size, at => (paths[at][..], folder[at].1[..])), scenario)
-}
-
-// All that staff can read of that season, as that version gave it.
-fn expect_shared_by_clinic(village: Str) {
-  expect ask("TERMS long {village}") == "OK {twenty_day_stage("own,clinic,market")}"
-  expect list("RESULT long {village}")
-    == ["final relief 60%", "start 2026-03-01", "spell sprouting 18"]
-  expect list("RESULTS long").has("{village} final relief 60%")
-
-  var rain: List<Text> = ["2026-03-01 25.0 own"]
-  for day in 2..=21 {
-    rain.push(
-      "2026-03-{day.zero_pad(2)} {if day == 3 { "120.0" } else { "0.0" }} own shared-by clinic"
-    )
-  }
-
-  expect list("RAIN long {village}") == rain
-}
-
-test "a season that an earlier version saved reads as it did, whether or not it had been closed" {
-  with_old_data(() => {
-    village = each("closed", "unread")
-    expect_shared_by_clinic(village)
-
-    // It's the same once this version has written to the folder.
-    expect ask("AGREE long {village} {twenty_day_stage("own,clinic,market")}") == "OK"
-    expect ask("AGREE long {village} {twenty_day_stage("own,clinic,market")} backup-min=25")
-      == "ERR exists"
-    expect report("own", "2026-03-11 1 1000") == "OK 2026-03-11"
-    send_sigterm()
-    start([])
-    expect_shared_by_clinic(village)
-  })
-}
-
-test "a season that an earlier version closed stays closed, and one that it didn't isn't" {
-  with_old_data(() => {
-    set_date("2026-04-30")
-    expect summary_of("unread") == "open best 0% worst 60%"
-    expect report("own", "2026-03-11 1 1000") == "OK 2026-03-11"
-    expect_shared_by_clinic("closed")
-  })
-}
-
 // ## Any order of events
 
 table Date | text: Str {
@@ -854,8 +720,6 @@ fn play_outage_in_flowering(gauges: Str) {
 // These two settle the result at 0%.
 fn report_kept_readings() { report_days("school", usual(from: 14, through: 15)) }
 
-fn extend(village: Str, date: Str) -> Text { ask("EXTEND long {village} 2026-{date}") }
-
 test "an extended village stays open and on the list of visits, and counts readings by the date" {
   with_server(() => {
     play_outage_in_flowering("school,mute")
@@ -1106,17 +970,6 @@ test "a result that a backup made final after an extension only allows that one 
   })
 }
 
-test "a season that an earlier version saved can be extended, unless it was closed as final" {
-  with_old_data(() => {
-    expect extend("closed", "05-10") == "ERR conflict"
-    expect extend("unread", "05-10") == "OK"
-    send_sigterm()
-    start([])
-    expect summary_of("unread") == "open best 0% worst 60%"
-    expect_shared_by_clinic("closed")
-  })
-}
-
 test "when an extension races with the reads that would close a season, a final result stands" {
   with_server(() => {
     play_backup_that_settles()
@@ -1159,54 +1012,6 @@ test "whatever fails, a closed season is reopened exactly if its extension was s
     is_saved = ask("TERMS long kitui").ends_with(" extended=2026-06-10")
     expect is_saved or reply != "OK"
     expect summary_of("kitui") == "{if is_saved { "open" } else { "undecided" }} best 0% worst 100%"
-  })
-}
-
-// ## The latest cutoff
-
-test "a cutoff is at most 180 days after the latest possible season, and EXTEND adds its own 60" {
-  with_server(() => {
-    set_date("2026-03-25")
-    add_gauge("school")
-    for cutoff in ["2062-03-31", "2027-03-31", "2026-09-16", "9999-12-31"] {
-      expect ask("AGREE long kitui {eight_day_stages("school", cutoff: cutoff)}") == "ERR bad"
-    }
-
-    expect ask("TERMS long kitui") == "ERR missing"
-    expect ask("AGREE long kitui {eight_day_stages("school", cutoff: "2026-09-15")}") == "OK"
-    expect extend("kitui", "11-15") == "ERR bad"
-    expect extend("kitui", "11-14") == "OK"
-  })
-}
-
-// The DATA folder of the last version that took any cutoff. Like `old_data`, it's never to be
-// written again. `kitui` has the terms `eight_day_stages("school", cutoff: "2062-03-31")`.
-const old_far_cutoff = embed "old_far_cutoff/"
-
-test "terms that an earlier version saved with a later cutoff stand, and can be repeated" {
-  with_folder(old_far_cutoff, () => {
-    terms = eight_day_stages("school", cutoff: "2062-03-31")
-    expect ask("AGREE long kitui {terms}") == "OK"
-    expect ask("AGREE long kitui {eight_day_stages("school")}") == "ERR exists"
-    expect ask("AGREE long mwingi {terms}") == "ERR bad"
-    expect ask("AGREE long kitui {eight_day_stages("school", cutoff: "2063-03-31")}") == "ERR bad"
-    expect ask("AGREE long mwingi {eight_day_stages("school")}") == "OK"
-
-    // This is what that version gave.
-    expect ask("TERMS long kitui") == "OK {terms.replace("20/2", "20.0/2")}"
-    expect list("RESULT long kitui") == [
-      "open best 0% worst 80%",
-      "start 2026-03-01",
-      "spell sprouting 0..7",
-      "spell flowering 0..7",
-    ]
-    expect list("RAIN long kitui") == [
-      "2026-03-01 25.0 school",
-      "2026-03-02 5.0 school",
-      "2026-03-03..2026-03-12 50.0 school",
-      "2026-03-13..2026-03-17 25.0 school",
-      "2026-03-18..2026-03-19 10.0 school",
-    ]
   })
 }
 

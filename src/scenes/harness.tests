@@ -68,6 +68,8 @@ pub fn key_of(gauge: Str) -> Text { gauge.pad_end(32, '#') }
 
 pub fn add_gauge(gauge: Str) { expect ask("GAUGE {gauge} {key_of(gauge)}") == "OK" }
 
+pub fn extend(village: Str, date: Str) -> Text { ask("EXTEND long {village} 2026-{date}") }
+
 // ## Gauges
 
 pub fn signed(body: Str, key: Str) -> Text {

@@ -1,5 +1,5 @@
 // The terms and the rain that several subjects' tests share. The year is 2026.
-import ./harness { add_gauge, ask, days_after, report }
+import ./harness { add_gauge, ask, days_after, list, report }
 
 // ## Terms
 
@@ -65,3 +65,21 @@ pub fn report_reset_in_sprouting(gauge: Str) {
 // These are for backups that saw that stage dry, and wet.
 pub const dry_sprouting: Totals = [(1, 0), (5, 0)]
 pub const wet_sprouting: Totals = [(1, 0), (2, 0), (3, 50), (5, 50), (10, 50)]
+
+// All that staff can read of a `twenty_day_stage` whose total of 120 mm was put on one day by a
+// backup's drizzle. The version that saved src/old_data gave this, so it's never to be changed.
+pub fn expect_shared_by_clinic(village: Str) {
+  expect ask("TERMS long {village}") == "OK {twenty_day_stage("own,clinic,market")}"
+  expect list("RESULT long {village}")
+    == ["final relief 60%", "start 2026-03-01", "spell sprouting 18"]
+  expect list("RESULTS long").has("{village} final relief 60%")
+
+  var rain: List<Text> = ["2026-03-01 25.0 own"]
+  for day in 2..=21 {
+    rain.push(
+      "2026-03-{day.zero_pad(2)} {if day == 3 { "120.0" } else { "0.0" }} own shared-by clinic"
+    )
+  }
+
+  expect list("RAIN long {village}") == rain
+}
