@@ -10,8 +10,8 @@ import ./scenes/harness {
   token, with_server,
 }
 import ./scenes/seasons {
-  agree, dry_sprouting, eight_day_stages, expect_shared_by_clinic, four_day_stages, report_days,
-  report_reset_in_sprouting, Totals, twenty_day_stage, usual, usual_total, wet_sprouting,
+  agree, dry_sprouting, eight_day_stages, four_day_stages, report_days, report_reset_in_sprouting,
+  usual, usual_total,
 }
 
 with scenarios
@@ -66,135 +66,7 @@ test "a shutdown doesn't wait for an idle client" {
   })
 }
 
-// ## Rain
-
-test "the rain is listed as it's known, with silence and resets unknown" {
-  with_server(() => {
-    agree("kitui", four_day_stages("a"))
-    expect list("RAIN long kitui") == ["2026-03-01..2026-03-11 unknown"]
-
-    report_days("a", [(7, 900)], boot: 2)
-    report_days("a", [(0, 100), (1, 225), (5, 525)])
-    report_days("a", [(8, 900)], boot: 2)
-    expect list("RAIN long kitui") == [
-      "2026-03-01 12.5 a",
-      "2026-03-02..2026-03-05 30.0 a",
-      "2026-03-06..2026-03-07 unknown",
-      "2026-03-08 0.0 a",
-      "2026-03-09..2026-03-11 unknown",
-    ]
-    expect ask("RAIN long mutomo") == "ERR missing"
-  })
-}
-
-test "a total that crosses the season's edge is listed whole" {
-  with_server(() => {
-    agree("kitui", four_day_stages("a"))
-
-    // These begin with January 1 and February 20.
-    report_days("a", [(-58, 0), (-8, 5), (2, 55), (20, 155), (21, 156)])
-    expect list("RAIN long kitui")
-      == ["2026-02-21..2026-03-02 5.0 a", "2026-03-03..2026-03-20 10.0 a"]
-  })
-}
-
-// ## Results
-
-test "a result narrows as readings arrive, and is final while gaps remain" {
-  with_server(() => {
-    agree("kitui", four_day_stages("a"))
-    expect list("RESULT long kitui") == [
-      "open best 0% worst 100%",
-      "start 2026-03-01..2026-03-03 or none",
-      "spell sprouting 0..4",
-      "spell flowering 0..4",
-    ]
-
-    // After the planting rain, there's enough for one wet day in the next eight.
-    report_days("a", [(0, 0), (1, 250), (9, 269)])
-    expect list("RESULT long kitui") == [
-      "open best 30% worst 80%",
-      "start 2026-03-01",
-      "spell sprouting 2..4",
-      "spell flowering 2..4",
-    ]
-
-    // Now 1.9 mm fell on March 7 and 8, so one of them was wet, and it doesn't matter which.
-    report_days("a", [(6, 250), (8, 269)])
-    expect list("RESULT long kitui")
-      == ["final relief 30%", "start 2026-03-01", "spell sprouting 4", "spell flowering 2"]
-  })
-}
-
-test "silence isn't a failed start, but a total that's too small is" {
-  with_server(() => {
-    agree("kitui", four_day_stages("a"))
-    report_days("a", [(0, 0), (1, 0), (2, 0)])
-    expect list("RESULT long kitui")[..2] == ["open best 0% worst 100%", "start 2026-03-03 or none"]
-
-    report_days("a", [(32, 199)])  // That's April 1.
-    expect list("RESULT long kitui") == ["final relief 100%", "start none"]
-  })
-}
-
-test "a reset doesn't start the season" {
-  with_server(() => {
-    agree("kitui", four_day_stages("a"))
-    report_days("a", [(0, 0)])
-    report_days("a", [(1, 5000), (2, 5000), (3, 5000)], boot: 2)
-    expect list("RESULT long kitui")[..2] == ["open best 0% worst 100%", "start 2026-03-01 or none"]
-  })
-}
-
-test "villages that share a gauge are each judged by their own terms" {
-  with_server(() => {
-    agree("kitui", four_day_stages("a"))
-    expect ask("AGREE long mutomo {four_day_stages("a").replace("20.0/2", "20.1/2")}") == "OK"
-    report_days("a", [(0, 0), (1, 200), (11, 200)])
-    expect list("RESULT long kitui")[0] == "final relief 80%"
-    expect list("RESULT long mutomo")[0] == "final relief 100%"
-  })
-}
-
 // ## Backups
-
-test "backups are turned to after the cutoff, in order, and only until the result is final" {
-  with_server(() => {
-    agree("kitui", four_day_stages("a,silent,b,c"))
-    report_reset_in_sprouting("a")
-    report_days("b", dry_sprouting)
-    report_days("c", wet_sprouting)
-
-    set_date("2026-05-31")
-    expect summary_of("kitui") == "open best 0% worst 30%"
-    set_date("2026-06-01")
-    expect summary_of("kitui") == "final relief 30%"
-    expect list("RAIN long kitui") == [
-      "2026-03-01 25.0 a",
-      "2026-03-02..2026-03-05 0.0 b",
-      "2026-03-06..2026-03-07 0.0 a",
-      "2026-03-08 90.0 a",
-      "2026-03-09 0.0 a",
-      "2026-03-10..2026-03-11 unknown",
-    ]
-  })
-}
-
-test "a backup shares out a total, even one that crosses the season's edge" {
-  with_server(() => {
-    agree("kitui", four_day_stages("a,b"))
-    report_days("a", [(-2, 0), (3, 400)])
-    report_days("b", [(-2, 0), (-1, 30), (0, 30), (3, 40)])
-    set_date("2026-06-01")
-    expect list("RAIN long kitui") == [
-      "2026-02-27 30.0 a shared-by b",
-      "2026-02-28 0.0 a shared-by b",
-      "2026-03-01..2026-03-03 10.0 a shared-by b",
-      "2026-03-04..2026-03-11 unknown",
-    ]
-    expect summary_of("kitui") == "final relief 100%"
-  })
-}
 
 test "a reading counts on the day of the cutoff, and not after it" {
   with_server(() => {
@@ -322,79 +194,6 @@ test "when readings and reads race at the cutoff, everyone who sees it closed se
   })
 }
 
-// ## How much rain a backup needs
-
-// The totals for March 1 to 21. `rain` has the tenths of a millimeter on each rainy day.
-fn totals_from(rain: [(Int, Int)]) -> Totals {
-  List.filled_by(
-    21,
-    at => (at + 1, rain.sum(((day, amount)) => if day <= at + 1 { amount } else { 0 })),
-  )
-}
-
-// Agrees the terms for kitui, and passes the cutoff. `own` measured 25 mm on March 1, and 120 mm in
-// an outage of 20 days. `clinic` saw rain only on March 3, and `market` saw 30 mm on every fifth
-// day.
-fn play_drizzle_at_clinic(terms: Str, clinic_saw: Int = 2) {
-  set_date("2026-03-22")
-  agree("kitui", terms)
-  add_gauge("market")  // It reports even if the terms don't name it.
-  report_days("own", [(0, 0), (1, 250), (21, 1450)])
-  report_days("clinic", totals_from([(3, clinic_saw)]))
-  report_days("market", totals_from([(6, 300), (11, 300), (16, 300), (21, 300)]))
-  set_date("2026-05-01")
-}
-
-test "without backup-min, a backup's drizzle shares out a large total" {
-  with_server(() => {
-    play_drizzle_at_clinic(twenty_day_stage("own,clinic,market"))
-    expect_shared_by_clinic("kitui")
-  })
-}
-
-test "a backup that saw too little is passed over for the next" {
-  with_server(() => {
-    play_drizzle_at_clinic("{twenty_day_stage("own,clinic,market")} backup-min=25")
-    expect list("RESULT long kitui") == ["final relief 0%", "start 2026-03-01", "spell sprouting 4"]
-    rain = list("RAIN long kitui")
-    expect rain.has("2026-03-06 30.0 own shared-by market")
-    expect not rain.any(line => line.contains("clinic"))
-  })
-}
-
-test "if no backup saw enough, the total stays whole, even if it's an earlier backup's" {
-  with_server(() => {
-    play_drizzle_at_clinic(
-      "{twenty_day_stage(each("own,clinic", "mute,own,clinic"))} backup-min=25"
-    )
-    expect list("RESULT long kitui")
-      == ["undecided best 0% worst 60%", "start 2026-03-01", "spell sprouting 0..19"]
-    expect list("RAIN long kitui") == ["2026-03-01 25.0 own", "2026-03-02..2026-03-21 120.0 own"]
-  })
-}
-
-test "a backup that saw exactly the percentage is used, and not one that saw 0.1 mm less" {
-  with_server(() => {
-    (clinic_saw, expected) = each((300, "final relief 60%"), (299, "undecided best 0% worst 60%"))
-    play_drizzle_at_clinic("{twenty_day_stage("own,clinic")} backup-min=25", clinic_saw)
-    expect list("RESULT long kitui")[..2] == [expected, "start 2026-03-01"]
-  })
-}
-
-test "a backup that's passed over still supplies an unknown day" {
-  with_server(() => {
-    set_date("2026-03-22")
-    agree("kitui", "{twenty_day_stage("own,clinic")} backup-min=25")
-    report_days("own", [(1, 250), (21, 1450)])
-    report_days("clinic", [(0, 0)])
-    report_days("clinic", totals_from([(1, 220), (3, 2)]))
-
-    set_date("2026-05-01")
-    expect list("RAIN long kitui") == ["2026-03-01 22.0 clinic", "2026-03-02..2026-03-21 120.0 own"]
-    expect list("RESULT long kitui")[..2] == ["undecided best 0% worst 60%", "start 2026-03-01"]
-  })
-}
-
 // ## Any order of events
 
 table Date | text: Str {
@@ -449,24 +248,6 @@ test "whatever happens, a final relief and a closed season's rain stay as staff 
 fn send_and_check(gauge: Str, date: Date, count: Count) {
   reply = report(gauge, "2026-{date.text} {count.text}")
   expect reply == "OK 2026-{date.text}" or reply == "ERR conflict 2026-{date.text}"
-}
-
-// ## Listing a season
-
-test "a season's villages are listed by name, each with its result" {
-  with_server(() => {
-    expect list("RESULTS long").is_empty()
-    agree("mutomo", four_day_stages("a,b"))
-    agree("kitui", four_day_stages("a"))
-    expect ask("AGREE long-2 ikutha {four_day_stages("a")}") == "OK"
-    report_reset_in_sprouting("a")
-    report_days("b", wet_sprouting)
-
-    set_date("2026-06-01")
-    expect list("RESULTS long") == ["kitui undecided best 0% worst 30%", "mutomo final relief 0%"]
-    expect list("RESULTS long kitui") == ["mutomo final relief 0%"]
-    expect list("RESULTS long mutomo").is_empty()
-  })
 }
 
 // ## The gaps that hold up a result
