@@ -1,5 +1,5 @@
 // The terms and the rain that several subjects' tests share. The year is 2026.
-import ./harness { add_gauge, ask, days_after, list, report }
+import ./harness { add_gauge, ask, days_after, list, report, set_date }
 
 // ## Terms
 
@@ -65,6 +65,22 @@ pub fn report_reset_in_sprouting(gauge: Str) {
 // These are for backups that saw that stage dry, and wet.
 pub const dry_sprouting: Totals = [(1, 0), (5, 0)]
 pub const wet_sprouting: Totals = [(1, 0), (2, 0), (3, 50), (5, 50), (10, 50)]
+
+// ## Whole seasons
+
+// Today is March 25, and kitui has `eight_day_stages`. `school` has missed March 13 to 16.
+pub fn play_outage_in_flowering(gauges: Str) {
+  set_date("2026-03-25")
+  agree("kitui", eight_day_stages(gauges))
+  report_days("school", usual(missing: [13, 14, 15, 16]))
+}
+
+// The same, but `school` has also missed March 3 and March 10.
+pub fn play_outages_in_both_stages(gauges: Str) {
+  set_date("2026-03-25")
+  agree("kitui", eight_day_stages(gauges))
+  report_days("school", usual(missing: [3, 10, 13, 14, 15, 16]))
+}
 
 // All that staff can read of a `twenty_day_stage` whose total of 120 mm was put on one day by a
 // backup's drizzle. The version that saved src/old_data gave this, so it's never to be changed.
