@@ -35,18 +35,7 @@ test "no reply or log line has a key, even when it's refused" {
 
 // ## Staff's changes
 
-test "the log says who added a gauge, replaced a key or agreed terms" {
-  with_server(() => {
-    since = checkpoint()
-    agree("kitui", four_day_stages("a"))
-    expect ask("REKEY a {key_of("new")}") == "OK"
-    for deed in ["added the gauge", "replaced the key", "agreed terms"] {
-      expect since.log_lines().any(line => line.contains("wanjiru") and line.contains(deed))
-    }
-  })
-}
-
-test "a repeated GAUGE or AGREE isn't logged, but every REKEY is" {
+test "the log says who added a gauge or agreed terms, but not who repeated it, and has every REKEY" {
   with_server(() => {
     since = checkpoint()
     for who in Staff.all {
@@ -55,10 +44,12 @@ test "a repeated GAUGE or AGREE isn't logged, but every REKEY is" {
     }
 
     expect ask("REKEY school {key_of("school")}", by: :otieno) == "OK"
+    expect ask("REKEY school {key_of("new")}") == "OK"
     expect since.log_lines() == [
       `"wanjiru" added the gauge school`,
       `"wanjiru" agreed terms for kitui in long`,
       `"otieno" replaced the key of the gauge school`,
+      `"wanjiru" replaced the key of the gauge school`,
     ]
   })
 }

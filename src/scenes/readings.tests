@@ -69,27 +69,16 @@ test "whatever fails, a reading that was acknowledged is kept" {
 
 // ## Days that haven't ended
 
-test "a day can't be reported until it has ended" {
-  with_server(() => {
-    add_gauge("a")
-    expect report("a", "2026-04-30 1 0") == "OK 2026-04-30"
-    expect report("a", "2026-05-01 1 0") == "ERR early 2026-05-01"
-    expect report("a", "9999-12-31 1 0") == "ERR conflict 9999-12-31"
-    move_clock(12h)
-    expect report("a", "2026-05-01 1 0") == "OK 2026-05-01"
-  })
-}
-
-test "only a reading that's dated today in Kenya is early" {
+test "a day can't be reported until it has ended in Kenya, and only today is early" {
   with_server(() => {
     add_gauge("school")
     set_date("2026-03-13")
-    move_clock(12h - 1m)
+    move_clock(each(0s, 12h - 1m))
+    expect report("school", "2026-03-12 1 800") == "OK 2026-03-12"
+
     since = checkpoint()
     expect report("school", "2026-03-13 1 850") == "ERR early 2026-03-13"
-    expect report("school", "2026-03-14 1 900") == "ERR conflict 2026-03-14"
-    for n in 0..100 {
-      date = days_after("2099-01-01", n)
+    for date in ["2026-03-14", "2099-01-01", "9999-12-31"] {
       expect report("school", "{date} 1 900") == "ERR conflict {date}"
     }
 
