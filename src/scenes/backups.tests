@@ -2,8 +2,9 @@
 import server/scenarios
 import ./harness { add_gauge, list, set_date, summary_of, with_server }
 import ./seasons {
-  agree, dry_sprouting, expect_shared_by_clinic, four_day_stages, report_days,
-  report_reset_in_sprouting, Totals, twenty_day_stage, wet_sprouting,
+  agree, dry_sprouting, eight_day_stages, expect_shared_by_clinic, four_day_stages,
+  play_outage_in_flowering, report_days, report_reset_in_sprouting, Totals, twenty_day_stage, usual,
+  wet_sprouting,
 }
 
 with scenarios
@@ -43,6 +44,42 @@ test "a backup shares out a total, even one that crosses the season's edge" {
       "2026-03-04..2026-03-11 unknown",
     ]
     expect summary_of("kitui") == "final relief 100%"
+  })
+}
+
+test "a later backup shares out a share again, and is the only one that's named for it" {
+  with_server(() => {
+    play_outage_in_flowering("school,clinic,market")
+    report_days("clinic", [(12, 0), (16, 40), (17, 50)])
+    report_days("market", [(12, 0), (13, 10), (14, 10), (15, 30), (16, 70)])
+    set_date("2026-04-03")
+    expect summary_of("kitui") == "final relief 0%"
+    expect list("RAIN long kitui").filter(line => line.contains("shared-by")) == [
+      "2026-03-13 2.9 school shared-by market",
+      "2026-03-14 0.0 school shared-by market",
+      "2026-03-15 5.7 school shared-by market",
+      "2026-03-16 11.4 school shared-by market",
+      "2026-03-17 5.0 school shared-by clinic",
+    ]
+  })
+}
+
+test "a backup only shares out a total if it measured all of its days, even after the season" {
+  with_server(() => {
+    set_date("2026-03-31")
+    agree("kitui", eight_day_stages("school,clinic"))
+    report_days("school", usual(through: 12))
+    report_days("clinic", usual(through: 25))
+    was_mended = each(false, true)
+    if was_mended { report_days("school", [(29, 1650)]) }
+
+    set_date("2026-04-03")
+    if was_mended {
+      expect summary_of("kitui") == "undecided best 0% worst 50%"
+      expect list("RAIN long kitui").last() == "2026-03-13..2026-03-29 85.0 school"
+    } else {
+      expect summary_of("kitui") == "final relief 0%"
+    }
   })
 }
 

@@ -36,6 +36,22 @@ test "an extended village stays open and on the list of visits, and counts readi
   })
 }
 
+test "readings that arrived while the clock was ahead only count once that date is the cutoff" {
+  with_server(() => {
+    play_outage_in_flowering("school")
+    for date in ["2026-04-03", "2026-03-31"] {
+      set_date(date)
+      report_kept_readings()
+    }
+
+    expect summary_of("kitui") == "open best 0% worst 50%"
+    expect extend("kitui", "04-02") == "OK"
+    expect summary_of("kitui") == "open best 0% worst 50%"
+    expect extend("kitui", "04-03") == "OK"
+    expect summary_of("kitui") == "final relief 0%"
+  })
+}
+
 test "backups wait until the extension has passed" {
   with_server(() => {
     play_outage_in_flowering("school,clinic")

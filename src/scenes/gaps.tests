@@ -40,6 +40,21 @@ test "a gap has a line for the start, and for each stage that has a share" {
   })
 }
 
+test "one gap can hold up a start that has two possible dates, with none between them" {
+  with_server(() => {
+    set_date("2026-03-31")
+    agree("kitui", eight_day_stages("school"))
+    report_days("school", [(1, 0), (2, 0), (3, 250)])
+    expect list("RESULT long kitui")[..2]
+      == ["open best 0% worst 80%", "start 2026-03-01 or 2026-03-03"]
+    expect list("GAPS long kitui") == [
+      "start 2026-03-01",
+      "spell sprouting 2026-03-04..2026-03-19",
+      "spell flowering 2026-03-04..2026-03-19",
+    ]
+  })
+}
+
 test "a day that a reset hides is only listed if it can complete a spell" {
   with_server(() => {
     (on_march_7, expected) = each((0, "OK 1\nspell sprouting 2026-03-06"), (50, "OK 0"))

@@ -18,6 +18,18 @@ test "a gauge keeps its key through a power failure, until the key is replaced" 
   })
 }
 
+test "a gauge's name has up to 64 small letters, and its key has 32 to 128 characters" {
+  with_server(() => {
+    (name, key) = ("a".repeat(64), "k".repeat(128))
+    expect ask("GAUGE {name} {key}") == "OK"
+    expect send_datagram(signed("{name} 2026-03-01 9223372036854775807 1000000000", key))
+      == "OK 2026-03-01"
+
+    for bad_name in ["a".repeat(65), "School"] { expect ask("GAUGE {bad_name} {key}") == "ERR bad" }
+    for size in [31, 129] { expect ask("GAUGE school {"k".repeat(size)}") == "ERR bad" }
+  })
+}
+
 test "when two people add the same gauge at once, only one key is kept" {
   with_server(() => {
     replies =

@@ -1,7 +1,10 @@
 // What RAIN, RESULT and RESULTS say of a season.
 import server/scenarios
-import ./harness { ask, list, set_date, with_server }
-import ./seasons { agree, four_day_stages, report_days, report_reset_in_sprouting, wet_sprouting }
+import ./harness { ask, extend, list, set_date, with_server }
+import ./seasons {
+  agree, eight_day_stages, four_day_stages, report_days, report_reset_in_sprouting, usual,
+  wet_sprouting,
+}
 
 with scenarios
 
@@ -110,5 +113,23 @@ test "a season's villages are listed by name, each with its result" {
     expect list("RESULTS long") == ["kitui undecided best 0% worst 30%", "mutomo final relief 0%"]
     expect list("RESULTS long kitui") == ["mutomo final relief 0%"]
     expect list("RESULTS long mutomo").is_empty()
+  })
+}
+
+test "a page has 100 villages, and closes only those" {
+  with_server(() => {
+    set_date("2026-03-31")
+    villages = List.filled_by(101, n => "v{n.zero_pad(3)}")
+    for village in villages { agree(village, eight_day_stages("school,clinic")) }
+    report_days("school", usual(missing: [13, 14, 15, 16]))
+    report_days("clinic", usual())
+
+    set_date("2026-04-03")
+    expect list("RESULTS long") == villages[..100].map(village => "{village} final relief 0%")
+    expect extend("v099", "04-10") == "ERR conflict"
+    expect extend("v100", "04-10") == "OK"
+    for after in ["v099", "v0999"] {
+      expect list("RESULTS long {after}") == ["v100 open best 0% worst 50%"]
+    }
   })
 }
