@@ -9,7 +9,7 @@ import time
 import server/saved_state
 import ./damage { Damage, Findings, Turn }
 import ./names { GaugeName }
-import ./readings { Boot, Rain, Reading }
+import ./readings { Boot, date_of, parse_day, Rain, Reading }
 import ./refusal_log { RefusalLog, Waits }
 import ./rejection { Rejection }
 import ./state { change, database, State }
@@ -99,7 +99,7 @@ fn check_signature(state: State, datagram: [u8]) -> Signed? {
 fn parse_reading(message: Str) -> Reading? {
   [date, boot, total] = message.split(' ').list()[..] else return none
   Reading {
-    day: (try time.Date.parse(date)).day_number(),
+    day: try parse_day(date),
     boot: try Boot.of(try boot.parse_digits(10)),
     total: try Rain.of(try total.parse_digits(10)),
   }
@@ -118,7 +118,7 @@ fn save(gauge: GaugeName, reading: Reading, datagram: [u8]) -> Text? {
     any readings.day_at(_) returned today { reading.day <= today }
   }
 
-  date = time.Date.from_day_number(reading.day)
+  date = date_of(reading.day)
   was_added = {
     // This doesn't wait for the store, which would make a misdated reading `down` if it failed.
     readings.check_has_ended(reading.day, readings.day_at(Clock.now()))

@@ -1,11 +1,10 @@
 // Carries out staff's requests. A write returns only once it's on disk.
 import cores
-import time
 import server/store
 import ./gaps
 import ./names { PolicyId }
 import ./protocol { Request }
-import ./readings
+import ./readings { date_of }
 import ./rejection { Rejection }
 import ./report
 import ./results { Assessment, Evidence }
@@ -43,7 +42,7 @@ pub fn run(request: Request, user: Str) -> Text {
     :extend(id, date) => {
       change((state, tx) => {
         if state.extend(id, date, readings.day_at(tx.now)) {
-          Log.line("{user} extended {id.1} in {id.0} to {time.Date.from_day_number(date)}")
+          Log.line("{user} extended {id.1} in {id.0} to {date_of(date)}")
         }
       })
 

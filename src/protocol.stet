@@ -1,7 +1,7 @@
 // Parses a line from staff into a request. README.md lists the commands.
 import ./gauge_keys { GaugeKey }
 import ./names { GaugeName, PolicyId, SeasonName, VillageName }
-import ./readings { Day }
+import ./readings { Day, parse_day }
 import ./rejection { Rejection }
 import ./terms { Terms }
 import ./terms_text
@@ -43,7 +43,7 @@ fn parse_arguments(command: Str, arguments: [Str]) -> Request? {
     }
     "EXTEND" => {
       [_, _, date] = arguments else return none
-      :extend(try parse_id(arguments[..2]), try terms_text.parse_day(date))
+      :extend(try parse_id(arguments[..2]), try parse_day(date))
     }
     "TERMS" => :terms(try parse_id(arguments))
     "RAIN" => :rain(try parse_id(arguments))

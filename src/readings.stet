@@ -5,6 +5,9 @@ import ./rejection { Rejection }
 // Days are numbered from 1970, and each runs from midnight to midnight in Kenya.
 pub type Day = time.DayNumber
 
+pub fn parse_day(text: Str) -> Day? { (try time.Date.parse(text)).day_number() }
+pub fn date_of(day: Day) -> time.Date { time.Date.from_day_number(day) }
+
 // Rain is counted in tenths of a millimeter. The limit is 100 km, which no gauge will see.
 pub const max_rain = 1_000_000_000
 pub type Rain = Int where 0 <= it <= max_rain

@@ -1,8 +1,7 @@
 // Writes what staff read about a season.
-import time
 import ./gaps { Holdup }
 import ./rainfall { Range }
-import ./readings { Day, rain_text }
+import ./readings { date_of, Day, rain_text }
 import ./record { Entry }
 import ./results { Assessment }
 import ./terms { Terms }
@@ -17,7 +16,7 @@ pub fn listing(lines: [Text]) -> Text {
 
 pub fn terms_line(agreed: Terms, extension: Day?) -> Text {
   var line = terms_text.write(agreed)
-  if extension is some(date) { line.add(" extended={time.Date.from_day_number(date)}") }
+  if extension is some(date) { line.add(" extended={date_of(date)}") }
   line
 }
 
@@ -61,8 +60,8 @@ pub fn holdup_line(holdup: Holdup) -> Text {
 }
 
 pub fn visit_line(visit: Visit) -> Text {
-  last = visit.last_day.map(day => "{time.Date.from_day_number(day)}") else "never"
-  var line = "{visit.gauge} last={last} cutoff={time.Date.from_day_number(visit.cutoff)}"
+  last = visit.last_day.map(day => "{date_of(day)}") else "never"
+  var line = "{visit.gauge} last={last} cutoff={date_of(visit.cutoff)}"
   if not visit.own.is_empty() { line.add(" own={visit.own.join(",")}") }
   if not visit.backup.is_empty() { line.add(" backup={visit.backup.join(",")}") }
   line
@@ -71,8 +70,7 @@ pub fn visit_line(visit: Visit) -> Text {
 fn dates_of(entry: Entry) -> Text { dates(entry.after() + 1, entry.through()) }
 
 fn dates(first: Int, last: Int) -> Text {
-  first_date = time.Date.from_day_number(first)
-  if first == last { "{first_date}" } else { "{first_date}..{time.Date.from_day_number(last)}" }
+  if first == last { "{date_of(first)}" } else { "{date_of(first)}..{date_of(last)}" }
 }
 
 // Writes rising days as dates, with a range for each run of them.

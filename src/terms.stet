@@ -1,5 +1,4 @@
 // What a village agreed to for one season.
-import time
 import ./names { GaugeName, StageName }
 import ./readings { Day, Rain }
 
@@ -56,6 +55,3 @@ pub fn Cover.days(self) -> Int { @planting.window + @stages.sum(stage => stage.d
 pub fn Terms.last_day(self) -> Day { @first_day + @cover.days() - 1 }
 
 pub fn Terms.gauges(self) -> List<GaugeName> { [@gauge] + @backups }
-
-// Returns the date of a day that's counted from the first day of the sowing window.
-pub fn Terms.date_of(self, day: Int) -> time.Date { time.Date.from_day_number(@first_day + day) }

@@ -1,7 +1,6 @@
 // Reads and writes terms as staff give them. README.md explains each field.
-import time
 import ./names { GaugeName, StageName }
-import ./readings { Day, Millimeters, rain_text }
+import ./readings { date_of, Day, Millimeters, parse_day, rain_text }
 import ./terms { BackupMin, Cover, Days, Percent, Planting, Stage, Terms, Threshold }
 
 pub fn write(agreed: Terms) -> Text {
@@ -9,12 +8,12 @@ pub fn write(agreed: Terms) -> Text {
   stage_texts = stages.map(stage => "{stage.name}:{stage.days}:{stage.spell}:{stage.relief}")
   var fields: List<Text> = [
     "gauges={agreed.gauges().join(",")}",
-    "sowing={agreed.date_of(0)}..{agreed.date_of(planting.window - 1)}",
+    "sowing={date_of(agreed.first_day)}..{date_of(agreed.first_day + planting.window - 1)}",
     "start={rain_text(planting.rain)}/{planting.days}",
     "no-start={no_start_relief}",
     "wet={rain_text(wet_day)}",
     "stages={stage_texts.join(",")}",
-    "cutoff={time.Date.from_day_number(agreed.cutoff)}",
+    "cutoff={date_of(agreed.cutoff)}",
   ]
   if agreed.backup_min is some(percent) { fields.push("backup-min={percent}") }
   fields.join(" ")
@@ -80,7 +79,6 @@ fn parse_stage(text: Str) -> Stage? {
   Stage { name: try StageName.of(name), days, spell, relief: try parse_percent(relief) }
 }
 
-pub fn parse_day(text: Str) -> Day? { (try time.Date.parse(text)).day_number() }
 fn parse_days(text: Str) -> Days? { Days.of(try text.parse_digits(10)) }
 fn parse_percent(text: Str) -> Percent? { Percent.of(try text.parse_digits(10)) }
 fn parse_backup_min(text: Str) -> BackupMin? { BackupMin.of(try text.parse_digits(10)) }
