@@ -5,11 +5,10 @@ import error
 import net
 import semaphore
 import tasks
-import time
 import server/saved_state
 import ./damage { Damage, Findings, Turn }
 import ./names { GaugeName }
-import ./readings { Boot, date_of, parse_day, Rain, Reading }
+import ./readings { Boot, date_of, Day, parse_day, Rain, Reading }
 import ./refusal_log { RefusalLog, Waits }
 import ./rejection { Rejection }
 import ./state { change, database, State }
@@ -52,22 +51,20 @@ fn answer(socket: net.Socket, datagram: Datagram) {
 
   claim before Udp.reply(_, _, _) { check_signature returned some(_) }
   claim before Udp.reply(_, _, sent) {
-    if sent.starts_with("OK") {
-      any save(_, _, _) returned some(text) { text.starts_with("OK") }
-    }
+    if sent.starts_with("OK") { save(_, _, _) returned :saved(_) }
   }
 
   // A datagram's only way into the log is the one that's limited, apart from the store's own lines.
   claim never uses Log except [refusal_log.write, saved_state.Database.change]
 
   signed = check_signature(database.state(), datagram.bytes) else return
-  reply = match parse_reading(signed.message) {
-    some(reading) => save(signed.gauge, reading, datagram.bytes) else return
-    none => {
-      refusal_log.write(signed.gauge, time.Date.parse(signed.message.cut(' ').0), "bad")
-      "ERR bad"
-    }
+  outcome: Outcome = match parse_reading(signed.message) {
+    some(reading) => save(signed.gauge, reading, datagram.bytes)
+    none => :refused(parse_day(signed.message.cut(' ').0), :bad)
   }
+
+  log_refusal(signed.gauge, outcome)
+  reply = reply_for(outcome) else return
 
   // If the reply is lost, the gauge sends the reading again.
   _ = Udp.reply(socket, datagram.sender, "{reply}\n")
@@ -105,41 +102,59 @@ fn parse_reading(message: Str) -> Reading? {
   }
 }
 
-// Returns the reply, which names the date so that a gauge can send several readings at once.
-// Returns none if the gauge's key was replaced while the reading waited for its turn.
-fn save(gauge: GaugeName, reading: Reading, datagram: [u8]) -> Text? {
+// What became of a signed reading.
+type Outcome =
+  | saved(Day)
+  | refused(Day?, Rejection)  // A malformed reading may have no date.
+  | down(Day, error.Error)    // The store failed, so the reading may not have been saved.
+  | key_replaced              // Its gauge got a new key while the reading waited for its turn.
+
+fn save(gauge: GaugeName, reading: Reading, datagram: [u8]) -> Outcome {
   // A reading is only acknowledged once it has been added, and that change is on disk.
-  claim if result is some(reply) and reply.starts_with("OK") {
+  claim if result is :saved(_) {
     State.add_reading(_, gauge, reading) returned _ and saved_state.Database.change returned _
   }
 
   // A gauge is never told to resend a reading whose day hasn't begun, since it would get in later.
-  claim if result is some(reply) and not reply.starts_with("ERR conflict") {
+  claim if reply_for(result) is some(reply) and not reply.starts_with("ERR conflict") {
     any readings.day_at(_) returned today { reading.day <= today }
   }
 
-  date = date_of(reading.day)
-  was_added = {
+  {
     // This doesn't wait for the store, which would make a misdated reading `down` if it failed.
     readings.check_has_ended(reading.day, readings.day_at(Clock.now()))
     damage.check(gauge, reading)
-    change((state, tx) => {
+    was_added = change((state, tx) => {
       if check_signature(state, datagram) is none { return false }
       state.add_reading(gauge, reading, readings.day_at(tx.now))
       true
     })
+
+    if was_added { :saved(reading.day) } else { :key_replaced }
   } catch e {
     match e {
-      Rejection(reason) => {
-        refusal_log.write(gauge, date, reason.name)
-        return "ERR {reason.name} {date}"
-      }
-      error.Error(failure) => {
-        refusal_log.write(gauge, date, "down", failure)
-        return "ERR down {date}"
-      }
+      Rejection(reason) => :refused(reading.day, reason)
+      error.Error(failure) => :down(reading.day, failure)
     }
   }
+}
 
-  if was_added { "OK {date}" } else { none }
+fn log_refusal(gauge: GaugeName, outcome: Outcome) {
+  match outcome {
+    :refused(day, reason) => refusal_log.write(gauge, day.map(date_of), reason.name)
+    :down(day, failure) => refusal_log.write(gauge, date_of(day), "down", failure)
+    :saved(_) | :key_replaced => {}
+  }
+}
+
+// A reply names the date, unless the reading was malformed, so that a gauge can send several at
+// once.
+fn reply_for(outcome: Outcome) -> Text? {
+  match outcome {
+    :saved(day) => "OK {date_of(day)}"
+    :refused(some(day), reason) if reason is not :bad => "ERR {reason.name} {date_of(day)}"
+    :refused(_, reason) => "ERR {reason.name}"
+    :down(day, _) => "ERR down {date_of(day)}"
+    :key_replaced => none  // Its sender is now a stranger.
+  }
 }
