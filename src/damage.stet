@@ -1,5 +1,11 @@
-// Keeps gauges from having damaged rows read again and again. Stet's runtime adds a report of about
-// 30 lines to the log for each such read, and a program can't filter those.
+// Turns a read of a damaged row into a failure, which its sender hears as `ERR down`.
+//
+// Outside a change, `store.read_state` already does that. Inside one, the read stops the task that
+// asked for the change, so `state.change` runs each one in `contain`.
+//
+// Either way, Stet's runtime adds a report of about 30 lines to the log, and a program can't filter
+// those. A gauge resends by itself, so `check` also keeps its readings from meeting the same damage
+// again and again.
 must only panic explicitly  // A panic while the findings are edited would end the server.
 
 import error
@@ -9,6 +15,20 @@ import server/store
 import ./names { GaugeName }
 import ./readings { Day, Reading }
 import ./state { database }
+
+fn damaged(message: error.Sentence) -> error.Error { error.failed(message, :damaged, :store) }
+
+// ## Any change
+
+// Gives the change a task of its own, so that its caller lives to reply if that task is stopped.
+pub fn contain<T: Copy + Owned, E: Copy + Owned>(run_change: fn() -> T fails E) -> T {
+  tasks.isolated(run_change) catch tasks.StopReport(stop) {
+    if stop.code == tasks.damaged_row_code { fail damaged("a saved row is damaged") }
+    fail error.outcome_unknown("the change was stopped", :stopped, :store)
+  }
+}
+
+// ## Readings
 
 const wait = 60s
 
@@ -45,11 +65,11 @@ pub fn Findings.note(edit self, gauge: GaugeName, day: Day, now: MonotonicTime) 
 }
 
 // Reads the rows that adding this reading will, and fails if they can't be read. That can't be left
-// to the change, which has no way to ask what the changes ahead of it have found.
+// to `contain`, since a change has no way to ask what the changes ahead of it have found.
 pub fn check(gauge: GaugeName, reading: Reading) {
   semaphore.with_permit(Turn, () => {
     if not Damage.may_try(gauge, reading.day, Clock.monotonic()) {
-      fail error.failed("some of this gauge's saved rows are damaged", :damaged, :store)
+      fail damaged("some of this gauge's saved rows are damaged")
     }
 
     _ = store.read_state(database.state(), state => state.fit_of(gauge, reading)) catch failure {

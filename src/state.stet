@@ -1,11 +1,11 @@
 // The stored data, and the rules that every change to it has to follow.
 part evidence, extensions, finality, key_secrecy, proofs/evidence, saved_facts
 
-import error
 import tasks
 import server/rules
 import server/saved_state
 import server/store
+import ./damage
 import ./gauge_keys { Gauge, GaugeKey }
 import ./names { GaugeName, PolicyId, SeasonName }
 import ./readings { Day, Measure, measure_between, Reading }
@@ -82,18 +82,9 @@ pub State is saved_state.Stored {
   }
 }
 
-// Returns once the edits are on disk. A change that reads a damaged row doesn't fail, but stops the
-// task that asked for it, so each gets a task of its own and its caller lives to reply.
+// Returns once the edits are on disk. It fails if they need a damaged row, as damage.stet explains.
 pub fn change<T: Copy + Owned>(make_edits: saved_state.Edit<State, T, Rejection>) -> T {
-  tasks.isolated(
-    () => database.change(rules.no_caller(), make_edits)
-  ) catch tasks.StopReport(stop) {
-    if stop.code == tasks.damaged_row_code {
-      fail error.failed("a saved row is damaged", :damaged, :store)
-    }
-
-    fail error.outcome_unknown("the change was stopped", :stopped, :store)
-  }
+  damage.contain(() => database.change(rules.no_caller(), make_edits))
 }
 
 // ## Gauges
@@ -158,6 +149,8 @@ pub fn State.add_reading(edit self, gauge: GaugeName, reading: Reading, today: D
 // How a reading stands to the ones that are saved.
 pub type Fit = fits | repeats | contradicts
 
+// This makes all of the reads that `add_reading` needs. It's public so that `damage.check` can try
+// the same rows first, outside the change.
 pub fn State.fit_of(self, gauge: GaugeName, reading: Reading) -> Fit {
   claim (result is :repeats) == (@readings.row((gauge, reading.day))?.reading == reading)
   claim if @is_valid() { (result is :contradicts) == @contradicts(gauge, reading) }
