@@ -14,7 +14,7 @@ import server/saved_state_disk
 import ./collector
 import ./commands
 import ./gauge_keys { Gauge }
-import ./refusal_log { WithoutFailedWrites }
+import ./log_filter { WithoutFailedWrites }
 import ./state { database, State }
 import ./talk
 

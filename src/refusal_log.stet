@@ -1,9 +1,9 @@
 // Logs the readings that are refused. Anyone who captures one can send it again and again, so each
-// gauge gets at most one line a minute for each error word.
+// gauge gets at most one line a minute for each error word. log_filter.stet deals with the
+// store's own lines.
 must only panic explicitly  // A panic while the waits are edited would end the server.
 
 import error
-import system
 import time
 import ./names { GaugeName }
 
@@ -48,24 +48,5 @@ pub fn write(gauge: GaugeName, date: time.Date?, word: Str, failure: error.Error
     (some(day), none) => Log.line("refused the reading of {gauge} for {day}: {word}")
     (some(day), some(cause)) =>
       Log.line("can't save the reading of {gauge} for {day}: {word}, {cause}")
-  }
-}
-
-// The store logs these for each write that fails, so a replayed reading could flood the log through
-// them. A Log provider can't keep state, so they're left out and not limited. The code that asked
-// for the write logs its failure, with the cause.
-const failed_write_lines: List<Text> = [
-  "store: a write failed",
-  "store: a sync failed",
-  "store: recovered from a disk failure",
-]
-
-pub data WithoutFailedWrites {}
-
-pub WithoutFailedWrites is Log {
-  forward is_enabled, line
-
-  fn record(self, record: system.LogRecord) {
-    if not failed_write_lines.any(start => record.message.starts_with(start)) { Log.record(record) }
   }
 }
