@@ -6,20 +6,14 @@ pub fn State.evidence(self, id: PolicyId) -> Evidence {
   claim if succeeds and @is_valid() { @shows(id, result) and result.is_in_order() }
 
   agreed = @terms_of(id)
-  closing = @closings.get(id)
-  deadline = Deadline {
-    day: @cutoff_of(id),
-    last_reading: closing?.last_reading else @last_reading,
-  }
-
-  prove deadline == @deadline(id, agreed)
+  deadline = @deadline_of(id)
   own = @measures_of(agreed.gauge, agreed.first_day, agreed.last_day(), deadline)
   (first, last) = days_to_cover(agreed, own)
   backups = agreed.backups.map(gauge => {
     Backup { gauge, measures: @measures_of(gauge, first, last, deadline) }
   })
 
-  Evidence { agreed, own, backups, is_closed: closing is not none }
+  Evidence { agreed, own, backups, is_closed: @closings.has(id) }
 }
 
 // To share a total that crosses the season's edge, a backup has to cover all of that total's days.
@@ -36,13 +30,6 @@ fn days_to_cover(agreed: Terms, own: [Measure]) -> (Day, Day) {
   }
 
   (first, last)
-}
-
-// Which readings count for a season.
-data Deadline { day: Day, last_reading: Int }
-
-fn Deadline.admits(self, saved: SavedReading) -> Bool {
-  saved.received <= @day and saved.number <= @last_reading
 }
 
 // Returns the gauge's measures that cover any of the days from `first` through `last`.
