@@ -174,7 +174,7 @@ These hold for any terms and any readings, in any order and whatever the clock d
 - The lines add up exactly to each of the village's own totals, even after backups have shared them out. Each time that a backup shares an amount out, each share is within 0.1 mm of its proportion of that backup's rain.
 - Under `backup-min`, a backup only shares out an amount if it measured at least that percentage of it over the same days. So for each `shared-by` line, the backup that it names saw that percentage of the line's rain on the line's own days, give or take the 0.1 mm of rounding.
 
-**The result** (src/results.stet and src/finality.stet)
+**The result** (src/results.stet and src/proofs/finality.stet)
 - However the record's gaps are filled, the relief is between the best and the worst case, and some way of filling them gives each of the two. A result is final exactly when the best and the worst are equal, so a season with every day known is always final.
 - No way of filling them gives a start that `RESULT` doesn't list, or a longest spell outside its range.
 - **A final result stays final, at the same relief, whatever is saved afterward,** even an extension. Once a season is closed, its rain and the rest of its result don't change either, unless that village is extended.

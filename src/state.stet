@@ -1,8 +1,7 @@
 // The stored data, and the one way to change it. Each of its parts has one subject.
 part saved_gauges, saved_readings, saved_terms, deadlines, evidence, extensions, store_rules
-part saved_facts, key_secrecy, finality, proofs/evidence
+part saved_facts, key_secrecy, proofs/evidence, proofs/finality
 
-import tasks
 import server/rules
 import server/saved_state
 import server/store

@@ -1,4 +1,4 @@
-// Proves that nothing which is saved later can change a final result. Nothing calls this code.
+// Proves that nothing which is saved later can change a final result.
 part of state
 
 // **Finality.** Whatever is saved after a result is final, it stays final, at the same relief.
@@ -199,73 +199,4 @@ pub proof fn closed_evidence_is_fixed(
   claim identical(now, was)
 
   evidence_is_the_same(before, after, id, was, now)
-}
-
-pub proof fn evidence_is_unique(state: State, id: PolicyId, one: Evidence, other: Evidence) {
-  require state.is_valid(), state.shows(id, one), state.shows(id, other)
-
-  claim identical(other, one)
-
-  evidence_is_the_same(state, state, id, one, other)
-}
-
-// It's also the same if no reading has arrived, and the season hasn't just closed.
-proof fn evidence_is_the_same(
-  before: State,
-  after: State,
-  id: PolicyId,
-  was: Evidence,
-  now: Evidence,
-) {
-  require before.is_valid(), after.builds_on(before), not after.was_extended_since(before, id)
-  require before.shows(id, was), after.shows(id, now)
-  require was.is_closed or (not now.is_closed and after.last_reading == before.last_reading)
-
-  claim identical(now, was)
-
-  agreed = was.agreed
-  deadline = before.deadline(id, agreed)
-  measures_are_fixed(
-    before,
-    after,
-    agreed.gauge,
-    agreed.first_day,
-    agreed.last_day(),
-    deadline,
-    was.own,
-    now.own,
-  )
-  (first, last) = days_to_cover(agreed, was.own)
-  prove every at, backup in was.backups { identical(now.backups[at], backup) } by {
-    measures_are_fixed(
-      before,
-      after,
-      backup.gauge,
-      first,
-      last,
-      deadline,
-      backup.measures,
-      now.backups[at].measures,
-    )
-  }
-}
-
-proof fn measures_are_fixed(
-  before: State,
-  after: State,
-  gauge: GaugeName,
-  first: Day,
-  last: Day,
-  deadline: Deadline,
-  was: [Measure],
-  now: [Measure],
-) {
-  require after.builds_on(before), deadline.last_reading <= before.last_reading
-  require before.are_measures(was, gauge, first, last, deadline)
-  require after.are_measures(now, gauge, first, last, deadline)
-
-  claim identical(now, was)
-
-  prove every measure in was { after.is_measure(gauge, measure, deadline) }
-  prove every measure in now { before.is_measure(gauge, measure, deadline) }
 }
