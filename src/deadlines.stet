@@ -88,36 +88,10 @@ fn State.can_reopen(self, id: PolicyId, date: Day) -> Bool {
 
   if not @closings.has(id) { return true }
   shown = @evidence(id)
-  prove every other: Evidence {
-    if @is_valid() and @shows(id, other) { identical(other, shown) }
-  } by {
-    evidence_is_unique(self, id, shown, other)
-  }
-
   closed = results.assess(shown)
   if closed.status is not :final { return true }
 
-  agreed = @terms_of(id)
-  deadline = Deadline { day: date, last_reading: @last_reading }
-  own = @measures_of(agreed.gauge, agreed.first_day, agreed.last_day(), deadline)
-  prove every other: List<Measure> {
-    if @is_valid()
-        and @are_measures(other, agreed.gauge, agreed.first_day, agreed.last_day(), deadline) {
-      identical(other, own)
-    }
-  } by {
-    measures_are_fixed(
-      self,
-      self,
-      agreed.gauge,
-      agreed.first_day,
-      agreed.last_day(),
-      deadline,
-      own,
-      other,
-    )
-  }
-
-  reopened = results.assess(Evidence { agreed, own, backups: [], is_closed: false })
+  own = @own_measures(shown.agreed, Deadline { day: date, last_reading: @last_reading })
+  reopened = results.assess(Evidence { agreed: shown.agreed, own, backups: [], is_closed: false })
   reopened.outlook.relief == closed.outlook.relief
 }

@@ -5,15 +5,42 @@ pub fn State.evidence(self, id: PolicyId) -> Evidence {
   claim if @policies.row(id) is none { fails :missing } else { succeeds }
   claim if succeeds and @is_valid() { @shows(id, result) and result.is_in_order() }
 
+  // Nothing else is this season's evidence.
+  claim every other: Evidence {
+    if succeeds and @is_valid() and @shows(id, other) { identical(other, result) }
+  } by {
+    evidence_is_unique(self, id, result, other)
+  }
+
   agreed = @terms_of(id)
   deadline = @deadline_of(id)
-  own = @measures_of(agreed.gauge, agreed.first_day, agreed.last_day(), deadline)
+  own = @own_measures(agreed, deadline)
   (first, last) = days_to_cover(agreed, own)
   backups = agreed.backups.map(gauge => {
     Backup { gauge, measures: @measures_of(gauge, first, last, deadline) }
   })
 
   Evidence { agreed, own, backups, is_closed: @closings.has(id) }
+}
+
+// Returns what the village's own gauge measured of its season, by this deadline.
+fn State.own_measures(self, agreed: Terms, deadline: Deadline) -> List<Measure> {
+  spec gauge = agreed.gauge
+  spec first = agreed.first_day
+  spec last = agreed.last_day()
+
+  claim if @is_valid() { @are_measures(result, gauge, first, last, deadline) }
+  claim every other: List<Measure> {
+    if @is_valid()
+        and deadline.last_reading <= @last_reading
+        and @are_measures(other, gauge, first, last, deadline) {
+      identical(other, result)
+    }
+  } by {
+    measures_are_fixed(self, self, gauge, first, last, deadline, result, other)
+  }
+
+  @measures_of(agreed.gauge, agreed.first_day, agreed.last_day(), deadline)
 }
 
 // To share a total that crosses the season's edge, a backup has to cover all of that total's days.

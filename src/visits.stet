@@ -120,12 +120,6 @@ fn waits_until(saved: State, id: PolicyId, today: Day) -> Int? {
 
   if today > saved.cutoff_of(id) { return none }
   evidence = saved.evidence(id)
-  prove every other: Evidence {
-    if saved.is_valid() and saved.shows(id, other) { identical(other, evidence) }
-  } by {
-    state.evidence_is_unique(saved, id, evidence, other)
-  }
-
   if evidence.is_closed { return none }
   gaps.holdups(evidence).map(holdup => holdup.gap.through()).max()
 }
