@@ -8,7 +8,7 @@ import ./rainfall { Rainfall, Range }
 import ./record { Entry }
 import ./results { Evidence }
 import ./spells { Period }
-import ./terms { Cover, Planting, Stage, Terms }
+import ./terms { Cover, Stage, Terms }
 import ./truth {
   earns_exactly, fell, fits, has_planting_rain, has_spell, is_dry, is_possible, is_waiting,
   stage_has_spell, stages_relief, starts_on,
@@ -46,10 +46,9 @@ pub fn holdups(evidence: Evidence) -> List<Holdup> {
 
   (agreed, entries, outlook) = (evidence.agreed, assessment.entries, assessment.outlook)
   cover = agreed.cover
-  var found = gaps_in(agreed, entries, runs_behind_start(cover.planting, outlook), :start)
+  var found = gaps_in(agreed, entries, runs_behind_start(cover, outlook), :start)
 
-  proof record.measures_are_in_order(entries)
-  known = Rainfall(record.measures_in(entries), agreed.first_day, cover.days())
+  known = results.known_rainfall(agreed, entries)
   starts = planting.find_starts(cover.planting, known).possible
   for at, longest in outlook.longest_spells {
     invariant covers_start(found, agreed, entries, outlook)
@@ -123,11 +122,8 @@ fn is_gap(entry: Entry) -> Bool {
   }
 }
 
-// The days in `first..end`, counted from the first day of the sowing window.
-data Run { first: Int, end: Int } where first < end
-
 // Returns the gaps that have a day in any of the runs.
-fn gaps_in(agreed: Terms, entries: [Entry], runs: [Run], subject: Subject) -> List<Holdup> {
+fn gaps_in(agreed: Terms, entries: [Entry], runs: [Period], subject: Subject) -> List<Holdup> {
   claim every holdup in result { entries.has(holdup.gap) and is_gap(holdup.gap) }
   claim every run in runs { lists_gaps_in(result, agreed, entries, run.first, run.end) }
 
@@ -136,17 +132,19 @@ fn gaps_in(agreed: Terms, entries: [Entry], runs: [Run], subject: Subject) -> Li
     .map(gap => Holdup { subject, gap })
 }
 
-fn overlaps(entry: Entry, first_day: Int, run: Run) -> Bool {
+fn overlaps(entry: Entry, first_day: Int, run: Period) -> Bool {
   entry.after() + 1 < first_day + run.end and first_day + run.first <= entry.through()
 }
 
 // ## The start
 
 // Returns the days that are added up for each possible start, unless there's only one.
-fn runs_behind_start(rule: Planting, outlook: Outlook) -> List<Run> {
+fn runs_behind_start(cover: Cover, outlook: Outlook) -> List<Period> {
   choices = outlook.start_days.size + if outlook.may_not_start { 1 } else { 0 }
   if choices <= 1 { return [] }
-  outlook.start_days.map(day => Run { first: max(day + 1 - rule.days, 0), end: day + 1 })
+  outlook.start_days.map(day => {
+    Period { first: max(day + 1 - cover.planting.days, 0), end: day + 1, wet_day: cover.wet_day }
+  })
 }
 
 // ## The stages
@@ -158,14 +156,14 @@ fn is_in_doubt(stage: Stage, longest_spell: Range) -> Bool {
 
 // Returns each run that can be a dry spell of the stage at `at`, and is just long enough to earn
 // its share. A longer spell is made up of these.
-fn possible_spells(cover: Cover, known: Rainfall, starts: [Start], at: Size) -> List<Run> {
+fn possible_spells(cover: Cover, known: Rainfall, starts: [Start], at: Size) -> List<Period> {
   require at < cover.stages.size and known.days.size == cover.days()
 
   claim has_spells(result, cover, known, starts, at, known.days.size)
 
   stage = cover.stages[at]
   days_before = cover.stages[..at].sum(earlier => earlier.days)
-  var runs = List<Run>()
+  var runs = List<Period>()
   for first in 0..known.days.size - stage.spell + 1 {
     invariant has_spells(runs, cover, known, starts, at, first)
 
@@ -180,7 +178,7 @@ fn possible_spells(cover: Cover, known: Rainfall, starts: [Start], at: Size) -> 
         and spells.keep_dry(known, run, owed) is not none
     })
 
-    if is_possible_spell { runs.push(Run { first, end: run.end }) }
+    if is_possible_spell { runs.push(run) }
   }
 
   runs

@@ -17,7 +17,7 @@ fn evidence_of(cover: Cover, measures: [Measure]) -> Evidence {
 // fails if two in a row are under 10. Each gap is given by its first day.
 fn held_up(rain: Str) -> List<(Subject, Int)> {
   cover = Cover {
-    planting: Planting { window: 3, rain: 20, days: 2 },
+    planting: terms.Planting { window: 3, rain: 20, days: 2 },
     no_start_relief: 100,
     wet_day: 10,
     stages: [Stage { name: "s", days: 5, spell: 2, relief: 30 }],

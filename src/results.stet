@@ -5,7 +5,7 @@ import ./rainfall { Rainfall, Range }
 import ./readings { are_in_order, Measure }
 import ./record { adds_up_to, Entry, is_backed_by, is_given_by, is_watched_by, spans }
 import ./terms { Terms }
-import ./truth { agrees, earns, earns_exactly, fits }
+import ./truth { agrees, earns, earns_exactly, fits, is_possible }
 
 pub data Backup { gauge: GaugeName, measures: List<Measure> }
 
@@ -114,9 +114,20 @@ fn outlook_for(agreed: Terms, entries: [Entry]) -> Outlook {
       and allows_all(result, agreed, entries)
   }
 
+  Outlook(agreed.cover, known_rainfall(agreed, entries))
+}
+
+// Returns what the record says of each day of the season.
+pub fn known_rainfall(agreed: Terms, entries: [Entry]) -> Rainfall {
+  claim every totals: List<Int> {
+    if record.is_record(entries) {
+      is_possible(totals, result)
+        == fits(totals, agreed.first_day, agreed.cover.days(), record.measures_in(entries))
+    }
+  }
+
   proof record.measures_are_in_order(entries)
-  known = Rainfall(record.measures_in(entries), agreed.first_day, agreed.cover.days())
-  Outlook(agreed.cover, known)
+  Rainfall(record.measures_in(entries), agreed.first_day, agreed.cover.days())
 }
 
 // The history has `lead` days before the season, and lasts at least to its end.

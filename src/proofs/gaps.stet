@@ -39,7 +39,7 @@ spec fn is_spell(totals: [Int], cover: Cover, start: Int, at: Int, first: Int) -
 
 // Whether the runs have each such spell that's possible, and begins before `end`.
 spec fn has_spells(
-  runs: [Run],
+  runs: [Period],
   cover: Cover,
   known: Rainfall,
   starts: [Start],
@@ -83,7 +83,7 @@ proof fn stage_is_covered(
   entries: [Entry],
   known: Rainfall,
   starts: [Start],
-  runs: [Run],
+  runs: [Period],
   at: Int,
 ) {
   (first_day, cover) = (agreed.first_day, agreed.cover)
