@@ -9,7 +9,7 @@ import server/saved_state
 import ./damage { Damage, Findings, Turn }
 import ./names { GaugeName }
 import ./readings { Boot, date_of, Day, parse_day, Rain, Reading }
-import ./refusal_log { RefusalLog, Waits }
+import ./refusal_log { RefusalLog, QuietTimes }
 import ./rejection { Rejection }
 import ./state { change, database, State }
 
@@ -19,7 +19,7 @@ data Datagram { sender: net.Peer, bytes: List<u8> }
 
 // Gives each datagram a task of its own, so that one sync of the disk can save many readings.
 pub fn serve(socket: net.Socket) {
-  with RefusalLog = Waits(), Damage = Findings(), Turn = semaphore.Semaphore(1) {
+  with RefusalLog = QuietTimes(), Damage = Findings(), Turn = semaphore.Semaphore(1) {
     tasks.workers<Datagram>(
       limits: tasks.request_limits,
       () => next_datagram(socket),

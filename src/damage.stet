@@ -30,7 +30,7 @@ pub fn contain<T: Copy + Owned, E: Copy + Owned>(run_change: fn() -> T fails E) 
 
 // ## Readings
 
-const wait = 60s
+const retry_delay = 60s
 
 // The days whose readings needed damaged rows, and when the latest was found.
 data Finding { days: Set<Day>, latest: MonotonicTime }
@@ -46,10 +46,11 @@ pub shared port Turn = semaphore.Semaphore
 pub fn Findings.new() -> Findings { Findings {} }
 
 // Only a read can show whether another day is damaged. So that new dates can't flood the log, a
-// gauge waits after each one that is. It doesn't after the first, which is usually the only one.
+// gauge isn't tried for a while after each one that is, apart from the first, which is usually the
+// only one.
 pub fn Findings.may_try(self, gauge: GaugeName, day: Day, now: MonotonicTime) -> Bool {
   found = @by_gauge.get(gauge) else return true
-  not found.days.has(day) and (found.days.size == 1 or now - found.latest >= wait)
+  not found.days.has(day) and (found.days.size == 1 or now - found.latest >= retry_delay)
 }
 
 pub fn Findings.note(edit self, gauge: GaugeName, day: Day, now: MonotonicTime) {

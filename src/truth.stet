@@ -69,6 +69,7 @@ pub spec fn has_planting_rain(totals: [Int], planting: Planting, day: Int) -> Bo
   fell(totals, max(day + 1 - planting.days, 0), day + 1) >= planting.rain
 }
 
+// Whether the season is still waiting for its planting rain as `day` begins.
 pub spec fn is_waiting(totals: [Int], planting: Planting, day: Int) -> Bool {
   every earlier in 0..day { not has_planting_rain(totals, planting, earlier) }
 }

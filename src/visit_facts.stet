@@ -18,7 +18,7 @@ spec fn lists_if_needed(
     every village: VillageName {
       if saved.is_last_day(gauge, last_day)
           and has_stopped(last_day, patience, today)
-          and needs(saved, (season, village), gauge, last_day, today) {
+          and needs_gauge(saved, (season, village), gauge, last_day, today) {
         any visit in visits { visit.gauge == gauge }
       }
     }
@@ -38,7 +38,7 @@ spec fn is_called_for(
     and visit.own.size + visit.backup.size > 0
     and every village: VillageName {
       (visit.own.has(village) or visit.backup.has(village))
-        == needs(saved, (season, village), visit.gauge, visit.last_day, today)
+        == needs_gauge(saved, (season, village), visit.gauge, visit.last_day, today)
     }
 }
 
@@ -46,7 +46,13 @@ spec fn has_stopped(last_day: Day?, patience: Patience, today: Day) -> Bool {
   if last_day is some(last) { last + patience < today }
 }
 
-spec fn needs(saved: State, id: PolicyId, gauge: GaugeName, last_day: Day?, today: Day) -> Bool {
+spec fn needs_gauge(
+  saved: State,
+  id: PolicyId,
+  gauge: GaugeName,
+  last_day: Day?,
+  today: Day,
+) -> Bool {
   saved.names(id, gauge) and is_held_up_after(saved, id, last_day, today)
 }
 
@@ -65,24 +71,24 @@ spec fn is_after(day: Int, last_day: Day?) -> Bool {
   if last_day is some(last) { day > last }
 }
 
-// ## The villages that wait for each gauge
+// ## The villages that may need each gauge
 
-spec fn is_waiting(waits: [Wait], village: VillageName, last_day: Day?) -> Bool {
-  any wait in waits { wait.village == village and is_after(wait.until, last_day) }
+spec fn has_need(needs: [Need], village: VillageName, last_day: Day?) -> Bool {
+  any need in needs { need.village == village and is_after(need.until, last_day) }
 }
 
-spec fn is_waiting_for(
-  waits: Map<GaugeName, List<Wait>>,
+spec fn has_need_under(
+  by_gauge: Map<GaugeName, List<Need>>,
   gauge: GaugeName,
   village: VillageName,
   last_day: Day?,
 ) -> Bool {
-  waits.get(gauge) is some(named) and is_waiting(named, village, last_day)
+  by_gauge.get(gauge) is some(named) and has_need(named, village, last_day)
 }
 
-// Whether the waits are just those of these villages.
-spec fn has_needs(
-  waits: Map<GaugeName, List<Wait>>,
+// Whether the map has the needs of these villages, and no others.
+spec fn has_needs_of(
+  by_gauge: Map<GaugeName, List<Need>>,
   saved: State,
   season: SeasonName,
   ids: [PolicyId],
@@ -91,18 +97,18 @@ spec fn has_needs(
   every gauge: GaugeName {
     every village: VillageName {
       every last_day: Day? {
-        is_waiting_for(waits, gauge, village, last_day)
+        has_need_under(by_gauge, gauge, village, last_day)
           == (ids.has((season, village))
-            and needs(saved, (season, village), gauge, last_day, today))
+            and needs_gauge(saved, (season, village), gauge, last_day, today))
       }
     }
   }
 }
 
-// Whether the only change is that the village now waits for each of these gauges.
+// Whether the only change is that the village now has a need under each of these gauges.
 spec fn adds_village(
-  after: Map<GaugeName, List<Wait>>,
-  before: Map<GaugeName, List<Wait>>,
+  after: Map<GaugeName, List<Need>>,
+  before: Map<GaugeName, List<Need>>,
   village: VillageName,
   gauges: [GaugeName],
   until: Int,
@@ -110,8 +116,8 @@ spec fn adds_village(
   every gauge: GaugeName {
     every other: VillageName {
       every last_day: Day? {
-        is_waiting_for(after, gauge, other, last_day)
-          == (is_waiting_for(before, gauge, other, last_day)
+        has_need_under(after, gauge, other, last_day)
+          == (has_need_under(before, gauge, other, last_day)
             or (other == village and gauges.has(gauge) and is_after(until, last_day)))
       }
     }

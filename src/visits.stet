@@ -1,4 +1,4 @@
-// Lists the gauges that have stopped reporting, and that a village's result is waiting for.
+// Lists the gauges that have stopped reporting, and that a village needs.
 part visit_facts
 
 import ./gaps
@@ -37,9 +37,9 @@ pub fn plan(saved: State, season: SeasonName, patience: Patience, today: Day) ->
     every visit in result { is_called_for(visit, saved, season, patience, today) }
   }
 
-  by_gauge = waits_by_gauge(saved, season, today)
+  by_gauge = needs_by_gauge(saved, season, today)
   var visits = List<Visit>()
-  for gauge, waits in by_gauge {
+  for gauge, needs in by_gauge {
     invariant if saved.is_valid() {
       every visit in visits { is_called_for(visit, saved, season, patience, today) }
     }
@@ -52,25 +52,26 @@ pub fn plan(saved: State, season: SeasonName, patience: Patience, today: Day) ->
 
     last_day = saved.last_day_of(gauge)
     if not is_silent(last_day, patience, today) { continue }
-    if visit_for(gauge, last_day, waits) is some(visit) { visits.push(visit) }
+    if visit_for(gauge, last_day, needs) is some(visit) { visits.push(visit) }
   }
 
   visits.sort_by(visit => urgency(visit))
   visits
 }
 
-// A village that names a gauge, and is held up by gaps. The latest of them ends on `until`.
-data Wait { village: VillageName, is_own: Bool, cutoff: Day, until: Int }
+// A village that names a gauge and is held up by gaps, of which the latest ends on `until`. It
+// needs the gauge unless that has already measured that day.
+data Need { village: VillageName, is_own: Bool, cutoff: Day, until: Int }
 
 // Returns the villages that are held up, in order of name, under each gauge that they name.
-fn waits_by_gauge(saved: State, season: SeasonName, today: Day) -> Map<GaugeName, List<Wait>> {
+fn needs_by_gauge(saved: State, season: SeasonName, today: Day) -> Map<GaugeName, List<Need>> {
   claim if is_known(saved, season) { succeeds } else { fails :missing }
   claim every gauge: GaugeName {
     every village: VillageName {
       every last_day: Day? {
         if succeeds and saved.is_valid() {
-          is_waiting_for(result, gauge, village, last_day)
-            == needs(saved, (season, village), gauge, last_day, today)
+          has_need_under(result, gauge, village, last_day)
+            == needs_gauge(saved, (season, village), gauge, last_day, today)
         }
       }
     }
@@ -79,37 +80,37 @@ fn waits_by_gauge(saved: State, season: SeasonName, today: Day) -> Map<GaugeName
   ids = saved.all_policies_in(season)
   if ids.is_empty() { fail Rejection.missing }
 
-  var waits = Map<GaugeName, List<Wait>>()
+  var by_gauge = Map<GaugeName, List<Need>>()
   for at, id in ids {
-    invariant if saved.is_valid() { has_needs(waits, saved, season, ids[..at], today) }
+    invariant if saved.is_valid() { has_needs_of(by_gauge, saved, season, ids[..at], today) }
 
-    until = waits_until(saved, id, today) else continue
-    add_waits(edit waits, id.1, saved.terms_of(id), saved.cutoff_of(id), until)
+    until = held_up_until(saved, id, today) else continue
+    add_needs(edit by_gauge, id.1, saved.terms_of(id), saved.cutoff_of(id), until)
   }
 
-  waits
+  by_gauge
 }
 
-fn add_waits(
-  edit waits: Map<GaugeName, List<Wait>>,
+fn add_needs(
+  edit by_gauge: Map<GaugeName, List<Need>>,
   village: VillageName,
   agreed: Terms,
   cutoff: Day,
   until: Int,
 ) {
-  claim adds_village(waits, old waits, village, agreed.gauges(), until)
+  claim adds_village(by_gauge, old by_gauge, village, agreed.gauges(), until)
 
   gauges = agreed.gauges()
   for at, gauge in gauges {
-    invariant adds_village(waits, old waits, village, gauges[..at], until)
+    invariant adds_village(by_gauge, old by_gauge, village, gauges[..at], until)
 
-    wait = Wait { village, is_own: gauge == agreed.gauge, cutoff, until }
-    waits.get_or_insert(gauge, []).push(wait)
+    need = Need { village, is_own: gauge == agreed.gauge, cutoff, until }
+    by_gauge.get_or_insert(gauge, []).push(need)
   }
 }
 
 // Returns the day on which the village's latest holdup ends, or none if no reading can help it.
-fn waits_until(saved: State, id: PolicyId, today: Day) -> Int? {
+fn held_up_until(saved: State, id: PolicyId, today: Day) -> Int? {
   claim if saved.has_terms(id) { succeeds }
   claim every last_day: Day? {
     if succeeds and saved.is_valid() {
@@ -129,24 +130,24 @@ fn is_silent(last_day: Day?, patience: Patience, today: Day) -> Bool {
   today - last > patience
 }
 
-// Returns none if the gauge has already measured all that these villages are waiting for.
-fn visit_for(gauge: GaugeName, last_day: Day?, waits: [Wait]) -> Visit? {
+// Returns none if the gauge has already measured all that these villages need.
+fn visit_for(gauge: GaugeName, last_day: Day?, needs: [Need]) -> Visit? {
   claim if result is some(visit) {
     visit.gauge == gauge and visit.last_day == last_day and visit.own.size + visit.backup.size > 0
   }
 
   claim every village: VillageName {
-    is_waiting(waits, village, last_day)
+    has_need(needs, village, last_day)
       == (result is some(visit) and (visit.own.has(village) or visit.backup.has(village)))
   }
 
-  in_need = waits.filter(wait => not (last_day is some(last) and wait.until <= last))
+  in_need = needs.filter(need => not (last_day is some(last) and need.until <= last))
   Visit {
     gauge,
     last_day,
-    cutoff: try in_need.map(wait => wait.cutoff).min(),
-    own: in_need.filter(wait => wait.is_own).map(wait => wait.village),
-    backup: in_need.filter(wait => not wait.is_own).map(wait => wait.village),
+    cutoff: try in_need.map(need => need.cutoff).min(),
+    own: in_need.filter(need => need.is_own).map(need => need.village),
+    backup: in_need.filter(need => not need.is_own).map(need => need.village),
   }
 }
 

@@ -200,7 +200,7 @@ test "a flood of refused readings adds one line to the log for each gauge and wo
 }
 
 test "a reading that's refused once a second is logged once a minute" {
-  sim.set_max_delay(0ms)  // The wait ends at exactly 60 seconds.
+  sim.set_max_delay(0ms)  // The quiet time ends at exactly 60 seconds.
   with_server(() => {
     add_gauge("r")
     expect report("r", "2026-03-01 1 5") == "OK 2026-03-01"
@@ -282,7 +282,7 @@ type TrafficList = List<Traffic> where it.size <= 30
 test "whatever arrives, the log has just the first refusal in a minute for each gauge and word" (
   traffic: TrafficList,
 ) {
-  sim.set_max_delay(0ms)  // The wait ends at exactly 60 seconds.
+  sim.set_max_delay(0ms)  // The quiet time ends at exactly 60 seconds.
   with_server(() => {
     for gauge in Sender.all {
       add_gauge(gauge.name)
