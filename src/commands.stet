@@ -2,7 +2,7 @@
 import cores
 import server/store
 import ./gaps
-import ./names { PolicyId }
+import ./names { TermsId }
 import ./protocol { Request }
 import ./readings { date_of }
 import ./rejection { Rejection }
@@ -67,7 +67,7 @@ pub fn run(request: Request, user: Str) -> Text {
       report.listing(holdups.map(report.holdup_line))
     }
     :results(season, after) => {
-      ids = database.state().policies_in(season, after else "", villages_per_page)
+      ids = database.state().villages_in(season, after else "", villages_per_page)
       close_if_due(ids)
       report.listing(ids.map(id => "{id.1} {report.summary(assess(id))}"))
     }
@@ -82,7 +82,7 @@ pub fn run(request: Request, user: Str) -> Text {
   }
 }
 
-fn close_if_due(ids: [PolicyId]) {
+fn close_if_due(ids: [TermsId]) {
   today = readings.day_at(Clock.now())
   if not ids.any(id => database.state().is_due_to_close(id, today)) { return }
   change((state, tx) => {
@@ -91,11 +91,11 @@ fn close_if_due(ids: [PolicyId]) {
   })
 }
 
-fn evidence_of(id: PolicyId) -> Evidence {
+fn evidence_of(id: TermsId) -> Evidence {
   store.read_state(database.state(), state => state.evidence(id))
 }
 
-fn assess(id: PolicyId) -> Assessment {
+fn assess(id: TermsId) -> Assessment {
   evidence = evidence_of(id)
 
   // A season that's mostly gaps takes a while, so this leaves the core free for the gauges.

@@ -13,8 +13,8 @@ fn Deadline.admits(self, saved: SavedReading) -> Bool {
 }
 
 // Returns the last day on which a reading can arrive and count for the village.
-pub fn State.cutoff_of(self, id: PolicyId) -> Day {
-  claim match @policies.row(id) {
+pub fn State.cutoff_of(self, id: TermsId) -> Day {
+  claim match @terms.row(id) {
     some(saved) => succeeds and result == @cutoff(id, saved)
     none => fails :missing
   }
@@ -23,8 +23,8 @@ pub fn State.cutoff_of(self, id: PolicyId) -> Day {
   @extension_of(id) else agreed.cutoff
 }
 
-fn State.deadline_of(self, id: PolicyId) -> Deadline {
-  claim match @policies.row(id) {
+fn State.deadline_of(self, id: TermsId) -> Deadline {
+  claim match @terms.row(id) {
     some(agreed) => succeeds and result == @deadline(id, agreed)
     none => fails :missing
   }
@@ -38,22 +38,22 @@ fn State.deadline_of(self, id: PolicyId) -> Deadline {
 // back could reopen the season, and change a result that was final. An extension removes it.
 data Closing { last_reading: Int }
 
-pub fn State.is_due_to_close(self, id: PolicyId, today: Day) -> Bool {
+pub fn State.is_due_to_close(self, id: TermsId, today: Day) -> Bool {
   today > @cutoff_of(id) and not @closings.has(id)
 }
 
-pub fn State.close_if_due(edit self, ids: [PolicyId], today: Day) {
-  claim if ids.all(id => @policies.row(id) is not none) { succeeds } else { fails :missing }
+pub fn State.close_if_due(edit self, ids: [TermsId], today: Day) {
+  claim if ids.all(id => @terms.row(id) is not none) { succeeds } else { fails :missing }
 
   // A season closes exactly when it's read after its cutoff.
-  claim every id: PolicyId {
+  claim every id: TermsId {
     if succeeds and old @closings.row(id) is none {
       (@closings.row(id) is not none) == (ids.has(id) and @is_past_cutoff(id, today))
     }
   }
 
   for at, id in ids {
-    invariant every other: PolicyId {
+    invariant every other: TermsId {
       match (old @closings).row(other) {
         some(closing) => @closings.row(other) == closing
         none => if ids[..at].has(other) and @is_past_cutoff(other, today) {
@@ -74,7 +74,7 @@ pub fn State.close_if_due(edit self, ids: [PolicyId], today: Day) {
 
 // A final result never changes, but a reopened season loses its backups until it closes again. So
 // if it's final, the village's own readings have to settle it at the same relief without them.
-fn State.can_reopen(self, id: PolicyId, date: Day) -> Bool {
+fn State.can_reopen(self, id: TermsId, date: Day) -> Bool {
   claim if @has_terms(id) { succeeds }
   claim every evidence: Evidence {
     every relief: Int {

@@ -1,8 +1,8 @@
 // Gathers what a season's result depends on from the saved readings.
 part of state
 
-pub fn State.evidence(self, id: PolicyId) -> Evidence {
-  claim if @policies.row(id) is none { fails :missing } else { succeeds }
+pub fn State.evidence(self, id: TermsId) -> Evidence {
+  claim if @terms.row(id) is none { fails :missing } else { succeeds }
   claim if succeeds and @is_valid() { @shows(id, result) and result.is_in_order() }
 
   // Nothing else is this season's evidence.

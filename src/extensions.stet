@@ -7,10 +7,10 @@ data Extension { cutoff: Day }
 // Counted from the agreed cutoff, so that a typing slip can't hold up relief for years.
 const max_extension_days = 60
 
-pub fn State.extension_of(self, id: PolicyId) -> Day? { @extensions.get(id)?.cutoff }
+pub fn State.extension_of(self, id: TermsId) -> Day? { @extensions.get(id)?.cutoff }
 
 // Returns false if this is already the latest extension. That changes nothing, so a retry is safe.
-pub fn State.extend(edit self, id: PolicyId, date: Day, today: Day) -> Bool {
+pub fn State.extend(edit self, id: TermsId, date: Day, today: Day) -> Bool {
   claim if (old self).is_valid() { @is_valid() and @builds_on(old self) }
   claim if succeeds { @extensions.row(id)?.cutoff == date }
   claim if succeeds and result { @closings.row(id) is none } else { identical(self, old self) }
@@ -29,7 +29,7 @@ pub fn State.extend(edit self, id: PolicyId, date: Day, today: Day) -> Bool {
   }
 
   // **Other villages** have the same cutoff and evidence as before, whatever gauges they share.
-  claim every other: PolicyId {
+  claim every other: TermsId {
     if other != id {
       not @was_extended_since(old self, other) and every evidence: Evidence {
         @shows(other, evidence) == (old self).shows(other, evidence)

@@ -11,16 +11,16 @@ pub type Call =
   | add_reading(GaugeName, Reading, today: Day)
   | fit_of(GaugeName, Reading)
   | last_day_of(GaugeName)
-  | agree(PolicyId, Terms)
-  | terms_of(PolicyId)
-  | policies_in(SeasonName, after: Text, limit: Size)
-  | all_policies_in(SeasonName)
-  | is_due_to_close(PolicyId, today: Day)
-  | close_if_due(List<PolicyId>, today: Day)
-  | evidence(PolicyId)
-  | extension_of(PolicyId)
-  | cutoff_of(PolicyId)
-  | extend(PolicyId, date: Day, today: Day)
+  | agree(TermsId, Terms)
+  | terms_of(TermsId)
+  | villages_in(SeasonName, after: Text, limit: Size)
+  | all_villages_in(SeasonName)
+  | is_due_to_close(TermsId, today: Day)
+  | close_if_due(List<TermsId>, today: Day)
+  | evidence(TermsId)
+  | extension_of(TermsId)
+  | cutoff_of(TermsId)
+  | extend(TermsId, date: Day, today: Day)
 
 type Answer =
   | done
@@ -29,7 +29,7 @@ type Answer =
   | fit(Fit)
   | day(Day?)
   | terms(Terms)
-  | ids(List<PolicyId>)
+  | ids(List<TermsId>)
   | evidence(Evidence)
 
 fn answer_to(take state: State, call: Call) -> Answer {
@@ -45,8 +45,8 @@ fn answer_to(take state: State, call: Call) -> Answer {
       :last_day_of(name) => return :day(state.last_day_of(name))
       :agree(id, agreed) => return :truth(state.agree(id, agreed))
       :terms_of(id) => return :terms(state.terms_of(id))
-      :policies_in(season, after, limit) => return :ids(state.policies_in(season, after, limit))
-      :all_policies_in(season) => return :ids(state.all_policies_in(season))
+      :villages_in(season, after, limit) => return :ids(state.villages_in(season, after, limit))
+      :all_villages_in(season) => return :ids(state.all_villages_in(season))
       :is_due_to_close(id, today) => return :truth(state.is_due_to_close(id, today))
       :close_if_due(ids, today) => state.close_if_due(ids, today)
       :evidence(id) => return :evidence(state.evidence(id))

@@ -5,8 +5,8 @@ pub type VillageName = Text where is_name(it)
 pub type SeasonName = Text where is_name(it)
 pub type StageName = Text where is_name(it)
 
-// What a set of terms is saved under.
-pub type PolicyId = (SeasonName, VillageName)
+// One village in one season. Its terms, its closing and its extension are saved under this.
+pub type TermsId = (SeasonName, VillageName)
 
 fn is_name(text: Str) -> Bool {
   1 <= text.size <= 64 and text.bytes.all(c => c is 'a'..='z' | '0'..='9' | '-')

@@ -1,6 +1,6 @@
 // Parses a line from staff into a request. README.md lists the commands.
 import ./gauge_keys { GaugeKey }
-import ./names { GaugeName, PolicyId, SeasonName, VillageName }
+import ./names { GaugeName, SeasonName, TermsId, VillageName }
 import ./readings { Day, parse_day }
 import ./rejection { Rejection }
 import ./terms { Terms }
@@ -10,12 +10,12 @@ import ./visits { Patience }
 pub type Request =
   | add_gauge(gauge: GaugeName, key: GaugeKey)
   | replace_key(gauge: GaugeName, key: GaugeKey)
-  | agree(id: PolicyId, agreed: Terms)
-  | extend(id: PolicyId, date: Day)
-  | terms(id: PolicyId)
-  | rain(id: PolicyId)
-  | result(id: PolicyId)
-  | gaps(id: PolicyId)
+  | agree(id: TermsId, agreed: Terms)
+  | extend(id: TermsId, date: Day)
+  | terms(id: TermsId)
+  | rain(id: TermsId)
+  | result(id: TermsId)
+  | gaps(id: TermsId)
   | results(season: SeasonName, after: VillageName?)
   | visits(season: SeasonName, patience: Patience)
 
@@ -62,7 +62,7 @@ fn parse_arguments(command: Str, arguments: [Str]) -> Request? {
   }
 }
 
-fn parse_id(words: [Str]) -> PolicyId? {
+fn parse_id(words: [Str]) -> TermsId? {
   [season, village] = words else return none
   (try SeasonName.of(season), try VillageName.of(village))
 }

@@ -10,12 +10,12 @@ pub spec fn State.is_valid(self) -> Bool {
       }
     }
   })
-    and (every id: PolicyId {
+    and (every id: TermsId {
       if @closings.row(id) is some(closing) { closing.last_reading <= @last_reading }
     })
-    and every id: PolicyId {
+    and every id: TermsId {
       if @extensions.row(id) is some(extension) {
-        @policies.row(id) is some(agreed) and agreed.cutoff < extension.cutoff <= agreed.cutoff + 60
+        @terms.row(id) is some(agreed) and agreed.cutoff < extension.cutoff <= agreed.cutoff + 60
       }
     }
 }
@@ -116,34 +116,34 @@ spec fn State.are_measures(
 }
 
 // The latest extension takes the place of the cutoff that was agreed.
-spec fn State.cutoff(self, id: PolicyId, agreed: Terms) -> Day {
+spec fn State.cutoff(self, id: TermsId, agreed: Terms) -> Day {
   @extensions.row(id)?.cutoff else agreed.cutoff
 }
 
-pub spec fn State.is_past_cutoff(self, id: PolicyId, today: Day) -> Bool {
-  @policies.row(id) is some(agreed) and today > @cutoff(id, agreed)
+pub spec fn State.is_past_cutoff(self, id: TermsId, today: Day) -> Bool {
+  @terms.row(id) is some(agreed) and today > @cutoff(id, agreed)
 }
 
-spec fn State.deadline(self, id: PolicyId, agreed: Terms) -> Deadline {
+spec fn State.deadline(self, id: TermsId, agreed: Terms) -> Deadline {
   Deadline {
     day: @cutoff(id, agreed),
     last_reading: @closings.row(id)?.last_reading else @last_reading,
   }
 }
 
-pub spec fn State.has_terms(self, id: PolicyId) -> Bool { @policies.row(id) is not none }
+pub spec fn State.has_terms(self, id: TermsId) -> Bool { @terms.row(id) is not none }
 
 // Whether the village's terms name the gauge, as its own or as a backup.
-pub spec fn State.names(self, id: PolicyId, gauge: GaugeName) -> Bool {
-  @policies.row(id) is some(agreed) and (agreed.gauge == gauge or agreed.backups.has(gauge))
+pub spec fn State.names(self, id: TermsId, gauge: GaugeName) -> Bool {
+  @terms.row(id) is some(agreed) and (agreed.gauge == gauge or agreed.backups.has(gauge))
 }
 
 // Whether this is the season's evidence: its terms, and what each gauge that they name measured.
-pub spec fn State.shows(self, id: PolicyId, evidence: Evidence) -> Bool {
+pub spec fn State.shows(self, id: TermsId, evidence: Evidence) -> Bool {
   agreed = evidence.agreed
   deadline = @deadline(id, agreed)
   (first, last) = days_to_cover(agreed, evidence.own)
-  identical(@policies.row(id), some(agreed))
+  identical(@terms.row(id), some(agreed))
     and evidence.is_closed == (@closings.row(id) is not none)
     and @are_measures(evidence.own, agreed.gauge, agreed.first_day, agreed.last_day(), deadline)
     and evidence.backups.size == agreed.backups.size
@@ -156,8 +156,8 @@ pub spec fn State.shows(self, id: PolicyId, evidence: Evidence) -> Bool {
 // ## Extensions
 
 // Whether the date is after the present cutoff, not past, and within 60 days of the agreed one.
-spec fn State.is_timely(self, id: PolicyId, date: Day, today: Day) -> Bool {
-  @policies.row(id) is some(agreed)
+spec fn State.is_timely(self, id: TermsId, date: Day, today: Day) -> Bool {
+  @terms.row(id) is some(agreed)
     and @cutoff(id, agreed) < date <= agreed.cutoff + 60
     and today <= date
 }
@@ -171,7 +171,7 @@ spec fn State.is_settled(self, agreed: Terms, deadline: Deadline, relief: Int) -
 }
 
 // Whether the season is closed, and this evidence makes it final at this relief.
-spec fn State.has_closed_at(self, id: PolicyId, evidence: Evidence, relief: Int) -> Bool {
+spec fn State.has_closed_at(self, id: TermsId, evidence: Evidence, relief: Int) -> Bool {
   @shows(id, evidence)
     and evidence.is_closed
     and results.assess(evidence) returns _
@@ -180,7 +180,7 @@ spec fn State.has_closed_at(self, id: PolicyId, evidence: Evidence, relief: Int)
 }
 
 // Whether the season closed as final, and what its own gauge sent by `date` doesn't give the same.
-spec fn State.would_unsettle(self, id: PolicyId, date: Day) -> Bool {
+spec fn State.would_unsettle(self, id: TermsId, date: Day) -> Bool {
   deadline = Deadline { day: date, last_reading: @last_reading }
   any closed: Evidence {
     agreed = closed.agreed
@@ -231,17 +231,16 @@ spec fn State.keeps_totals(self, before: State) -> Bool {
   }
 }
 
-spec fn State.was_extended_since(self, before: State, id: PolicyId) -> Bool {
+spec fn State.was_extended_since(self, before: State, id: TermsId) -> Bool {
   @extensions.row(id) != before.extensions.row(id)
 }
 
 // Terms stay as they are, and a cutoff only moves later. A closed season stays closed until it's
 // extended, and a season that closes keeps every reading so far.
 spec fn State.keeps_seasons(self, before: State) -> Bool {
-  every id: PolicyId {
-    (if before.policies.row(id) is some(agreed) {
-      identical(@policies.row(id), some(agreed))
-        and @cutoff(id, agreed) >= before.cutoff(id, agreed)
+  every id: TermsId {
+    (if before.terms.row(id) is some(agreed) {
+      identical(@terms.row(id), some(agreed)) and @cutoff(id, agreed) >= before.cutoff(id, agreed)
     })
       and (if before.extensions.row(id) is some(earlier) {
         @extensions.row(id) is some(later) and later.cutoff >= earlier.cutoff
@@ -256,7 +255,7 @@ spec fn State.keeps_seasons(self, before: State) -> Bool {
 
 // A season that closed as final is only extended if its own gauge settles it at the same relief.
 spec fn State.keeps_final_results(self, before: State) -> Bool {
-  every id: PolicyId {
+  every id: TermsId {
     every closed: Evidence {
       every relief: Int {
         if @was_extended_since(before, id) and before.has_closed_at(id, closed, relief) {

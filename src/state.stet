@@ -7,7 +7,7 @@ import server/saved_state
 import server/store
 import ./damage
 import ./gauge_keys { Gauge, GaugeKey }
-import ./names { GaugeName, PolicyId, SeasonName }
+import ./names { GaugeName, SeasonName, TermsId }
 import ./readings { Day, Measure, measure_between, Reading }
 import ./rejection { Rejection }
 import ./results { Backup, Evidence }
@@ -18,12 +18,13 @@ pub type State {
   gauges: store.Table<GaugeName, Gauge> = store.Table(),
   readings: store.Table<(GaugeName, Day), SavedReading, store.OnDisk> = store.Table(),
   last_reading: Int = 0,
-  policies: store.Table<PolicyId, Terms> = store.Table(),
-  closings: store.Table<PolicyId, Closing> = store.Table(),
-  extensions: store.Table<PolicyId, Extension> = store.Table(),
+  terms: store.Table<TermsId, Terms> = store.Table(),
+  closings: store.Table<TermsId, Closing> = store.Table(),
+  extensions: store.Table<TermsId, Extension> = store.Table(),
 }
 
-pub State is store.Tables
+// The terms' table keeps the name that it was first saved under.
+pub State is store.Tables { terms as "policies" }
 
 pub const database = saved_state.Database<State>.new()
 

@@ -5,7 +5,7 @@ import ./results
 import ./terms { BackupMin, Cover, Planting, Stage }
 import ./terms_text
 
-const id: PolicyId = ("long", "kitui")
+const id: TermsId = ("long", "kitui")
 const key: GaugeKey = "0123456789abcdef0123456789abcdef"
 
 // The season is days 4 to 17, and the cutoff is day 30.
@@ -238,7 +238,7 @@ test "an extension counts the readings that arrive by it, and the season closes 
 
 // What the village would read before closing, if it had agreed this cutoff in the first place.
 fn as_if_agreed(take state: State, cutoff: Day) -> results.Assessment {
-  twin: PolicyId = ("long", "twin")
+  twin: TermsId = ("long", "twin")
   expect state.agree(twin, Terms { ..state.terms_of(id), cutoff })
   results.assess(state.evidence(twin))
 }
@@ -307,7 +307,7 @@ test "what a result rests on can be added to, but not changed or removed" {
   })
 
   expect not is_allowed(state => {
-    _ = state.policies.update(id, row => { row.cutoff = 99 })
+    _ = state.terms.update(id, row => { row.cutoff = 99 })
   })
 
   expect not is_allowed(state => state.closings.remove(id))
@@ -319,7 +319,7 @@ test "what a result rests on can be added to, but not changed or removed" {
 test "no change can add terms whose cutoff is over 180 days after their season" {
   (cutoff, expected) = each((17 + 180, true), (17 + 181, false))
   was_allowed = is_allowed(state => {
-    state.policies.insert(("long", "mwingi"), Terms { ..state.terms_of(id), cutoff })
+    state.terms.insert(("long", "mwingi"), Terms { ..state.terms_of(id), cutoff })
   })
 
   expect was_allowed == expected

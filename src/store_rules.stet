@@ -12,12 +12,12 @@ pub State is saved_state.Stored {
     kept_readings = tx.keeps_rule("a reading is never changed or removed", readings_are_fixed)
     proved require kept_readings
 
-    terms_are_fixed = after.policies.all_old_rows(before.policies, _ => false)
+    terms_are_fixed = after.terms.all_old_rows(before.terms, _ => false)
     kept_terms = tx.keeps_rule("terms are never changed or removed", terms_are_fixed)
     proved require kept_terms
 
     // Terms that are older than this rule stand, so it's not part of the type.
-    cutoffs_are_near = after.policies.all_changes(before.policies, (_, _, terms) => {
+    cutoffs_are_near = after.terms.all_changes(before.terms, (_, _, terms) => {
       if terms is some(agreed) { agreed.cutoff <= agreed.last_day() + 180 } else { true }
     })
 

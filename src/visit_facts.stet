@@ -48,7 +48,7 @@ spec fn has_stopped(last_day: Day?, patience: Patience, today: Day) -> Bool {
 
 spec fn needs_gauge(
   saved: State,
-  id: PolicyId,
+  id: TermsId,
   gauge: GaugeName,
   last_day: Day?,
   today: Day,
@@ -57,7 +57,7 @@ spec fn needs_gauge(
 }
 
 // Whether the season can still take readings, and `GAPS` would list a gap that ends after that day.
-spec fn is_held_up_after(saved: State, id: PolicyId, last_day: Day?, today: Day) -> Bool {
+spec fn is_held_up_after(saved: State, id: TermsId, last_day: Day?, today: Day) -> Bool {
   any evidence: Evidence {
     saved.shows(id, evidence)
       and not evidence.is_closed
@@ -91,7 +91,7 @@ spec fn has_needs_of(
   by_gauge: Map<GaugeName, List<Need>>,
   saved: State,
   season: SeasonName,
-  ids: [PolicyId],
+  ids: [TermsId],
   today: Day,
 ) -> Bool {
   every gauge: GaugeName {

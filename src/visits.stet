@@ -2,7 +2,7 @@
 part visit_facts
 
 import ./gaps
-import ./names { GaugeName, PolicyId, SeasonName, VillageName }
+import ./names { GaugeName, SeasonName, TermsId, VillageName }
 import ./readings { Day }
 import ./rejection { Rejection }
 import ./results { Evidence }
@@ -77,7 +77,7 @@ fn needs_by_gauge(saved: State, season: SeasonName, today: Day) -> Map<GaugeName
     }
   }
 
-  ids = saved.all_policies_in(season)
+  ids = saved.all_villages_in(season)
   if ids.is_empty() { fail Rejection.missing }
 
   var by_gauge = Map<GaugeName, List<Need>>()
@@ -110,7 +110,7 @@ fn add_needs(
 }
 
 // Returns the day on which the village's latest holdup ends, or none if no reading can help it.
-fn held_up_until(saved: State, id: PolicyId, today: Day) -> Int? {
+fn held_up_until(saved: State, id: TermsId, today: Day) -> Int? {
   claim if saved.has_terms(id) { succeeds }
   claim every last_day: Day? {
     if succeeds and saved.is_valid() {

@@ -49,7 +49,7 @@ spec fn State.has_walked(
 
 // ## The same readings give the same evidence
 
-proof fn evidence_is_unique(state: State, id: PolicyId, one: Evidence, other: Evidence) {
+proof fn evidence_is_unique(state: State, id: TermsId, one: Evidence, other: Evidence) {
   require state.is_valid(), state.shows(id, one), state.shows(id, other)
 
   claim identical(other, one)
@@ -61,7 +61,7 @@ proof fn evidence_is_unique(state: State, id: PolicyId, one: Evidence, other: Ev
 proof fn evidence_is_the_same(
   before: State,
   after: State,
-  id: PolicyId,
+  id: TermsId,
   was: Evidence,
   now: Evidence,
 ) {

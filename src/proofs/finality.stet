@@ -5,7 +5,7 @@ part of state
 pub proof fn final_result_never_changes(
   before: State,
   after: State,
-  id: PolicyId,
+  id: TermsId,
   was: Evidence,
   now: Evidence,
 ) {
@@ -43,7 +43,7 @@ pub proof fn final_result_never_changes(
 }
 
 // What some of the known totals settle, the gauge's measures settle too.
-proof fn own_measures_settle(state: State, id: PolicyId, evidence: Evidence, relief: Int) {
+proof fn own_measures_settle(state: State, id: TermsId, evidence: Evidence, relief: Int) {
   require state.shows(id, evidence)
   require state.is_settled(evidence.agreed, state.deadline(id, evidence.agreed), relief)
 
@@ -67,7 +67,7 @@ proof fn own_measures_settle(state: State, id: PolicyId, evidence: Evidence, rel
 pub proof fn gaps_only_narrow(
   before: State,
   after: State,
-  id: PolicyId,
+  id: TermsId,
   was: Evidence,
   now: Evidence,
 ) {
@@ -140,7 +140,7 @@ pub proof fn changes_add_up(first: State, second: State, third: State) {
 
   claim third.builds_on(first)
 
-  prove every id: PolicyId {
+  prove every id: TermsId {
     every closed: Evidence {
       every relief: Int {
         if third.was_extended_since(first, id) and first.has_closed_at(id, closed, relief) {
@@ -157,7 +157,7 @@ pub proof fn changes_add_up(first: State, second: State, third: State) {
   }
 }
 
-proof fn closed_evidence_stands(before: State, after: State, id: PolicyId, closed: Evidence) {
+proof fn closed_evidence_stands(before: State, after: State, id: TermsId, closed: Evidence) {
   require before.is_valid(), after.builds_on(before), not after.was_extended_since(before, id)
   require before.shows(id, closed), closed.is_closed
 
@@ -172,9 +172,9 @@ proof fn closed_evidence_stands(before: State, after: State, id: PolicyId, close
 }
 
 // **Totals.** A total that counts for a season does so for good.
-pub proof fn known_totals_stand(before: State, after: State, id: PolicyId, agreed: Terms) {
+pub proof fn known_totals_stand(before: State, after: State, id: TermsId, agreed: Terms) {
   require before.is_valid(), after.builds_on(before)
-  require identical(before.policies.row(id), some(agreed))
+  require identical(before.terms.row(id), some(agreed))
 
   claim every gauge: GaugeName {
     every total: Measure {
@@ -189,7 +189,7 @@ pub proof fn known_totals_stand(before: State, after: State, id: PolicyId, agree
 pub proof fn closed_evidence_is_fixed(
   before: State,
   after: State,
-  id: PolicyId,
+  id: TermsId,
   was: Evidence,
   now: Evidence,
 ) {
