@@ -1,4 +1,5 @@
 import random
+import ./narrowing { is_within }
 import ./readings
 import ./sketch { rainfall_of }
 import ./terms { Planting }
@@ -123,15 +124,6 @@ fn outlook_from(cover: Cover, rain: [Int], is_reported: [Bool]) -> Outlook {
   Outlook(cover, Rainfall(measures, 0, cover.days()))
 }
 
-fn includes(wider: Outlook, narrower: Outlook) -> Bool {
-  wider.relief.widened(narrower.relief) == wider.relief
-    and narrower.start_days.all(day => wider.start_days.has(day))
-    and (wider.may_not_start or not narrower.may_not_start)
-    and every at, spell in narrower.longest_spells {
-      wider.longest_spells[at].widened(spell) == wider.longest_spells[at]
-    }
-}
-
 test "with any terms, the outlook narrows as readings arrive, down to what really happened" {
   set_time_limit(120s)
   var rng = random.new(1), decided_with_gaps = 0, with_eight_stages = 0
@@ -147,7 +139,7 @@ test "with any terms, the outlook narrows as readings arrive, down to what reall
       }
 
       narrower = outlook_from(cover, rain, is_reported)
-      expect includes(outlook, narrower)
+      expect is_within(narrower, outlook)
       outlook = narrower
     }
 

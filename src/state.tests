@@ -1,5 +1,5 @@
 import random
-import ./outlook { Outlook }
+import ./narrowing { is_within }
 import ./readings { Boot, Rain }
 import ./results
 import ./terms { BackupMin, Cover, Planting, Stage }
@@ -12,8 +12,11 @@ const key: GaugeKey = "0123456789abcdef0123456789abcdef"
 const fields = "gauges=own,near,far sowing=1970-01-05..1970-01-08 start=2/2 no-start=100 wet=1 "
   + "stages=sprouting:5:3:30,flowering:5:2:50 cutoff=1970-01-31"
 
-fn state_with_terms() -> State {
-  agreed = terms_text.parse(fields.words().list()) else panic("they're valid")
+fn fixed_terms() -> Terms {
+  terms_text.parse(fields.words().list()) else panic("they're valid")
+}
+
+fn state_with_terms(agreed: Terms = fixed_terms()) -> State {
   var state = State {}
   for gauge in agreed.gauges() { expect state.add_gauge(gauge, key) }
   expect state.agree(id, agreed)
@@ -98,36 +101,42 @@ fn readings_of_a_gauge(edit rng: random.Rng) -> List<Reading> {
   found
 }
 
-fn is_within(inner: Outlook, outer: Outlook) -> Bool {
-  outer.relief.widened(inner.relief) == outer.relief
-    and inner.start_days.all(day => outer.start_days.has(day))
-    and (outer.may_not_start or not inner.may_not_start)
+// `settled_at` is the position of the reading after which the result went from open to final.
+data Replay { refused: Int = 0, settled_at: Int? = none }
+
+// Adds each reading on its day of arrival, and closes the season just before the one at
+// `closes_at`. What's possible may only narrow, and nothing may change once it's closed.
+fn replay(agreed: Terms, sent: [(GaugeName, Reading)], arrivals: [Day], closes_at: Int) -> Replay {
+  var state = state_with_terms(agreed), found = Replay {}
+  var previous = results.assess(state.evidence(id))
+  for at, (gauge, each) in sent {
+    if at == closes_at { state.close_if_due([id], agreed.cutoff + 1) }
+    state.add_reading(gauge, each, arrivals[at]) catch :conflict { found.refused += 1 }
+    current = results.assess(state.evidence(id))
+    expect is_within(current.outlook, previous.outlook)
+    if at > closes_at { expect current == previous }
+    if previous.status is :open and current.status is :final { found.settled_at = at }
+    previous = current
+  }
+
+  found
 }
 
 test "whichever readings arrive, in any order, what's possible only narrows" {
   set_time_limit(120s)
+  agreed = fixed_terms()
   var rng = random.new(1), decided_by_backups = 0
   for _ in 0..300 {
     var sent = List<(GaugeName, Reading)>()
-    for gauge in state_with_terms().terms_of(id).gauges() {
+    for gauge in agreed.gauges() {
       for reading in readings_of_a_gauge(edit rng) { sent.push((gauge, reading)) }
     }
 
     rng.shuffle(edit sent)
     closes_at = rng.below(sent.size)
-    var state = state_with_terms(), previous = results.assess(state.evidence(id))
-    for at, (gauge, reading) in sent {
-      if at == closes_at { state.close_if_due([id], 31) }
-      state.add_reading(gauge, reading, 30)  // An honest reading is never refused.
-      current = results.assess(state.evidence(id))
-      expect is_within(current.outlook, previous.outlook)
-      if at > closes_at { expect current == previous }
-      if at == closes_at and current.status is :final and previous.status is :open {
-        decided_by_backups += 1
-      }
-
-      previous = current
-    }
+    found = replay(agreed, sent, List.filled(sent.size, agreed.cutoff), closes_at)
+    expect found.refused == 0  // An honest reading is never refused.
+    if found.settled_at == closes_at { decided_by_backups += 1 }
   }
 
   expect decided_by_backups > 20
@@ -186,25 +195,12 @@ test "with any terms, faulty gauges and a clock that jumps, what's possible only
   var rng = random.new(1), final_while_open = 0, refused = 0
   for _ in 0..200 {
     agreed = any_terms(edit rng, backup_min)
-    var state = State {}
-    for gauge in agreed.gauges() { expect state.add_gauge(gauge, key) }
-    expect state.agree(id, agreed)
-
     sent = unreliable_readings(edit rng, agreed.gauges())
     closes_at = rng.below(2 * sent.size)
-    var previous = results.assess(state.evidence(id))
-    for at, (gauge, each) in sent {
-      if at == closes_at { state.close_if_due([id], 51) }
-      state.add_reading(gauge, each, 48 + rng.below(4)) catch :conflict { refused += 1 }
-      current = results.assess(state.evidence(id))
-      expect is_within(current.outlook, previous.outlook)
-      if at > closes_at { expect current == previous }
-      if at < closes_at and current.status is :final and previous.status is :open {
-        final_while_open += 1
-      }
-
-      previous = current
-    }
+    arrivals: List<Day> = List.filled_by(sent.size, _ => 48 + rng.below(4))
+    found = replay(agreed, sent, arrivals, closes_at)
+    refused += found.refused
+    if found.settled_at is some(at) and at < closes_at { final_while_open += 1 }
   }
 
   expect final_while_open > 30 and refused > 200
@@ -248,10 +244,7 @@ test "an extension reads as if its date had been agreed, unless that would undo 
   var rng = random.new(1), refused = 0, reopened_final = 0, reopened_undecided = 0
   for _ in 0..200 {
     agreed = any_terms(edit rng, none)
-    var state = State {}, cutoff = agreed.cutoff
-    for gauge in agreed.gauges() { expect state.add_gauge(gauge, key) }
-    expect state.agree(id, agreed)
-
+    var state = state_with_terms(agreed), cutoff = agreed.cutoff
     var previous = results.assess(state.evidence(id))
     for (gauge, each) in unreliable_readings(edit rng, agreed.gauges()) {
       state.add_reading(gauge, each, cutoff - 2 + rng.below(4)) catch :conflict {}
