@@ -6,28 +6,29 @@ It takes about this many readings for the real store to move them into a file of
 import itertools
 import re
 import shutil
-import socket
 from concurrent.futures import ThreadPoolExecutor
 from datetime import date, timedelta
 from pathlib import Path
 
-from load import HOST, PORT, Staff, datagram, day, report, start_server
+from harness import Staff, report, send_reading, start_server, stop_server
 
 GAUGES = [f"g{number:04}" for number in range(4500)]
 CLIENTS = 8
 LOG = Path("log")
+
+# The season's last day is day 59, so it's over, and a cutoff of a few days ago is allowed.
+FIRST_DAY = date.today() - timedelta(150)
+
+
+def day(number):
+    return FIRST_DAY + timedelta(number)
 
 
 def load_gauges(gauges):
     staff = Staff()
     for gauge in gauges:
         staff.add_gauge(gauge)
-        report(gauge, {n: n for n in range(60)})
-
-
-def stop(server):
-    server.terminate()
-    assert server.wait(30) == 0
+        report(gauge, {day(n): n for n in range(60)})
 
 
 def flip_bit(past_middle):
@@ -40,10 +41,7 @@ def flip_bit(past_middle):
 
 
 def send_next_reading(gauge):
-    with socket.socket(type=socket.SOCK_DGRAM) as link:
-        link.settimeout(30)
-        link.sendto(datagram(gauge, day(60), 400), (HOST, PORT))
-        return link.recv(512).decode().strip()
+    return send_reading(gauge, day(60), 400)
 
 
 def find_down_gauges():
@@ -85,7 +83,7 @@ server = start_server(open("first-log", "w"))
 try:
     with ThreadPoolExecutor(CLIENTS) as pool:
         list(pool.map(load_gauges, [GAUGES[first::CLIENTS] for first in range(CLIENTS)]))
-    stop(server)
+    stop_server(server)
     shutil.copytree("data", "sound")
 
     # The damage may fall among one gauge's earlier days, which no new reading needs.
@@ -94,7 +92,7 @@ try:
         server = start_server(LOG.open("w"))
         if down := find_down_gauges():
             break
-        stop(server)
+        stop_server(server)
 
     assert len(down) <= 2, down
     check_resends(down[0])
@@ -104,7 +102,7 @@ try:
     check_staff(down[0], GAUGES[0])
 
     # This is README.md's cure.
-    stop(server)
+    stop_server(server)
     [name] = re.findall(r"store: (\S+) is damaged", LOG.read_text())
     shutil.copy(f"sound/store/{name}", "data/store")
     server = start_server(LOG.open("w"))

@@ -1,15 +1,11 @@
 #!/usr/bin/env python3
 """Runs the built server on real sockets, with a season for many villages and the largest terms."""
-import hmac
-import os
-import socket
-import subprocess
 import time
 from concurrent.futures import ThreadPoolExecutor
 from datetime import date, timedelta
 
-HOST, PORT = "127.0.0.1", int(os.environ["PORT"])
-TOKEN = "0123456789abcdef0123456789abcdef"
+from harness import Staff, report, start_server, stop_server
+
 VILLAGES = 250
 WAITING_VILLAGES = 2000
 
@@ -17,39 +13,7 @@ WAITING_VILLAGES = 2000
 FIRST_DAY = date.today() - timedelta(150)
 CUTOFF = date.today() + timedelta(30)
 LARGEST_FROM = 120 - 1619
-
-
-def start_server(log=None):
-    address = f"{HOST}:{PORT}"
-    server = subprocess.Popen(
-        [os.environ["PROGRAM"], "--listen", address, "--gauges", address],
-        env={**os.environ, "STAFF_TOKENS": f"test:{TOKEN}", "DATA": "data"},
-        stdout=subprocess.PIPE,
-        stderr=log,
-    )
-    assert server.stdout.readline().startswith(b"listening")
-    return server
-
-
-class Staff:
-    def __init__(self):
-        self.stream = socket.create_connection((HOST, PORT), timeout=120).makefile("rw")
-        assert self.ask(f"AUTH {TOKEN}") == "OK"
-
-    def ask(self, request):
-        print(request, file=self.stream, flush=True)
-        return self.stream.readline().strip()
-
-    def list(self, request):
-        count = int(self.ask(request).removeprefix("OK "))
-        return [self.stream.readline().strip() for _ in range(count)]
-
-    def add_gauge(self, gauge):
-        assert self.ask(f"GAUGE {gauge} {key_of(gauge)}") == "OK"
-
-
-def key_of(gauge):
-    return gauge.ljust(32, "#")
+LARGEST_BACKUPS = [f"backup{n}" for n in range(8)]
 
 
 def day(number):
@@ -58,33 +22,6 @@ def day(number):
 
 def largest_day(number):
     return day(LARGEST_FROM + number)
-
-
-def datagram(gauge, when, total):
-    body = f"{gauge} {when} 1 {total}"
-    signature = hmac.new(key_of(gauge).encode(), body.encode(), "sha256").hexdigest()
-    return f"{body} {signature}".encode()
-
-
-def report(gauge, totals):
-    """Sends the total for each numbered day, in bursts, until each is acknowledged."""
-    waiting = {str(day(number)): total for number, total in totals.items()}
-    deadline = time.monotonic() + 120
-    with socket.socket(type=socket.SOCK_DGRAM) as link:
-        link.connect((HOST, PORT))
-        link.settimeout(1)
-        while waiting:
-            assert time.monotonic() < deadline
-            burst = list(waiting.items())[:100]
-            for when, total in burst:
-                link.send(datagram(gauge, when, total))
-            try:
-                for _ in burst:
-                    word, when = link.recv(512).decode().split()
-                    assert word == "OK"
-                    waiting.pop(when, None)
-            except TimeoutError:
-                pass
 
 
 def load_villages(staff):
@@ -98,7 +35,7 @@ def load_villages(staff):
         )
         assert staff.ask(f"AGREE long {name} {terms}") == "OK"
         last_rain = 50 if number % 2 else 120
-        report(name, {n: 250 * (min(n, last_rain) // 5 + 1) for n in range(-1, 121)})
+        report(name, {day(n): 250 * (min(n, last_rain) // 5 + 1) for n in range(-1, 121)})
 
 
 def check_villages(staff):
@@ -110,11 +47,19 @@ def check_villages(staff):
     assert lines == [f"v{n:03} final relief {70 * (n % 2)}%" for n in range(VILLAGES)]
 
 
-def check_largest_terms(staff):
-    """Every limit is at its highest, and each gauge's gaps leave every start day possible."""
+def largest_terms(gauge, cutoff):
+    """Every limit is at its highest."""
+    gauges = ",".join([gauge] + LARGEST_BACKUPS)
     stages = ",".join(f"s{n}:180:90:12" for n in range(8))
-    backups = [f"backup{n}" for n in range(8)]
-    for backup in backups:
+    return (
+        f"gauges={gauges} sowing={largest_day(0)}..{largest_day(179)} start=5/3 no-start=100 "
+        f"wet=2.5 stages={stages} cutoff={cutoff}"
+    )
+
+
+def check_largest_terms(staff):
+    """Each gauge's gaps leave every start day possible."""
+    for backup in LARGEST_BACKUPS:
         staff.add_gauge(backup)
     gauges = {
         "silent": {},
@@ -124,12 +69,8 @@ def check_largest_terms(staff):
     }
     for gauge, totals in gauges.items():
         staff.add_gauge(gauge)
-        report(gauge, {LARGEST_FROM + n: total for n, total in totals.items()})
-        terms = (
-            f"gauges={gauge},{','.join(backups)} sowing={largest_day(0)}..{largest_day(179)} "
-            f"start=5/3 no-start=100 wet=2.5 stages={stages} cutoff={CUTOFF}"
-        )
-        assert staff.ask(f"AGREE largest {gauge} {terms}") == "OK"
+        report(gauge, {largest_day(n): total for n, total in totals.items()})
+        assert staff.ask(f"AGREE largest {gauge} {largest_terms(gauge, CUTOFF)}") == "OK"
         assert len(timed(gauge, staff.list, f"RESULT largest {gauge}")) == 10
         assert staff.list(f"RAIN largest {gauge}")
         assert timed(f"{gauge} gaps", staff.list, f"GAPS largest {gauge}")
@@ -138,7 +79,7 @@ def check_largest_terms(staff):
     assert visits[0] == f"silent last=never cutoff={CUTOFF} own=silent"
 
     # This season is past its cutoff, so every backup is tried.
-    terms = terms.replace(str(CUTOFF), str(largest_day(1620)))
+    terms = largest_terms("short-gaps", largest_day(1620))
     assert staff.ask(f"AGREE largest closed {terms}") == "OK"
     result = timed("closed", staff.list, "RESULT largest closed")
     assert result[0] == "undecided best 0% worst 100%"
@@ -151,12 +92,7 @@ def check_largest_terms(staff):
 def check_largest_extension(staff):
     """Reopens a season with the largest terms, which has to be judged with every backup first."""
     today = date.today()
-    stages = ",".join(f"s{n}:180:90:12" for n in range(8))
-    gauges = ",".join(["short-gaps"] + [f"backup{n}" for n in range(8)])
-    terms = (
-        f"gauges={gauges} sowing={largest_day(0)}..{largest_day(179)} start=5/3 no-start=100 "
-        f"wet=2.5 stages={stages} cutoff={today - timedelta(10)}"
-    )
+    terms = largest_terms("short-gaps", today - timedelta(10))
     assert staff.ask(f"AGREE largest late {terms}") == "OK"
     assert staff.list("RESULT largest late")[0] == "undecided best 0% worst 100%"
     assert timed("extension", staff.ask, f"EXTEND largest late {today + timedelta(50)}") == "OK"
@@ -169,7 +105,7 @@ def load_waiting_villages():
 
     def add_gauge(staff, number):
         staff.add_gauge(names[number])
-        report(names[number], {n: 250 * max(n - 44, 0) for n in range(-1, 111)})
+        report(names[number], {day(n): 250 * max(n - 44, 0) for n in range(-1, 111)})
 
     def agree(staff, number):
         gauges = ",".join(names[number - back] for back in range(9))
@@ -204,7 +140,7 @@ def check_visits(staff, names):
         listing = pool.submit(staff.list, "VISITS waiting 2")
         replies = 0
         while not listing.done():
-            report("chatty", {-replies: 0})
+            report("chatty", {day(-replies): 0})
             replies += 1
         assert time.monotonic() - began < 10
     assert replies > 10, "the gauge had to wait for the list"
@@ -221,19 +157,17 @@ def timed(label, step, *arguments):
     return result
 
 
-if __name__ == "__main__":
+server = start_server()
+try:
+    timed("loading", load_villages, Staff())
+    waiting = timed("loading more", load_waiting_villages)
+    server.kill()
+    server.wait()
     server = start_server()
-    try:
-        timed("loading", load_villages, Staff())
-        waiting = timed("loading more", load_waiting_villages)
-        server.kill()
-        server.wait()
-        server = start_server()
-        timed("listing", check_villages, Staff())
-        timed("visits", check_visits, Staff(), waiting)
-        check_largest_terms(Staff())
-        check_largest_extension(Staff())
-        server.terminate()
-        assert server.wait(30) == 0
-    finally:
-        server.kill()
+    timed("listing", check_villages, Staff())
+    timed("visits", check_visits, Staff(), waiting)
+    check_largest_terms(Staff())
+    check_largest_extension(Staff())
+    stop_server(server)
+finally:
+    server.kill()

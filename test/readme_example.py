@@ -1,27 +1,22 @@
 #!/usr/bin/env python3
 """Runs README.md's example on the built server, and looks for each reply that its comments show."""
-import os
 import re
 import subprocess
 from datetime import date, timedelta
 from pathlib import Path
 
-ADDRESS = f"127.0.0.1:{os.environ['PORT']}"
+from harness import PORT, start_server
+
 README = (Path(__file__).resolve().parent.parent / "README.md").read_text()
 
 [example] = re.findall(r"```bash\n(.*?)```", README, re.S)
 [tokens] = re.findall(r"STAFF_TOKENS=(\S+)", README)
 
 # This uses the test's port, and gives a busy machine longer to reply.
-script = re.sub("700[01]", os.environ["PORT"], example).replace("timeout 0.5", "timeout 2")
+script = re.sub("700[01]", str(PORT), example).replace("timeout 0.5", "timeout 2")
 
-server = subprocess.Popen(
-    [os.environ["PROGRAM"], "--listen", ADDRESS, "--gauges", ADDRESS],
-    env={**os.environ, "STAFF_TOKENS": tokens, "DATA": "data"},
-    stdout=subprocess.PIPE,
-)
+server = start_server(tokens=tokens)
 try:
-    assert server.stdout.readline().startswith(b"listening")
     output = subprocess.check_output(["bash", "-c", script + "day 0"], text=True, timeout=120)
 finally:
     server.kill()
