@@ -1,20 +1,33 @@
 # Did the Rains Fail
-A server that collects running totals from rain gauges over UDP, finds each village's planting rains and dry spells, and decides drought relief only when the missing readings can't change it. Until then, staff see the best and the worst case that are still possible, which gaps keep a result open, and which gauges to mend.
+A farm lender in Kenya grants *relief*, as a percentage of the loan, when the rain fails at an important stage of a crop. This server works out how much relief each village is due.
+
+The *villages* are where the lender's farmers grow their crops. Each goes by a rain *gauge*, which it may share with others, and which sends the server a running total of its rain every night. The lender's *staff* connect to the server to set up each village's season and to read its result.
+
+Gauges break down and lose their signal. When one comes back, its total shows how much rain fell meanwhile, but not on which days, and if its counter was reset then even the amount is lost. The server never guesses at these *gaps*. It only calls a result final when nothing that could have happened in them would change the relief.
+
+## How a season goes
+1. **Staff agree the village's terms.** The terms say how much rain starts the season, how long each stage of the crop lasts, and what relief a dry spell in each stage earns. They also give the relief if the season never starts. Only the start and the dry spells are judged, and not a stage's total rain. The terms name the village's own gauge and a *cutoff*, which is the last day on which a reading can arrive and count. They may also name *backups*, which are other gauges that can stand in for the village's own.
+2. **The gauges report.** While the gaps still matter, the result is *open*, and staff see the best and the worst case. They can also list the gaps that matter and the gauges that need mending.
+3. **The result becomes *final*** as soon as the best and the worst case are the same, which may be well before the cutoff. From then on, the relief never changes.
+4. **The season *closes*** the first time that staff read it after its cutoff. If the village's own gauge hasn't settled it, the backups are now used to fill the gaps. If the gaps still matter after that, the result is *undecided*, and the server doesn't settle it. The lender can settle it by other means, or *extend* the cutoff so that late readings count.
 
 ## Running it
-Build it with `stet build`, and then:
+Build the server with `stet build`, and then start it:
 
     STAFF_TOKENS=wanjiru:0123456789abcdef0123456789abcdef DATA=data \
       tmp/main --listen 127.0.0.1:7000 --gauges 127.0.0.1:7001
 
-`STAFF_TOKENS` is a list of `name:token` pairs with commas between them. Make real tokens and gauge keys with `openssl rand -hex 16`. Staff's connections aren't encrypted and `DATA` holds the gauges' keys, so keep both private. Only `--gauges` needs to face the internet. Nothing limits the pace of datagrams, so a heavy flood of them can crowd out the gauges.
+Staff connect by TCP to the `--listen` address, and gauges send UDP datagrams to the `--gauges` address. `STAFF_TOKENS` says who may sign in, as a list of `name:token` pairs with commas between them. `DATA` is the folder in which everything is saved.
 
-**Keep the server's clock right.** It's believed, so while it's set ahead, reading a season whose cutoff seems past closes that season, and readings that arrive don't count for it. Setting the clock back undoes neither, and `EXTEND` only helps within its limits. While it's a day or more behind, good readings get `ERR conflict`, and the gauges drop them.
+The first start logs that it has made a new, empty folder, and asks for two more settings. You need neither of them for the example below.
 
-Once any terms have `backup-min`, a version from before that field won't start on `DATA`. Nor will a version from before `EXTEND`, once any village has been extended.
+- **`DATA_THERE`.** Once the folder has real data, set `DATA_THERE=1` on every start. The server then refuses to start if the data is missing, as after a mistyped path, where it would otherwise begin again with none.
+- **`BACKUP_SENT`.** This line is about copies of `DATA`, and has nothing to do with backup gauges. It asks you to keep a copy on another machine, and comes at every start. If you send copies with the tool that `stet deploy backup` writes, set `BACKUP_SENT` to the folder where that tool leaves its receipt. If you [copy `DATA` by hand](#keep-copies-of-the-data), you can leave it unset and take the line as a reminder. `BACKUP_SENT=none` says that the data needs no copy, which suits a trial.
 
 ### An example
-Try this in bash, with GNU's `date`. Day 1 was 20 days ago. The gauge sees the planting rain on that day, and only 1.5 mm in an outage of eight days. That could have saved either stage of the crop, but not both.
+Leave the server running, and paste this into bash in a second terminal. It needs `openssl`, GNU's `date` and a new `DATA` folder. It plays both a member of staff, with `ask`, and the gauge at a school, with `report`. Each comment shows a line of the reply.
+
+The village is Kitui, the season is called `long`, for the long rains, and its day 1 was 20 days ago. The terms grant 30% for three dry days in a row while the crop sprouts, and 50% for three while it flowers. The gauge sees 25 mm on day 1, which starts the season, and then only 1.5 mm in an outage of eight days. That could have saved either stage, but not both. Two late readings then show that it fell on day 2, too early to save either, so the relief is final at 80%.
 
 ```bash
 key=ffeeddccbbaa99887766554433221100
@@ -45,16 +58,7 @@ report school $(day 2) 1 265
 ask RESULT long kitui   # final relief 80%
 ```
 
-### If the saved data is damaged
-The server may still start. A reading or a request that needs the damaged part gets `ERR down`, as does a whole page of `RESULTS` or list of `VISITS` if one of its villages does. The log has a line like `store: 10138195903.table is damaged`, and a report of a panic with the code `damaged_row`. Act that day, since the store warns that it will in time stop saving any readings.
-
-1. Stop the server, and keep a copy of all of `DATA`.
-2. Copy the file of that name from a backup into `DATA/store`. Don't just delete it.
-3. Start the server. The gauges resend what got `ERR down`. If a cutoff passed meanwhile, `EXTEND` those villages before anyone reads them.
-
-So back up `DATA` often, by copying it while the server is stopped. The server can't mend the file itself. If no backup has it, the only cure is a whole older backup, which loses all that was saved since, and so may change results that were final.
-
-## Gauges
+## What gauges send
 At each midnight in Kenya, a gauge notes its running total. It sends that as one datagram, and sends it again until it gets `OK`, `ERR conflict` or `ERR bad`. Readings may arrive in any order.
 
     GAUGE DATE BOOT TOTAL SIGNATURE
@@ -75,7 +79,7 @@ A refusal isn't saved, so a misdated reading that arrives after its date is beli
 
 The log gets at most one refused reading a minute for each gauge and error word, so it doesn't list them all.
 
-## Staff
+## What staff can ask
 A request is one line over TCP, and the first must be `AUTH token`. The reply is `OK`, or `ERR` and a word, and a listing is `OK n` followed by n lines. The words are `denied` (a wrong token), `down` (a disk failure or damaged data) and those in src/rejection.stet. Any request is safe to send again. Names have up to 64 of `a-z`, `0-9` and `-`.
 
 | Request | What it does |
@@ -92,7 +96,7 @@ A request is one line over TCP, and the first must be `AUTH token`. The reply is
 | `VISITS season days` | Lists the gauges that have been silent for more than `days` days, from 1 to 365, and that a village needs. |
 
 ### Terms
-All of these but the last are needed, in this order.
+`AGREE` takes these fields, in this order, and needs all but the last.
 
 | Field | Meaning |
 |-|-|
@@ -116,8 +120,10 @@ All of these but the last are needed, in this order.
 
 If the village's own gauge hasn't settled it by the cutoff, the backups are used in order until one does. A backup supplies the rain of unknown days. Where only a total is known, the total stands, and is shared among its days in proportion to the backup's rain. `RAIN` marks those lines `shared-by`. If the backup saw less than `backup-min` asks, the total is left for the next one.
 
+`RESULT`, `RESULTS`, `RAIN` and `GAPS` each close a season that's past its cutoff before they read it. Only an extension reopens it.
+
 ### Gaps
-A gap is a line of `RAIN` that's `unknown`, or has several days and a total above zero. `GAPS` has a line for each gap and each thing that it holds up, with the whole gap's dates, even days that are still to come. A final result has none. Like `RAIN`, it closes a season that's past its cutoff, and then lists what the backups left.
+A gap is a line of `RAIN` that's `unknown`, or has several days and a total above zero. `GAPS` has a line for each gap and each thing that it holds up, with the whole gap's dates, even days that are still to come. A final result has none. For a closed season, it lists what the backups left.
 
     GAPS long kitui
     OK 3
@@ -164,6 +170,28 @@ The date becomes that village's cutoff everywhere, including `VISITS`. Every rea
 - The date must be later than the present cutoff, no earlier than today in Kenya, and at most 60 days after the cutoff that was agreed. Otherwise it's `ERR bad`, but repeating the latest extension is always `OK`, and changes nothing.
 - A village with no terms for that season is `ERR missing`.
 - **A final result is never taken back.** If the season has closed and a backup made it final, `EXTEND` is `ERR conflict`, unless the village's own readings now give the same relief. Reading a season after its cutoff closes it, so if a gauge is being mended, extend its villages before then.
+
+## Looking after the server
+### Keep it private
+Make real tokens and gauge keys with `openssl rand -hex 16`. Staff's connections aren't encrypted and `DATA` holds the gauges' keys, so keep both private. Only `--gauges` needs to face the internet. Nothing limits the pace of datagrams, so a heavy flood of them can crowd out the gauges, even if it only replays one that was captured.
+
+### Keep its clock right
+The server believes its clock. While that's set ahead, reading a season whose cutoff seems past closes that season, and readings that arrive don't count for it. Setting the clock back undoes neither, and `EXTEND` only helps within its limits. While the clock is a day or more behind, good readings get `ERR conflict`, and the gauges drop them.
+
+### Keep copies of the data
+Copy the `DATA` folder often, while the server is stopped, and keep the copies on another machine. A copy is the only cure for damage.
+
+### If the saved data is damaged
+The server may still start. A reading or a request that needs the damaged part gets `ERR down`, as does a whole page of `RESULTS` or list of `VISITS` if one of its villages does. The log has a line like `store: 10138195903.table is damaged`, and a report of a panic with the code `damaged_row`. Act that day, since the log warns that in time no more readings will be saved.
+
+1. Stop the server, and set aside all of the damaged `DATA` folder as it is, by copying it.
+2. Take the file of that name from an earlier copy of `DATA`, and put it in `DATA/store`. Don't just delete the damaged one.
+3. Start the server. The gauges resend what got `ERR down`. If a cutoff passed meanwhile, `EXTEND` those villages before anyone reads them.
+
+The server can't mend the file itself. If no copy has it, the only cure is to go back to a whole older copy. That loses all that was saved since, and so may change results that were final.
+
+### Going back to an older version
+Once any terms have `backup-min`, a version from before that field won't start on `DATA`. Nor will a version from before `EXTEND`, once any village has been extended.
 
 ## What's proved
 These hold for any terms and any readings, in any order and whatever the clock does. A village's *record* is the lines that `RAIN` lists, and its season is *closed* once it has been read after its cutoff. src/truth.stet says what a rainfall earns, and src/saved_facts.stet says what the saved readings show.
