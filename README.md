@@ -193,7 +193,12 @@ The server can't mend the file itself. If no copy has it, the only cure is to go
 ### Going back to an older version
 Once any terms have `backup-min`, a version from before that field won't start on `DATA`. Nor will a version from before `EXTEND`, once any village has been extended.
 
-## What's proved
+## What's proved, and what's only tested
+A proof shows that a rule holds for every possible input, where a test only tries some. It's proved that the server only counts rain that a gauge measured, so a silent gauge never makes a dry day. It's proved that whatever fell in the gaps, the relief is between the best and the worst case, and that a final relief never changes. It's also proved that no request can alter a saved reading or a village's terms.
+
+The proofs can't show that a gauge measured truly, or that a backup saw the same rain as the village. They take the server's date, and the library that saves its data, on trust. Reading each request, writing each reply, trying the backups in order and surviving a crash or a damaged disk are only tested. The rest of this section gives the details.
+
+### What's proved
 These hold for any terms and any readings, in any order and whatever the clock does. A village's *record* is the lines that `RAIN` lists, and its season is *closed* once it has been read after its cutoff. src/truth.stet says what a rainfall earns, and src/saved_facts.stet says what the saved readings show.
 
 **The rain** (src/evidence.stet and src/results.stet)
@@ -212,12 +217,12 @@ These hold for any terms and any readings, in any order and whatever the clock d
 - **A gap that `GAPS` leaves out can't change the relief.** Two rainfalls that fit the record, and agree on every day of the listed gaps, earn the same. `GAPS` only lists lines of the record, and none for a final result.
 - **`VISITS` lists every silent gauge that a village needs, and no other,** going by the gaps that `GAPS` would list. Each has its true last day, and names just the villages that need it.
 
-**Extensions** (src/extensions.stet)
+**Extensions** (src/extensions.stet and src/deadlines.stet)
 - Unless the disk fails, `EXTEND` is refused exactly when the village has no terms, the date breaks the rules above, or it would undo a final result. Otherwise that date decides which readings count and when the season closes. A repeat or a refusal changes nothing.
 - No village's cutoff is ever more than 60 days after the one that it agreed.
 - Extending one village changes no other's cutoff, readings or result, whatever gauges they share.
 
-**The saved data** (src/state.stet and src/collector.stet)
+**The saved data** (src/store_rules.stet, src/saved_readings.stet, src/saved_terms.stet and src/collector.stet)
 - No command or reading changes or removes a saved reading or terms, removes a gauge, or removes or shortens an extension. Only a village's own extension reopens its season. That's also checked on every write.
 - No new terms have a cutoff more than 180 days after their latest possible season, and repeating saved terms is never refused. The limit is also checked on every write.
 - A well-formed, signed reading is only refused as `early` if it's dated today, and as `conflict` if it's dated later or contradicts saved ones. One that's accepted leaves every known total standing.
@@ -234,8 +239,8 @@ These hold for any terms and any readings, in any order and whatever the clock d
 
 ### Where the proofs stop
 - **They're about the record, which may not be what fell in the village.** An amount that a backup supplied or shared out counts as known, so a result that rests on one is final even if the village's own late readings would give another.
-- Every signed reading is believed, even from a faulty gauge, or from a member of staff who has replaced its key.
-- A reset is missed if the readings on each side have the same boot number, and no saved reading shows it. A late reading that would show it is refused as `conflict`, and the total stands.
+- Every signed reading is believed, even from a faulty gauge, or from a member of staff who has replaced its key. So a blocked funnel looks like a drought, even at a backup.
+- A reset is missed if the readings on each side have the same boot number, and no saved reading shows it. A late reading that would show it is refused as `conflict`, and the total stands, so the order in which such readings arrive can change the result.
 - They take today's date as given, and leave out parsing, the text of replies, and the code that hands each staff request to the proved functions (src/commands.stet).
 - They cover the calls that return. A panic would end one request, with `ERR down` in a write and otherwise perhaps with no reply, and only tests look for those.
 - They take the store, sha256 and the library's token check on trust, and assume that only this program has written to `DATA`.
@@ -252,7 +257,7 @@ These hold for any terms and any readings, in any order and whatever the clock d
 - That a correct signature or token is accepted, and that `GAUGE` and `REKEY` save the key that was given.
 - That each command acts on the season and village that it names, and that the pages of `RESULTS` list every village once.
 - Parsing, the text of replies, that the log names who made each change and nobody who only repeated one, and that no key is logged.
-- That every refused reading goes to the log's limit, under its own gauge and word, that the waits ignore changes to the clock, and that a flood doesn't make the store add more lines about a failing disk.
+- That every refused reading goes to the log's limit, under its own gauge and word, that its 60 seconds ignore changes to the clock, and that a flood doesn't make the store add more lines about a failing disk.
 - A season that the version before `backup-min` saved, closed or not, gives the same terms, result and rain as it did. So does one that was saved with a cutoff in 2062.
 - With a bit flipped in the saved readings, each request gets its right answer or `ERR down`, resending a reading adds no more reports of a panic, and putting the file back cures it.
 - What was acknowledged survives a crash or a power failure.
