@@ -169,7 +169,7 @@ The date becomes that village's cutoff everywhere, including `VISITS`. Every rea
 
 - The date must be later than the present cutoff, no earlier than today in Kenya, and at most 60 days after the cutoff that was agreed. Otherwise it's `ERR bad`, but repeating the latest extension is always `OK`, and changes nothing.
 - A village with no terms for that season is `ERR missing`.
-- **A final result is never taken back.** If the season has closed and a backup made it final, `EXTEND` is `ERR conflict`, unless the village's own readings now give the same relief. Reading a season after its cutoff closes it, so if a gauge is being mended, extend its villages before then.
+- **A final result is never taken back.** If the season has closed and a backup made it final, `EXTEND` is `ERR conflict`, unless the village's own readings now give the same relief. In that case it reopens, and its rain, start and spells may change. Reading a season after its cutoff closes it, so if a gauge is being mended, extend its villages before then.
 
 ## Looking after the server
 ### Keep it private
